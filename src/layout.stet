@@ -1,0 +1,76 @@
+// Where the files and the pieces lie. Files are laid end to end, and the whole is cut into equal
+// pieces that ignore their boundaries. Only the last piece may be shorter. Both count from 0.
+
+pub const max_piece_size = 16 << 20
+pub const max_pieces = 1 << 18
+pub const max_files = 100_000
+
+pub type PieceSize = Int where 1 <= it <= max_piece_size
+
+// The numbers from `start` up to, but not including, `end`.
+pub data Span { start: Size, end: Size } where start <= end
+
+pub fn Span.size(self) -> Size { @end - @start }
+
+pub fn Span.has(self, number: Int) -> Bool { @start <= number < @end }
+
+pub type Layout { pub readonly piece_size: PieceSize, pub readonly files: List<Span> }
+  claim are_end_to_end(@files)
+
+spec fn are_end_to_end(files: [Span]) -> Bool {
+  every i in 0..files.size {
+    files[i].start == if i == 0 { 0 } else { files[i - 1].end }
+  }
+}
+
+pub type TooLarge = too_many_files | too_many_pieces
+
+pub TooLarge is Shown {
+  fn text(self) -> LogLine {
+    match self {
+      :too_many_files => "the collection has over {max_files} files"
+      :too_many_pieces => "the collection has over {max_pieces} pieces, so raise --piece-size"
+    }
+  }
+}
+
+pub fn Layout.new(piece_size: PieceSize, sizes: [Size]) -> Layout fails TooLarge {
+  claim if succeeds {
+    result.piece_size == piece_size and result.files.size == sizes.size
+  }
+
+  claim if succeeds {
+    every i in 0..sizes.size { result.files[i].size() == sizes[i] }
+  }
+
+  if sizes.size > max_files { fail TooLarge.too_many_files }
+  var files = List<Span>()
+  for size in sizes {
+    start = files.last()?.end else 0
+    if size > max_pieces * piece_size - start { fail TooLarge.too_many_pieces }
+    files.push(Span { start, end: start + size })
+  }
+
+  Layout { piece_size, files }
+}
+
+pub fn Layout.total_size(self) -> Size { @files.last()?.end else 0 }
+
+pub fn Layout.piece_count(self) -> Size { @total_size().ceil_div(@piece_size) }
+
+// A piece touches a file if they have a byte in common.
+pub spec fn Layout.touches(self, piece: Int, file: Int) -> Bool {
+  0 <= file < @files.size
+    and max(@files[file].start, piece * @piece_size)
+      < min(@files[file].end, (piece + 1) * @piece_size)
+}
+
+// Returns the pieces that cover a file. An empty file has none.
+pub fn Layout.pieces_of(self, file: Size) -> Span {
+  require file < @files.size
+  claim every piece: Int { result.has(piece) == @touches(piece, file) }
+
+  bytes = @files[file]
+  start = bytes.start / @piece_size
+  Span { start, end: if bytes.size() == 0 { start } else { bytes.end.ceil_div(@piece_size) } }
+}

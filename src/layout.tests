@@ -1,0 +1,15 @@
+test "a file is covered by the pieces that hold its bytes" {
+  layout = Layout(4, [6, 0, 2, 5])
+  expect layout.piece_count() == 4
+  expect layout.pieces_of(0) == Span { start: 0, end: 2 }
+  expect layout.pieces_of(1).size() == 0
+  expect layout.pieces_of(2) == Span { start: 1, end: 2 }
+  expect layout.pieces_of(3) == Span { start: 2, end: 4 }
+}
+
+test "a collection may be empty, or as large as the limits and no larger" {
+  expect Layout(4, []).piece_count() == 0
+  expect Layout(max_piece_size, [max_pieces * max_piece_size]).piece_count() == max_pieces
+  expect Layout(2, [2 * max_pieces, 1]) fails :too_many_pieces
+  expect Layout(2, List.filled(max_files + 1, Size(0))) fails :too_many_files
+}

@@ -1,0 +1,34 @@
+// A server that delivers chosen files from a collection that's checked in fixed pieces. README.md
+// has its protocol.
+import cli
+import net
+import system
+import tasks
+import server/listener
+import ./collection { Collection }
+import ./layout { PieceSize }
+import ./talk
+
+data Options is cli.Cli {
+  listen: net.Address,              // where members connect
+  collection: cli.File,             // the folder of files to publish
+  piece_size: PieceSize = 1 << 20,  // in bytes
+}
+
+fn serve(address: net.Address, published: Collection) {
+  has_listened = listener.serve(
+    address.host,
+    address.port,
+    talk.options,
+    port => Console.line("listening on {address.line_with_port(port)}"),
+    connection => talk.handle_connection(edit connection, published),
+    talk.send_goodbye,
+  )
+  if not has_listened { tasks.quit(1) }
+}
+
+fn main() {
+  system.private_file_modes()
+  options = cli.read<Options>("somefiles")
+  serve(options.listen, collection.open(options.collection.path(), options.piece_size))
+}

@@ -1,0 +1,69 @@
+// These tests run the real main on a simulated network, disk and clock. Its collection is:
+//
+//     piece  0    1    2    3    4
+//     bytes  AAAA aaBc CCCC ccdd D
+//     file   0000 0012 2222 2233 3
+import server/scenarios { checkpoint, send_sigterm, write_bytes }
+
+with scenarios
+
+fn with_files(files: [(Str, [u8])], scenario: fn()) {
+  scenarios.run(
+    main,
+    settings: ["--listen", "127.0.0.1:8090", "--collection", "set", "--piece-size", "4"],
+    files: files,
+    scenario,
+  )
+}
+
+fn with_server(scenario: fn()) {
+  with_files(
+    [("set/a", "AAAAaa"), ("set/b", "B"), ("set/c", "cCCCCcc"), ("set/talks/d", "ddD")],
+    scenario,
+  )
+}
+
+// Sends a request on the named connection, which stays open. Returns the reply without its last
+// newline, or "" if there wasn't one.
+fn send(connection: Str, request: Str) -> Text {
+  write_bytes(connection, "{request}\n", 10s).bytes().utf8_lossy().trim_suffix("\n")
+}
+
+fn listing(lines: [Str]) -> Text {
+  var text = "OK {lines.size}"
+  for line in lines { text.add("\n{line}") }
+
+  text
+}
+
+test "the files are listed end to end, with the pieces that cover them" {
+  with_server(() => {
+    expect send("ann", "FILES")
+      == listing(["0 0 6 0 2 a", "1 6 1 1 1 b", "2 7 7 1 3 c", "3 14 3 3 2 talks/d"])
+  })
+}
+
+test "an odd file name can't break up the listing" {
+  with_files([("set/a b\nOK 100%", "x")], () => {
+    expect send("ann", "FILES") == listing(["0 0 1 0 1 a%20b%0AOK%20100%25"])
+  })
+}
+
+test "a line that isn't a request closes the connection, and so does QUIT" {
+  with_server(() => {
+    (request, answer) = each(("HELLO", "ERR bad_request\n"), ("QUIT", "OK\n"))
+    reply = write_bytes("ann", "{request}\nFILES\n", 1s)
+    expect reply.bytes() == answer
+    expect reply.is_closed()
+  })
+}
+
+test "a shutdown doesn't wait for an idle client" {
+  with_server(() => {
+    expect send("ann", "FILES").starts_with("OK 4")
+    since = checkpoint()
+    send_sigterm()
+    expect since.exit_codes() == [0]
+    expect checkpoint().at - since.at < 1000
+  })
+}

@@ -1,0 +1,26 @@
+// Writes the replies, each with its final newline. README.md describes them.
+import ./collection { Collection }
+import ./rejection { Rejection }
+
+pub fn rejected(reason: Rejection) -> Text { "ERR {reason.name}\n" }
+
+pub fn files(collection: Collection) -> Text {
+  var lines = List<Text>()
+  for file, bytes in collection.layout.files {
+    pieces = collection.layout.pieces_of(file)
+    path = encode_path(collection.names[file])
+    lines.push("{file} {bytes.start} {bytes.size()} {pieces.start} {pieces.size()} {path}")
+  }
+
+  listing(lines)
+}
+
+// A file's name may have a space or a newline in it, which would break up a reply.
+fn encode_path(path: Str) -> Text { path.split('/').map(name => name.percent_encode()).join("/") }
+
+fn listing(lines: [Text]) -> Text {
+  var reply = "OK {lines.size}\n"
+  for line in lines { reply.add("{line}\n") }
+
+  reply
+}
