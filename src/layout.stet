@@ -16,6 +16,9 @@ pub fn Span.has(self, number: Int) -> Bool { @start <= number < @end }
 
 pub type Layout { pub readonly piece_size: PieceSize, pub readonly files: List<Span> }
   claim are_end_to_end(@files)
+  claim every later in 0..@files.size {
+    every earlier in 0..later { @files[earlier].end <= @files[later].start }
+  }
 
 spec fn are_end_to_end(files: [Span]) -> Bool {
   every i in 0..files.size {
@@ -73,4 +76,36 @@ pub fn Layout.pieces_of(self, file: Size) -> Span {
   bytes = @files[file]
   start = bytes.start / @piece_size
   Span { start, end: if bytes.size() == 0 { start } else { bytes.end.ceil_div(@piece_size) } }
+}
+
+// The bytes that a piece and a file have in common. `offset` counts from the start of the file.
+pub data Part { piece: Size, file: Size, offset: Size, size: Size }
+
+pub spec fn Layout.is_part(self, part: Part) -> Bool {
+  if not @touches(part.piece, part.file) { return false }
+  bytes = @files[part.file]
+  bytes.start + part.offset == max(bytes.start, part.piece * @piece_size)
+    and bytes.start + part.offset + part.size == min(bytes.end, (part.piece + 1) * @piece_size)
+}
+
+pub fn Layout.part(self, piece: Size, file: Size) -> Part {
+  proved require @touches(piece, file)
+  claim result.piece == piece and result.file == file and @is_part(result)
+
+  bytes = @files[file]
+  start = max(bytes.start, piece * @piece_size)
+  end = min(bytes.end, (piece + 1) * @piece_size)
+  Part { piece, file, offset: start - bytes.start, size: end - start }
+}
+
+// Returns what a piece is made of, in order.
+pub fn Layout.parts_of(self, piece: Size) -> List<Part> {
+  var parts = List<Part>()
+  first = @files.partition_point(bytes => bytes.end <= piece * @piece_size)
+  end = @files.partition_point(bytes => bytes.start < (piece + 1) * @piece_size)
+  for file in first..end {
+    if @pieces_of(file).has(piece) { parts.push(@part(piece, file)) }
+  }
+
+  parts
 }

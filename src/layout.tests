@@ -13,3 +13,28 @@ test "a collection may be empty, or as large as the limits and no larger" {
   expect Layout(2, [2 * max_pieces, 1]) fails :too_many_pieces
   expect Layout(2, List.filled(max_files + 1, Size(0))) fails :too_many_files
 }
+
+type SmallPieceSize = Int where 1 <= it <= 5
+type SmallFileSize = Int where 0 <= it <= 12
+
+test "the pieces' parts are the files' bytes, in order, cut into equal lengths" (
+  piece_size: SmallPieceSize,
+  sizes: List<SmallFileSize>,
+) {
+  var bytes = List<(Int, Int)>()
+  for file, size in sizes {
+    for offset in 0..size { bytes.push((file, offset)) }
+  }
+
+  layout = Layout(piece_size, sizes.map(size => Size(size)))
+  pieces = bytes.chunks(piece_size).list()
+  expect layout.piece_count() == pieces.size
+  for piece, expected in pieces {
+    var found = List<(Int, Int)>()
+    for part in layout.parts_of(piece) {
+      for at in 0..part.size { found.push((part.file, part.offset + at)) }
+    }
+
+    expect found == expected
+  }
+}

@@ -43,6 +43,13 @@ test "the files are listed end to end, with the pieces that cover them" {
   })
 }
 
+test "INFO gives the collection's sizes and its fingerprint" {
+  with_server(() => {
+    fingerprint = "e26b3095bcf17c40e5dabf65cc363cfa2fa9eaa2100d6b7e4681c115eae2b2c7"
+    expect send("ann", "INFO") == "OK 4 5 4 17 {fingerprint}"
+  })
+}
+
 test "an odd file name can't break up the listing" {
   with_files([("set/a b\nOK 100%", "x")], () => {
     expect send("ann", "FILES") == listing(["0 0 1 0 1 a%20b%0AOK%20100%25"])

@@ -4,6 +4,12 @@ import ./rejection { Rejection }
 
 pub fn rejected(reason: Rejection) -> Text { "ERR {reason.name}\n" }
 
+pub fn info(collection: Collection) -> Text {
+  layout = collection.layout
+  counts = "{layout.files.size} {layout.piece_count()}"
+  "OK {counts} {layout.piece_size} {layout.total_size()} {collection.fingerprint}\n"
+}
+
 pub fn files(collection: Collection) -> Text {
   var lines = List<Text>()
   for file, bytes in collection.layout.files {

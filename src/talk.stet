@@ -20,6 +20,7 @@ pub fn handle_connection(edit connection: listener.Connection, collection: Colle
     line = connection.read_line(max_line_size)
     {
       match protocol.parse(line) {
+        :info => connection.send(replies.info(collection))
         :files => connection.send(replies.files(collection))
         :quit => return connection.send("OK\n")
       }
