@@ -2,4 +2,9 @@
 // the connection ends there, so that the requests after it aren't run.
 pub table Rejection | closes: Bool {
   bad_request       | true  // The line isn't a request, so the client may speak another protocol.
+  no_such_file      | false
+  no_such_piece     | false
+  repeated_file     | false  // A file can have only one rank.
+  not_wanted        | false  // The piece touches none of the chosen files.
+  still_needed      | false  // A piece can't be discarded, because it touches a chosen file.
 }

@@ -1,0 +1,155 @@
+// One member's download: the files that they've chosen, the pieces that they've verified, and the
+// rules for changing both. Other modules can read these, but can't write their fields.
+import bitset { BitSet }
+import ./layout { Layout }
+import ./rejection { Rejection }
+
+pub type Selection {
+  pub readonly ranking: List<Size> = [],  // The chosen files, with the most preferred first.
+}
+
+pub type Holdings { pub readonly verified: BitSet = BitSet.new() }
+
+pub data Download { selection: Selection = Selection {}, holdings: Holdings = Holdings {} }
+
+pub fn Download.ranking(self) -> [Size] { @selection.ranking }
+
+pub fn Download.has_verified(self, piece: Int) -> Bool { @holdings.verified.has(piece) }
+
+// ## Choosing files
+
+pub fn Download.select(edit self, layout: Layout, ranking: [Size]) fails Rejection {
+  claim succeeds
+    == (ranking.all(file => file < layout.files.size) and Set.of(ranking).size == ranking.size)
+  claim if succeeds { @ranking() == ranking } else { identical(self, old self) }
+
+  // A change of mind loses nothing. Only `discard` gives up a good piece.
+  claim every piece: Int { @has_verified(piece) == old @has_verified(piece) }
+
+  if ranking.any(file => file >= layout.files.size) { fail Rejection.no_such_file }
+  if Set.of(ranking).size != ranking.size { fail Rejection.repeated_file }
+  @selection.ranking = ranking
+}
+
+// A piece is wanted if it touches a chosen file.
+pub spec fn Download.wants(self, layout: Layout, piece: Int) -> Bool {
+  any file in @selection.ranking { layout.touches(piece, file) }
+}
+
+// Whether a piece touches any of the `count` most preferred files.
+pub spec fn Download.top_files_need(self, layout: Layout, count: Int, piece: Int) -> Bool {
+  any rank in 0..@selection.ranking.size {
+    rank < count and layout.touches(piece, @selection.ranking[rank])
+  }
+}
+
+pub fn Download.wanted_pieces(self, layout: Layout) -> BitSet {
+  claim every piece: Int { result.has(piece) == @wants(layout, piece) }
+
+  var wanted = BitSet.new()
+  for rank, file in @ranking() {
+    invariant every piece: Int { wanted.has(piece) == @top_files_need(layout, rank, piece) }
+
+    pieces = layout.pieces_of(file)
+    _ = wanted.add_range(pieces.start, pieces.end)
+  }
+
+  wanted
+}
+
+pub fn Download.check_wanted(self, layout: Layout, piece: Size) fails Rejection {
+  claim succeeds == @wants(layout, piece)
+
+  if piece >= layout.piece_count() { fail Rejection.no_such_piece }
+  if not @ranking().any(file => layout.pieces_of(file).has(piece)) { fail Rejection.not_wanted }
+}
+
+// ## Checking and discarding pieces
+
+// Records whether the member's copy of a piece matched its digest. A piece that was verified
+// earlier and doesn't match now has been damaged, and has to be fetched again.
+pub fn Download.record_check(edit self, layout: Layout, piece: Size, matches: Bool)
+    fails Rejection {
+  claim succeeds == old @wants(layout, piece)
+  claim if succeeds { @has_verified(piece) == matches } else { identical(self, old self) }
+  claim every other: Int {
+    other == piece or @has_verified(other) == old @has_verified(other)
+  }
+
+  claim identical(@selection, old @selection)
+
+  @check_wanted(layout, piece)
+  if matches { @holdings.verified.add(piece) } else { @holdings.verified.remove(piece) }
+}
+
+// Gives up all of these pieces, or none of them if any is wanted. It's safe to repeat.
+pub fn Download.discard(edit self, layout: Layout, pieces: [Size]) fails Rejection {
+  claim succeeds == every piece in pieces {
+    piece < layout.piece_count() and not old @wants(layout, piece)
+  }
+
+  claim if fails { identical(self, old self) }
+  claim if succeeds {
+    every piece: Size {
+      @has_verified(piece) == (old @has_verified(piece) and not pieces.has(piece))
+    }
+  }
+
+  claim identical(@selection, old @selection)
+
+  // Whatever is asked, no finished file becomes unfinished.
+  claim every file: Size {
+    if old @has_finished(layout, file) { @has_finished(layout, file) }
+  }
+
+  wanted = @wanted_pieces(layout)
+  if pieces.any(piece => piece >= layout.piece_count()) { fail Rejection.no_such_piece }
+  if pieces.any(piece => wanted.has(piece)) { fail Rejection.still_needed }
+  @holdings.verified.remove_all(BitSet.of(pieces))
+}
+
+// ## Finished files
+
+// A file is finished if it's chosen, and every piece that touches it has been verified.
+pub spec fn Download.has_finished(self, layout: Layout, file: Size) -> Bool {
+  @selection.ranking.has(file) and every piece: Int {
+    if layout.touches(piece, file) { @has_verified(piece) }
+  }
+}
+
+pub data FileStatus { file: Size, pieces: Size, missing: Size }
+
+pub fn FileStatus.is_complete(self) -> Bool { @missing == 0 }
+
+// Returns how far each chosen file has got, in the order of their ranks.
+pub fn Download.status(self, layout: Layout) -> List<FileStatus> {
+  claim result.map(status => status.file) == @ranking()
+  claim every status in result { status.is_complete() == @has_finished(layout, status.file) }
+
+  @ranking().map(file => @status_of(layout, file))
+}
+
+// Returns the finished files that a piece touches.
+pub fn Download.finished_by(self, layout: Layout, piece: Size) -> List<Size> {
+  claim every file: Size {
+    result.has(file) == (layout.touches(piece, file) and @has_finished(layout, file))
+  }
+
+  @ranking()
+    .filter(file => layout.pieces_of(file).has(piece) and @status_of(layout, file).is_complete())
+}
+
+fn Download.status_of(self, layout: Layout, file: Size) -> FileStatus {
+  claim result.file == file
+  claim result.is_complete() == every piece: Int {
+    if layout.touches(piece, file) { @has_verified(piece) }
+  }
+
+  pieces = layout.pieces_of(file)
+  var missing = 0
+  for piece in pieces.start..pieces.end {
+    if not @has_verified(piece) { missing += 1 }
+  }
+
+  FileStatus { file, pieces: pieces.size(), missing }
+}
