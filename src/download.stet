@@ -5,10 +5,23 @@ import ./layout { Layout }
 import ./rejection { Rejection }
 
 pub type Selection {
-  pub readonly ranking: List<Size> = [],  // The chosen files, with the most preferred first.
+  pub readonly ranking: List<Size> = [],   // The chosen files, with the most preferred first.
+  pub readonly previous: List<Size> = [],  // The ranking before its latest change.
 }
 
-pub type Holdings { pub readonly verified: BitSet = BitSet.new() }
+pub type Holdings {
+  pub readonly verified: BitSet = BitSet.new(),
+  // The pieces that have been verified ever since before the ranking's latest change.
+  pub readonly carried_over: BitSet = BitSet.new(),
+}
+  claim every piece: Int {
+    if @carried_over.has(piece) { @verified.has(piece) }
+  }
+
+fn Holdings.forget(edit self, pieces: BitSet) {
+  @carried_over.remove_all(pieces)
+  @verified.remove_all(pieces)
+}
 
 pub data Download { selection: Selection = Selection {}, holdings: Holdings = Holdings {} }
 
@@ -23,12 +36,21 @@ pub fn Download.select(edit self, layout: Layout, ranking: [Size]) fails Rejecti
     == (ranking.all(file => file < layout.files.size) and Set.of(ranking).size == ranking.size)
   claim if succeeds { @ranking() == ranking } else { identical(self, old self) }
 
+  // Repeating a selection changes nothing, so a client that missed the reply gets the same plan.
+  claim if ranking == old @ranking() { identical(self, old self) }
+  claim if succeeds and ranking != old @ranking() {
+    @selection.previous == old @ranking()
+      and identical(@holdings.carried_over, old @holdings.verified)
+  }
+
   // A change of mind loses nothing. Only `discard` gives up a good piece.
   claim every piece: Int { @has_verified(piece) == old @has_verified(piece) }
 
   if ranking.any(file => file >= layout.files.size) { fail Rejection.no_such_file }
   if Set.of(ranking).size != ranking.size { fail Rejection.repeated_file }
-  @selection.ranking = ranking
+  if ranking == @ranking() { return }
+  @selection = Selection { ranking, previous: @ranking() }
+  @holdings.carried_over = @holdings.verified
 }
 
 // A piece is wanted if it touches a chosen file.
@@ -79,7 +101,7 @@ pub fn Download.record_check(edit self, layout: Layout, piece: Size, matches: Bo
   claim identical(@selection, old @selection)
 
   @check_wanted(layout, piece)
-  if matches { @holdings.verified.add(piece) } else { @holdings.verified.remove(piece) }
+  if matches { @holdings.verified.add(piece) } else { @holdings.forget(BitSet.of([piece])) }
 }
 
 // Gives up all of these pieces, or none of them if any is wanted. It's safe to repeat.
@@ -105,7 +127,7 @@ pub fn Download.discard(edit self, layout: Layout, pieces: [Size]) fails Rejecti
   wanted = @wanted_pieces(layout)
   if pieces.any(piece => piece >= layout.piece_count()) { fail Rejection.no_such_piece }
   if pieces.any(piece => wanted.has(piece)) { fail Rejection.still_needed }
-  @holdings.verified.remove_all(BitSet.of(pieces))
+  @holdings.forget(BitSet.of(pieces))
 }
 
 // ## Finished files

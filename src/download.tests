@@ -1,14 +1,4 @@
-//     piece  0    1    2    3    4
-//     file   0000 0012 2222 2233 3    File 4 is empty.
-const sample: Layout = Layout(4, [6, 1, 7, 3, 0])
-
-fn download_of(ranking: [Size], verified: [Size]) -> Download {
-  var download = Download {}
-  download.select(sample, ranking)
-  for piece in verified { download.record_check(sample, piece, true) }
-
-  download
-}
+import ./samples { download_of, sample }
 
 fn Download.complete_files(self) -> List<Size> {
   @status(sample).filter(status => status.is_complete()).map(status => status.file)

@@ -109,3 +109,34 @@ pub fn Layout.parts_of(self, piece: Size) -> List<Part> {
 
   parts
 }
+
+pub fn Layout.all_parts(self) -> List<Part> {
+  claim every part in result { @is_part(part) }
+  claim every piece: Size, file: Size {
+    if @touches(piece, file) { has_part(result, piece, file) }
+  }
+
+  var parts = List<Part>()
+  for file in 0..@files.size {
+    invariant every part in parts { @is_part(part) }
+    invariant every p: Size, f: Size {
+      if f < file and @touches(p, f) { has_part(parts, p, f) }
+    }
+
+    pieces = @pieces_of(file)
+    for piece in pieces.start..pieces.end {
+      invariant every part in parts { @is_part(part) }
+      invariant every p: Size, f: Size {
+        if (f < file or (f == file and p < piece)) and @touches(p, f) { has_part(parts, p, f) }
+      }
+
+      parts.push(@part(piece, file))
+    }
+  }
+
+  parts
+}
+
+pub spec fn has_part(parts: [Part], piece: Int, file: Int) -> Bool {
+  any part in parts { part.piece == piece and part.file == file }
+}

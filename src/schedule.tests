@@ -1,13 +1,7 @@
-//     piece  0    1    2    3    4
-//     file   0000 0012 2222 2233 3    File 4 is empty.
-const sample: Layout = Layout(4, [6, 1, 7, 3, 0])
+import ./samples { download_of, sample }
 
 fn order_for(ranking: [Size], verified: [Size] = []) -> List<Size> {
-  var download = Download {}
-  download.select(sample, ranking)
-  for piece in verified { download.record_check(sample, piece, true) }
-
-  fetch_order(sample, download)
+  fetch_order(sample, download_of(ranking, verified))
 }
 
 test "preferred files come first" {
