@@ -4,6 +4,7 @@ import cli
 import net
 import system
 import tasks
+import server/config
 import server/listener
 import ./collection { Collection }
 import ./layout { PieceSize }
@@ -15,13 +16,13 @@ data Options is cli.Cli {
   piece_size: PieceSize = 1 << 20,  // in bytes
 }
 
-fn serve(address: net.Address, published: Collection) {
+fn serve(address: net.Address, published: Collection, members: config.Tokens) {
   has_listened = listener.serve(
     address.host,
     address.port,
     talk.options,
     port => Console.line("listening on {address.line_with_port(port)}"),
-    connection => talk.handle_connection(edit connection, published),
+    connection => talk.handle_connection(edit connection, published, members),
     talk.send_goodbye,
   )
   if not has_listened { tasks.quit(1) }
@@ -30,5 +31,7 @@ fn serve(address: net.Address, published: Collection) {
 fn main() {
   system.private_file_modes()
   options = cli.read<Options>("somefiles")
-  serve(options.listen, collection.open(options.collection.path(), options.piece_size))
+  members = config.tokens_from_env("MEMBERS")
+  published = collection.open(options.collection.path(), options.piece_size)
+  serve(options.listen, published, members)
 }

@@ -7,12 +7,26 @@ import server/scenarios { checkpoint, send_sigterm, write_bytes }
 
 with scenarios
 
+fn token_of(member: Str) -> Text { "the-secret-token-of-{member}" }
+
+// Starts the server, and logs Ann in on the connection "ann".
 fn with_files(files: [(Str, [u8])], scenario: fn()) {
   scenarios.run(
     main,
-    settings: ["--listen", "127.0.0.1:8090", "--collection", "set", "--piece-size", "4"],
+    settings: [
+      "MEMBERS=ann:{token_of("ann")},bob:{token_of("bob")}",
+      "--listen",
+      "127.0.0.1:8090",
+      "--collection",
+      "set",
+      "--piece-size",
+      "4",
+    ],
     files: files,
-    scenario,
+    () => {
+      log_in("ann", "ann")
+      scenario()
+    },
   )
 }
 
@@ -27,6 +41,10 @@ fn with_server(scenario: fn()) {
 // newline, or "" if there wasn't one.
 fn send(connection: Str, request: Str) -> Text {
   write_bytes(connection, "{request}\n", 10s).bytes().utf8_lossy().trim_suffix("\n")
+}
+
+fn log_in(connection: Str, member: Str) {
+  expect send(connection, "LOGIN {token_of(member)}") == "OK {member}"
 }
 
 fn listing(lines: [Str]) -> Text {
@@ -62,6 +80,21 @@ test "a line that isn't a request closes the connection, and so does QUIT" {
     reply = write_bytes("ann", "{request}\nFILES\n", 1s)
     expect reply.bytes() == answer
     expect reply.is_closed()
+  })
+}
+
+test "a stranger is shown nothing" {
+  with_server(() => {
+    opening = each("FILES", "LOGIN", "LOGIN ann", "LOGIN {token_of("eve")}", "")
+    reply = write_bytes("eve", "{opening}\nFILES\n", 1s)
+    expect reply.bytes() == "ERR denied\n"
+    expect reply.is_closed()
+  })
+}
+
+test "a stranger can't send a long line" {
+  with_server(() => {
+    expect send("eve", "LOGIN {"x".repeat(2_000)}") == "ERR too_long"
   })
 }
 

@@ -2,6 +2,9 @@
 // the connection ends there, so that the requests after it aren't run.
 pub table Rejection | closes: Bool {
   bad_request       | true  // The line isn't a request, so the client may speak another protocol.
+  too_long          | true  // The line is over its limit.
+  denied            | true  // The first request isn't a LOGIN with a member's token.
+  busy              | true  // This address has tried too many tokens, or the server has no room.
   no_such_file      | false
   no_such_piece     | false
   repeated_file     | false  // A file can have only one rank.

@@ -1,11 +1,14 @@
 // Handles one connection: it reads each request, carries it out, and sends the reply.
 import net
+import server/auth_throttle
+import server/config
 import server/listener
 import ./collection { Collection }
 import ./protocol
 import ./rejection { Rejection }
 import ./replies
 
+const max_login_size = 1_024
 const max_line_size = 256
 
 pub const options: listener.Options = listener.Options {
@@ -14,7 +17,18 @@ pub const options: listener.Options = listener.Options {
   shutdown_timeout: 4s,
 }
 
-pub fn handle_connection(edit connection: listener.Connection, collection: Collection) {
+pub fn handle_connection(
+  edit connection: listener.Connection,
+  collection: Collection,
+  members: config.Tokens,
+) {
+  connection.mark_idle()
+  login = connection.read_line(max_login_size)
+  member = identify(connection.socket, login, members) catch Rejection(reason) {
+    return connection.send(replies.rejected(reason))
+  }
+
+  connection.send("OK {member.percent_encode()}\n")
   loop {
     connection.mark_idle()  // A shutdown doesn't wait for a connection that is between requests.
     line = connection.read_line(max_line_size)
@@ -31,10 +45,20 @@ pub fn handle_connection(edit connection: listener.Connection, collection: Colle
   }
 }
 
+// Returns the name of the member who is logging in.
+fn identify(socket: net.Conn, line: [u8], members: config.Tokens) -> Text {
+  token = protocol.parse_login(line) else fail Rejection.denied
+  match auth_throttle.verify_token_text(socket, token, members) {
+    :valid(name) => name
+    :invalid => fail Rejection.denied
+    :try_later => fail Rejection.busy
+  }
+}
+
 pub fn send_goodbye(socket: net.Conn, reason: listener.EndReason) {
   match reason {
-    :full => _ = Net.write(socket, "ERR busy\n")
-    :too_long => _ = Net.write(socket, "ERR too_long\n")
+    :full => _ = Net.write(socket, replies.rejected(:busy))
+    :too_long => _ = Net.write(socket, replies.rejected(:too_long))
     :draining | :idle | :stopped(_) | :closed | :aborted => {}
   }
 }
