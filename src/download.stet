@@ -1,6 +1,7 @@
 // One member's download: the files that they've chosen, the pieces that they've verified, and the
 // rules for changing both. Other modules can read these, but can't write their fields.
 import bitset { BitSet }
+import bytes { Bytes }
 import ./layout { Layout }
 import ./rejection { Rejection }
 
@@ -8,6 +9,10 @@ pub type Selection {
   pub readonly ranking: List<Size> = [],   // The chosen files, with the most preferred first.
   pub readonly previous: List<Size> = [],  // The ranking before its latest change.
 }
+
+pub Selection is Bytes
+
+pub fn Selection.new() -> Selection { Selection {} }
 
 pub type Holdings {
   pub readonly verified: BitSet = BitSet.new(),
@@ -17,6 +22,10 @@ pub type Holdings {
   claim every piece: Int {
     if @carried_over.has(piece) { @verified.has(piece) }
   }
+
+pub Holdings is Bytes
+
+pub fn Holdings.new() -> Holdings { Holdings {} }
 
 fn Holdings.forget(edit self, pieces: BitSet) {
   @carried_over.remove_all(pieces)

@@ -1,19 +1,23 @@
 // A server that delivers chosen files from a collection that's checked in fixed pieces. README.md
 // has its protocol.
 import cli
+import io
 import net
 import system
 import tasks
 import server/config
 import server/listener
+import server/saved_state
 import ./collection { Collection }
 import ./layout { PieceSize }
+import ./state { database }
 import ./talk
 
 data Options is cli.Cli {
   listen: net.Address,              // where members connect
   collection: cli.File,             // the folder of files to publish
   piece_size: PieceSize = 1 << 20,  // in bytes
+  data: cli.File?,                  // the folder for members' progress (data by default)
 }
 
 fn serve(address: net.Address, published: Collection, members: config.Tokens) {
@@ -32,6 +36,14 @@ fn main() {
   system.private_file_modes()
   options = cli.read<Options>("somefiles")
   members = config.tokens_from_env("MEMBERS")
-  published = collection.open(options.collection.path(), options.piece_size)
-  serve(options.listen, published, members)
+  data: Path = options.data?.path() else "data"
+  with saved_state.Store = database.open_in(data) {
+    if io.is_within(data, options.collection.path()) {
+      fail config.exit_error(2, "--data is inside --collection, where it would be published")
+    }
+
+    published = collection.open(options.collection.path(), options.piece_size)
+    state.bind_to_collection(published.fingerprint)
+    database.upkeep().run(() => serve(options.listen, published, members))
+  }
 }

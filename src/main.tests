@@ -3,7 +3,7 @@
 //     piece  0    1    2    3    4
 //     bytes  AAAA aaBc CCCC ccdd D
 //     file   0000 0012 2222 2233 3
-import server/scenarios { checkpoint, send_sigterm, write_bytes }
+import server/scenarios { checkpoint, send_sigterm, start, write_bytes, write_file }
 
 with scenarios
 
@@ -71,6 +71,47 @@ test "INFO gives the collection's sizes and its fingerprint" {
 test "an odd file name can't break up the listing" {
   with_files([("set/a b\nOK 100%", "x")], () => {
     expect send("ann", "FILES") == listing(["0 0 1 0 1 a%20b%0AOK%20100%25"])
+  })
+}
+
+test "a selection gets a plan, which is the member's own" {
+  with_server(() => {
+    plan =
+      listing(["fetch 3", "fetch 4", "fetch 1", "await 1 0 4 2", "await 1 2 0 1", "await 3 2 5 2"])
+    expect send("ann", "SELECT 3 1") == plan
+    expect send("ann", "SELECT 0 4") == "ERR no_such_file"
+    expect send("ann", "SELECT 0 0") == "ERR repeated_file"
+
+    log_in("bob", "bob")
+    expect send("bob", "PLAN") == "OK 0"
+    expect send("bob", "SELECT 0").starts_with("OK 4")
+    expect send("bob", "SELECT") == "OK 0"
+
+    log_in("laptop", "ann")
+    expect send("laptop", "PLAN") == plan
+  })
+}
+
+test "a malformed number is a bad request" {
+  with_server(() => {
+    number = each("-1", "+1", "x", "1.0", "9223372036854775807", "99999999999999999999")
+    expect send("ann", "SELECT {number}") == "ERR bad_request"
+  })
+}
+
+test "the server won't start with other files than its members chose from" {
+  with_server(() => {
+    plan = send("ann", "SELECT 1")
+    send_sigterm()
+    write_file("set/b", "X")
+    since = checkpoint()
+    start([])
+    expect since.exit_codes() == [2]
+
+    write_file("set/b", "B")
+    start([])
+    log_in("again", "ann")
+    expect send("again", "PLAN") == plan
   })
 }
 

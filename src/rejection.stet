@@ -5,6 +5,7 @@ pub table Rejection | closes: Bool {
   too_long          | true  // The line is over its limit.
   denied            | true  // The first request isn't a LOGIN with a member's token.
   busy              | true  // This address has tried too many tokens, or the server has no room.
+  down              | true  // The disk failed, and the change may or may not have been saved.
   no_such_file      | false
   no_such_piece     | false
   repeated_file     | false  // A file can have only one rank.

@@ -1,6 +1,14 @@
 // Writes the replies, each with its final newline. README.md describes them.
 import ./collection { Collection }
+import ./download { Download }
+import ./layout { Layout }
 import ./rejection { Rejection }
+import ./schedule
+import ./scraps
+
+pub const ok = "OK\n"
+
+pub fn welcome(member: Str) -> Text { "OK {member.percent_encode()}\n" }
 
 pub fn rejected(reason: Rejection) -> Text { "ERR {reason.name}\n" }
 
@@ -23,6 +31,16 @@ pub fn files(collection: Collection) -> Text {
 
 // A file's name may have a space or a newline in it, which would break up a reply.
 fn encode_path(path: Str) -> Text { path.split('/').map(name => name.percent_encode()).join("/") }
+
+pub fn plan(layout: Layout, download: Download) -> Text {
+  var lines = schedule.fetch_order(layout, download).map(piece => "fetch {piece}")
+  for scrap in scraps.advise(layout, download) {
+    part = scrap.part
+    lines.push("{scrap.advice.name} {part.piece} {part.file} {part.offset} {part.size}")
+  }
+
+  listing(lines)
+}
 
 fn listing(lines: [Text]) -> Text {
   var reply = "OK {lines.size}\n"

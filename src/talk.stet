@@ -4,12 +4,13 @@ import server/auth_throttle
 import server/config
 import server/listener
 import ./collection { Collection }
+import ./commands
 import ./protocol
 import ./rejection { Rejection }
 import ./replies
 
 const max_login_size = 1_024
-const max_line_size = 256
+const max_line_size = 2 << 20  // This is enough to name every file, or every piece.
 
 pub const options: listener.Options = listener.Options {
   idle_timeout: 5m,
@@ -28,16 +29,14 @@ pub fn handle_connection(
     return connection.send(replies.rejected(reason))
   }
 
-  connection.send("OK {member.percent_encode()}\n")
+  connection.send(replies.welcome(member))
   loop {
     connection.mark_idle()  // A shutdown doesn't wait for a connection that is between requests.
     line = connection.read_line(max_line_size)
     {
-      match protocol.parse(line) {
-        :info => connection.send(replies.info(collection))
-        :files => connection.send(replies.files(collection))
-        :quit => return connection.send("OK\n")
-      }
+      request = protocol.parse(line)
+      connection.send(commands.respond(collection, member, request))
+      if request is :quit { return }
     } catch Rejection(reason) {
       connection.send(replies.rejected(reason))
       if reason.closes { return }
