@@ -52,6 +52,13 @@ fn Collection.compute_fingerprint(self) -> Text {
   codec.hex(hash.digest())
 }
 
+// Fails if the piece on disk is no longer the one that was published.
+pub fn Collection.read_piece(self, piece: Size) -> List<u8> {
+  bytes = @read_unchecked(piece)
+  if sha256.sha256(bytes) != @digests[piece] { fail Damaged { piece } }
+  bytes
+}
+
 fn Collection.read_unchecked(self, piece: Size) -> List<u8> {
   var bytes = List<u8>()
   for part in @layout.parts_of(piece) {

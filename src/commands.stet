@@ -22,8 +22,30 @@ fn run(collection: Collection, member: Str, request: Request) -> List<u8> {
       replies.plan(layout, state.update(member, download => download.select(layout, ranking)))
     }
     :plan => replies.plan(layout, state.download_of(member))
+    :get(piece) => return replies.piece(get(collection, member, piece))
+    :verify(piece, digest) => replies.finished(verify(collection, member, piece, digest))
+    :status => replies.status(state.download_of(member).status(layout))
     :quit => replies.ok
   }
 
   reply.into_bytes()
+}
+
+fn get(collection: Collection, member: Str, piece: Size) -> List<u8> {
+  state.download_of(member).check_wanted(collection.layout, piece)
+  collection.read_piece(piece) catch failure {
+    Log.line("can't read a piece: {failure}")
+    fail Rejection.unreadable
+  }
+}
+
+// Compares the member's digest with the published one, and returns the files that the piece
+// finishes. The server never gives digests out, so a client has to hash what it really holds.
+fn verify(collection: Collection, member: Str, piece: Size, digest: [u8]) -> List<Size> {
+  layout = collection.layout
+  published = collection.digests.get(piece) else fail Rejection.no_such_piece
+  matches = digest == published
+  checked = state.update(member, download => download.record_check(layout, piece, matches))
+  if not matches { fail Rejection.mismatch }
+  checked.finished_by(layout, piece)
 }

@@ -3,7 +3,9 @@
 //     piece  0    1    2    3    4
 //     bytes  AAAA aaBc CCCC ccdd D
 //     file   0000 0012 2222 2233 3
-import server/scenarios { checkpoint, send_sigterm, start, write_bytes, write_file }
+import codec
+import sha256
+import server/scenarios { checkpoint, remove_file, send_sigterm, start, write_bytes, write_file }
 
 with scenarios
 
@@ -47,6 +49,14 @@ fn log_in(connection: Str, member: Str) {
   expect send(connection, "LOGIN {token_of(member)}") == "OK {member}"
 }
 
+const pieces: List<Text> = ["AAAA", "aaBc", "CCCC", "ccdd", "D"]
+
+fn verify_bytes(connection: Str, piece: Int, bytes: Str) -> Text {
+  send(connection, "VERIFY {piece} {codec.hex(sha256.sha256(bytes))}")
+}
+
+fn verify(connection: Str, piece: Int) -> Text { verify_bytes(connection, piece, pieces[piece]) }
+
 fn listing(lines: [Str]) -> Text {
   var text = "OK {lines.size}"
   for line in lines { text.add("\n{line}") }
@@ -89,6 +99,56 @@ test "a selection gets a plan, which is the member's own" {
 
     log_in("laptop", "ann")
     expect send("laptop", "PLAN") == plan
+  })
+}
+
+test "wanted pieces are delivered across file boundaries, and others aren't" {
+  with_server(() => {
+    _ = send("ann", "SELECT 1 3")
+    for piece in [1, 3, 4] {
+      expect send("ann", "GET {piece}") == "OK {pieces[piece].size}\n{pieces[piece]}"
+    }
+
+    expect send("ann", "GET 0") == "ERR not_wanted"
+    expect send("ann", "GET 5") == "ERR no_such_piece"
+    expect verify("ann", 0) == "ERR not_wanted"
+    expect verify_bytes("ann", 5, "") == "ERR no_such_piece"
+    expect send("ann", "STATUS") == listing(["incomplete 1 0 1", "incomplete 3 0 2"])
+  })
+}
+
+test "a file is announced when its last piece is verified, and a scrap never is" {
+  with_server(() => {
+    _ = send("ann", "SELECT 2 0")
+    expect verify("ann", 0) == "OK 0"
+    expect verify("ann", 1) == listing(["complete 0"])
+    expect send("ann", "STATUS") == listing(["incomplete 2 1 3", "complete 0 2 2"])
+  })
+}
+
+test "a piece that fails its check is scheduled again, even if it passed before" {
+  with_server(() => {
+    plan = send("ann", "SELECT 1")
+    expect verify_bytes("ann", 1, "B") == "ERR mismatch"
+    expect verify("ann", 1) == listing(["complete 1"])
+    expect verify_bytes("ann", 1, "aaXc") == "ERR mismatch"
+    expect send("ann", "STATUS") == listing(["incomplete 1 0 1"])
+    expect send("ann", "PLAN") == plan
+    expect send("ann", "VERIFY 1 {each("ab", "z".repeat(64))}") == "ERR bad_request"
+  })
+}
+
+test "a piece that has changed on the server's disk isn't delivered" {
+  with_server(() => {
+    _ = send("ann", "SELECT 0")
+    match each(0..3) {
+      0 => write_file("set/b", "X")
+      1 => write_file("set/b", "")
+      else => remove_file("set/b")
+    }
+
+    expect send("ann", "GET 1") == "ERR unreadable"
+    expect send("ann", "GET 0") == "OK 4\nAAAA"
   })
 }
 

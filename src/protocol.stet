@@ -1,7 +1,16 @@
 // Reads a request from its line. README.md describes the protocol.
+import codec
 import ./rejection { Rejection }
 
-pub type Request = info | files | select(ranking: List<Size>) | plan | quit
+pub type Request =
+  | info
+  | files
+  | select(ranking: List<Size>)
+  | plan
+  | get(piece: Size)
+  | verify(piece: Size, digest: List<u8>)
+  | status
+  | quit
 
 // Returns the token from the line that opens a connection.
 pub fn parse_login(line: [u8]) -> Str? {
@@ -17,6 +26,9 @@ pub fn parse(line: [u8]) -> Request fails Rejection {
     ["FILES"] => :files
     ["SELECT", ..] => :select(words[1..].map(parse_number))
     ["PLAN"] => :plan
+    ["GET", piece] => :get(parse_number(piece))
+    ["VERIFY", piece, digest] => :verify(parse_number(piece), parse_digest(digest))
+    ["STATUS"] => :status
     ["QUIT"] => :quit
     else => fail Rejection.bad_request
   }
@@ -25,4 +37,9 @@ pub fn parse(line: [u8]) -> Request fails Rejection {
 fn parse_number(word: Str) -> Size fails Rejection {
   number = word.parse_digits(10) else fail Rejection.bad_request
   Size.of(number) else fail Rejection.bad_request
+}
+
+fn parse_digest(word: Str) -> List<u8> fails Rejection {
+  if word.size != 64 { fail Rejection.bad_request }
+  codec.from_hex(word) else fail Rejection.bad_request
 }

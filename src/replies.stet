@@ -1,6 +1,6 @@
-// Writes the replies, each with its final newline. README.md describes them.
+// Writes the replies. README.md describes them.
 import ./collection { Collection }
-import ./download { Download }
+import ./download { Download, FileStatus }
 import ./layout { Layout }
 import ./rejection { Rejection }
 import ./schedule
@@ -40,6 +40,17 @@ pub fn plan(layout: Layout, download: Download) -> Text {
   }
 
   listing(lines)
+}
+
+pub fn piece(bytes: [u8]) -> List<u8> { concat(["OK {bytes.size}\n", bytes]) }
+
+pub fn finished(files: [Size]) -> Text { listing(files.map(file => "complete {file}")) }
+
+pub fn status(files: [FileStatus]) -> Text {
+  listing(files.map(entry => {
+    progress = if entry.is_complete() { "complete" } else { "incomplete" }
+    "{progress} {entry.file} {entry.pieces - entry.missing} {entry.pieces}"
+  }))
 }
 
 fn listing(lines: [Text]) -> Text {
