@@ -25,6 +25,10 @@ fn run(collection: Collection, member: Str, request: Request) -> List<u8> {
     :get(piece) => return replies.piece(get(collection, member, piece))
     :verify(piece, digest) => replies.finished(verify(collection, member, piece, digest))
     :status => replies.status(state.download_of(member).status(layout))
+    :discard(pieces) => {
+      _ = state.update(member, download => download.discard(layout, pieces))
+      replies.ok
+    }
     :quit => replies.ok
   }
 

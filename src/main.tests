@@ -152,6 +152,23 @@ test "a piece that has changed on the server's disk isn't delivered" {
   })
 }
 
+test "a change of selection says what to fetch, reuse and discard" {
+  with_server(() => {
+    _ = send("ann", "SELECT 0")
+    for piece in [0, 1] { _ = verify("ann", piece) }
+
+    expect send("ann", "SELECT 2") == listing([
+      "fetch 2", "fetch 3", "discard 0 0 0 4", "keep 1 0 4 2", "keep 1 1 0 1", "reuse 1 2 0 1",
+      "await 3 3 0 2",
+    ])
+    expect send("ann", "DISCARD 0 1") == "ERR still_needed"
+    expect send("ann", "DISCARD 0") == "OK"
+    expect send("ann", "DISCARD 0") == "OK"
+    expect send("ann", "SELECT 0")
+      == listing(["fetch 0", "reuse 1 0 4 2", "keep 1 1 0 1", "keep 1 2 0 1"])
+  })
+}
+
 test "a malformed number is a bad request" {
   with_server(() => {
     number = each("-1", "+1", "x", "1.0", "9223372036854775807", "99999999999999999999")

@@ -10,6 +10,7 @@ pub type Request =
   | get(piece: Size)
   | verify(piece: Size, digest: List<u8>)
   | status
+  | discard(pieces: List<Size>)
   | quit
 
 // Returns the token from the line that opens a connection.
@@ -29,6 +30,7 @@ pub fn parse(line: [u8]) -> Request fails Rejection {
     ["GET", piece] => :get(parse_number(piece))
     ["VERIFY", piece, digest] => :verify(parse_number(piece), parse_digest(digest))
     ["STATUS"] => :status
+    ["DISCARD", ..] => :discard(words[1..].map(parse_number))
     ["QUIT"] => :quit
     else => fail Rejection.bad_request
   }
