@@ -5,7 +5,9 @@
 //     file   0000 0012 2222 2233 3
 import codec
 import sha256
-import server/scenarios { checkpoint, remove_file, send_sigterm, start, write_bytes, write_file }
+import server/scenarios {
+  checkpoint, power_loss, remove_file, send_sigterm, set_disk_fault, start, write_bytes, write_file,
+}
 
 with scenarios
 
@@ -223,5 +225,77 @@ test "a shutdown doesn't wait for an idle client" {
     send_sigterm()
     expect since.exit_codes() == [0]
     expect checkpoint().at - since.at < 1000
+  })
+}
+
+// ## Races and failures
+
+test "when connections verify a file's pieces at once, only the last one finishes it" {
+  with_server(() => {
+    _ = send("ann", "SELECT 2")
+    for piece in 1..=3 { log_in("worker-{piece}", "ann") }
+
+    answers =
+      simulate(only: [], () => tasks.map([1, 2, 3], piece => verify("worker-{piece}", piece)))
+    expect answers.sorted() == ["OK 0", "OK 0", "OK 1\ncomplete 2"]
+  })
+}
+
+test "a discard that races with choosing its file is refused, or else its piece is scheduled" {
+  with_server(() => {
+    _ = send("ann", "SELECT 1")
+    _ = verify("ann", 1)
+    _ = send("ann", "SELECT")
+    log_in("laptop", "ann")
+
+    (plan, answer) = simulate(
+      only: [],
+      () => tasks.all(() => send("ann", "SELECT 1"), () => send("laptop", "DISCARD 1")),
+    )
+    if answer == "OK" {
+      expect plan == listing(["fetch 1", "await 1 0 4 2", "await 1 2 0 1"])
+    } else {
+      expect answer == "ERR still_needed"
+      expect plan == listing(["keep 1 0 4 2", "reuse 1 1 0 1", "keep 1 2 0 1"])
+    }
+  })
+}
+
+test "a plan survives a power failure, with its scraps to reuse" {
+  with_server(() => {
+    _ = send("ann", "SELECT 0")
+    for piece in [0, 1] { _ = verify("ann", piece) }
+
+    _ = send("ann", "SELECT 1")
+    expect send("ann", "DISCARD 0") == "OK"
+    power_loss()
+    start([])
+    log_in("again", "ann")
+    expect send("again", "SELECT 1") == listing(["keep 1 0 4 2", "reuse 1 1 0 1", "keep 1 2 0 1"])
+  })
+}
+
+test "a check that can't be saved doesn't finish a file" {
+  with_server(() => {
+    _ = send("ann", "SELECT 1")
+    set_disk_fault(:full)
+    expect verify("ann", 1) == "ERR down"
+    log_in("again", "ann")
+    expect send("again", "STATUS") == listing(["incomplete 1 0 1"])
+
+    set_disk_fault(:ok)
+    expect verify("again", 1) == listing(["complete 1"])
+  })
+}
+
+test "whatever fails, a file that was announced stays complete" {
+  with_server(() => {
+    _ = send("ann", "SELECT 1")
+    answer = simulate(() => verify("ann", 1))
+
+    log_in("again", "ann")
+    status = send("again", "STATUS")
+    was_dropped = status == listing(["incomplete 1 0 1"]) and not answer.starts_with("OK")
+    expect status == listing(["complete 1 1 1"]) or was_dropped
   })
 }
