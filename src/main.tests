@@ -299,3 +299,106 @@ test "whatever fails, a file that was announced stays complete" {
     expect status == listing(["complete 1 1 1"]) or was_dropped
   })
 }
+
+// ## A client that does as it's told
+
+// The file that each byte of the collection belongs to, and where each file starts.
+const owners = [0, 0, 0, 0, 0, 0, 1, 2, 2, 2, 2, 2, 2, 2, 3, 3, 3]
+const starts = [0, 6, 7, 14]
+
+type FileNumber = Int where 0 <= it <= 3
+type Step = choose(List<FileNumber>) | fetch_next | tidy_up
+
+// Where the client has a byte. It moves bytes only when a plan tells it to.
+type Place = nowhere | in_scraps | in_file
+
+type Client {
+  chosen: List<Int> = [],
+  places: List<Place> = List.filled(owners.size, Place.nowhere),
+}
+
+fn bytes_of_piece(piece: Int) -> List<Int> {
+  List.filled_by(pieces[piece].size, i => 4 * piece + i)
+}
+
+// Returns the numbers in each line of the reply that begins with this word.
+fn lines_of(request: Str, word: Str) -> List<List<Int>> {
+  send("ann", request).lines().filter_map(line => {
+    numbers = try line.strip_prefix("{word} ")
+    numbers.words().map(number => number.to_int() else panic("not a number"))
+  })
+}
+
+fn Client.move(edit self, part: [Int], place: Place) {
+  [_, file, offset, size] = part else panic("not a part")
+  for i in 0..size { @places[starts[file] + offset + i] = place }
+}
+
+fn Client.follow(edit self, step: Step) {
+  match step {
+    :choose(files) => {
+      @chosen = Set.of(files).keys().map(file => Int(file))
+      _ = send("ann", "SELECT {@chosen.map(file => "{file}").join(" ")}")
+      for part in lines_of("PLAN", "reuse") {
+        expect @places[starts[part[1]] + part[2]] is not :nowhere
+        @move(part, :in_file)
+      }
+
+      for part in lines_of("PLAN", "keep") + lines_of("PLAN", "discard") { @move(part, :in_scraps) }
+    }
+    :fetch_next => {
+      [[piece], ..] = lines_of("PLAN", "fetch") else return
+      for at in bytes_of_piece(piece) {
+        expect @places[at] is :nowhere
+        @places[at] = :in_file
+      }
+
+      for part in lines_of("PLAN", "await") {
+        if part[0] == piece { @move(part, :in_scraps) }
+      }
+
+      expect verify("ann", piece).starts_with("OK")
+    }
+    :tidy_up => for part in lines_of("PLAN", "discard") {
+      expect send("ann", "DISCARD {part[0]}") == "OK"
+      @move(part, :nowhere)
+    }
+  }
+}
+
+// Whether the client has all of a file, and all that's needed to check it.
+fn Client.can_check(self, file: Int) -> Bool {
+  for at, owner in owners {
+    if owner != file { continue }
+    if @places[at] is not :in_file { return false }
+    if bytes_of_piece(at / 4).any(near => @places[near] is :nowhere) { return false }
+  }
+
+  true
+}
+
+test "a client that follows its plans ends up with its files, their scraps and nothing else" (
+  steps: List<Step>,
+) {
+  with_server(() => {
+    var client = Client {}
+    for step in steps + List.filled(pieces.size, Step.fetch_next) + [Step.tidy_up] {
+      client.follow(step)
+      complete = lines_of("STATUS", "complete").map(line => line[0])
+      expect complete == client.chosen.filter(file => client.can_check(file))
+    }
+
+    for at, owner in owners {
+      is_needed = bytes_of_piece(at / 4).any(near => client.chosen.has(owners[near]))
+      expected: Place = if client.chosen.has(owner) {
+        :in_file
+      } else if is_needed {
+        :in_scraps
+      } else {
+        :nowhere
+      }
+
+      expect client.places[at] == expected
+    }
+  })
+}
