@@ -1,0 +1,135 @@
+// Runs the built server on real sockets and files, at the largest number of files and pieces, and
+// at the largest piece size.
+import codec
+import exec
+import io
+import net
+import settings
+import sha256
+import server/listener { Connection }
+
+const token = "a-token-that-only-this-test-uses"
+
+fn main() {
+  try_most_files_and_pieces()
+  try_largest_pieces()
+}
+
+// There are 99,999 files of 3 bytes, and then one that brings the count of 4-byte pieces to 2^18.
+fn try_most_files_and_pieces() {
+  io.make_folders("many")
+  for file in 0..99_999 { io.save("many/{file.zero_pad(5)}", "abc", durable: false) }
+
+  io.save("many/last", "z".repeat((4 << 18) - 3 * 99_999), durable: false)
+  with_server("many", 4, client => {
+    check(ask_for_lines(edit client, "FILES").size == 100_000, "every file is listed")
+
+    worst_first = List.filled_by(100_000, rank => "{99_999 - rank}").join(" ")
+    plan = ask_for_lines(edit client, "SELECT {worst_first}")
+    check(plan.size == 1 << 18 and Set.of(plan).size == plan.size, "each piece is scheduled once")
+    check(plan[0] == "fetch 74999", "the preferred file comes first")
+    check(fetch(edit client, 74_999) == "czzz", "a piece straddles two files")
+    check(fetch(edit client, 74_998) == "bcab", "a file straddles two pieces")
+
+    status = ask_for_lines(edit client, "STATUS")
+    check(
+      status.filter(line => line.starts_with("complete")) == ["complete 99998 2 2"],
+      "one file is complete",
+    )
+
+    scraps = ask_for_lines(edit client, "SELECT")
+    check(
+      scraps == [
+        "discard 74998 99997 1 2",
+        "discard 74998 99998 0 2",
+        "discard 74999 99998 2 1",
+        "discard 74999 99999 0 3",
+      ],
+      "both pieces are discarded",
+    )
+    every_piece = List.filled_by(1 << 18, piece => "{piece}").join(" ")
+    check(ask(edit client, "DISCARD {every_piece}") == "OK", "one line can name every piece")
+    check(ask(edit client, "PLAN") == "OK 0", "nothing is left")
+  })
+}
+
+fn try_largest_pieces() {
+  talk = List.filled_by(40 << 20, at => u8(at % 251))
+  io.make_folders("large/day-1")
+  io.save("large/about", "before", durable: false)
+  io.save("large/day-1/talk", talk, durable: false)
+  io.save("large/slides", "after", durable: false)
+  with_server("large", 16 << 20, client => {
+    plan = ask_for_lines(edit client, "SELECT 1")
+    check(
+      plan == ["fetch 0", "fetch 1", "fetch 2", "await 0 0 0 6", "await 2 2 0 5"],
+      "the plan has both neighbors",
+    )
+
+    var received = List<u8>()
+    for piece in 0..3 { received.append(fetch(edit client, piece)) }
+
+    check(received == concat(["before", talk, "after"]), "the talk arrives between its scraps")
+    check(ask_for_lines(edit client, "STATUS") == ["complete 1 3 3"], "only the talk is complete")
+  })
+}
+
+fn with_server(
+  folder: Str,
+  piece_size: Int,
+  session: fn(edit Connection) fails listener.EndReason,
+) {
+  program = Env.get("PROGRAM") else panic("PROGRAM isn't set")
+  port = settings.port("PORT") else panic("PORT isn't set")
+  command = exec.any_program(program, [
+    "--listen",
+    "127.0.0.1:{port}",
+    "--collection",
+    folder,
+    "--piece-size",
+    "{piece_size}",
+    "--data",
+    "{folder}-data",
+  ])
+  members = exec.Variable { name: "MEMBERS", value: "ann:{token}" }
+  start = exec.Start { output: :pipe, error: :inherit, env: [members] }
+  :started(server) = exec.start(command, start) else panic("the server didn't start")
+  if Exec.stream(server, :output)?.next() is none { panic("the server didn't start") }
+
+  socket = net.connect("127.0.0.1", port)
+  var client = listener.wrap_outgoing(socket.id(), 30s)
+  check(ask(edit client, "LOGIN {token}") == "OK ann", "a member can log in")
+  session(edit client)
+  check(exec.stop(server, :term, 10s) is :exited(0), "the server stops cleanly")
+}
+
+fn check(holds: Bool, expectation: Str) {
+  if not holds { panic("expected that {expectation}") }
+}
+
+fn ask(edit client: Connection, request: Str) -> Text {
+  client.send("{request}\n")
+  client.read_line(1_000).utf8_lossy()
+}
+
+fn ask_for_count(edit client: Connection, request: Str) -> Int {
+  reply = ask(edit client, request)
+  reply.strip_prefix("OK ")?.to_int() else panic("the server said {reply}")
+}
+
+fn ask_for_lines(edit client: Connection, request: Str) -> List<Text> {
+  var lines = List<Text>()
+  for _ in 0..ask_for_count(edit client, request) {
+    lines.push(client.read_line(1_000).utf8_lossy())
+  }
+
+  lines
+}
+
+// Gets a piece and verifies it.
+fn fetch(edit client: Connection, piece: Int) -> List<u8> {
+  size = ask_for_count(edit client, "GET {piece}")
+  bytes = client.read_exact(size)
+  _ = ask_for_lines(edit client, "VERIFY {piece} {codec.hex(sha256.sha256(bytes))}")
+  bytes
+}
