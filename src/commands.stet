@@ -1,10 +1,23 @@
 // Carries out a member's requests. A change is on disk before its reply is made.
 import error
 import ./collection { Collection }
+import ./layout { Layout }
 import ./protocol { Request }
 import ./rejection { Rejection }
 import ./replies
 import ./state
+
+const memory_per_line = 256
+
+// Roughly how many bytes it takes to build the reply, so that a crowd waits its turn for memory.
+pub fn memory_needed(layout: Layout, request: Request) -> Int {
+  match request {
+    :select(_) | :plan => memory_per_line * (layout.files.size + layout.piece_count())
+    :files | :status => memory_per_line * layout.files.size
+    :get(_) => 3 * layout.piece_size
+    :info | :verify(_, _) | :discard(_) | :quit => 0
+  }
+}
 
 pub fn respond(collection: Collection, member: Str, request: Request) -> List<u8> fails Rejection {
   run(collection, member, request) catch error.Error(failure) {

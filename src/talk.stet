@@ -35,6 +35,7 @@ pub fn handle_connection(
     line = connection.read_line(max_line_size)
     {
       request = protocol.parse(line)
+      connection.reserve_memory(commands.memory_needed(collection.layout, request))
       connection.send(commands.respond(collection, member, request))
       if request is :quit { return }
     } catch Rejection(reason) {
