@@ -37,11 +37,11 @@ fn main() {
   options = cli.read<Options>("somefiles")
   members = config.tokens_from_env("MEMBERS")
   data: Path = options.data?.path() else "data"
-  with saved_state.Store = database.open_in(data) {
-    if io.is_within(data, options.collection.path()) {
-      fail config.exit_error(2, "--data is inside --collection, where it would be published")
-    }
+  if io.is_within(data, options.collection.path()) {
+    fail config.exit_error(2, "--data is inside --collection, where it would be published")
+  }
 
+  with saved_state.Store = database.open_in(data) {
     published = collection.open(options.collection.path(), options.piece_size)
     state.bind_to_collection(published.fingerprint)
     database.upkeep().run(() => serve(options.listen, published, members))

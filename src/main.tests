@@ -6,7 +6,8 @@
 import codec
 import sha256
 import server/scenarios {
-  checkpoint, power_loss, remove_file, send_sigterm, set_disk_fault, start, write_bytes, write_file,
+  checkpoint, power_loss, remove_file, run_command, send_sigterm, set_disk_fault, start,
+  write_bytes, write_file,
 }
 
 with scenarios
@@ -191,6 +192,14 @@ test "the server won't start with other files than its members chose from" {
     start([])
     log_in("again", "ann")
     expect send("again", "PLAN") == plan
+  })
+}
+
+test "the server won't publish its own data" {
+  scenarios.run(main, autostart: false, settings: ["MEMBERS=ann:{token_of("ann")}"], () => {
+    outcome = run_command("--listen 127.0.0.1:8090 --collection set --data set/data")
+    expect outcome.exit_code == 2
+    expect outcome.stderr.contains("--data is inside --collection")
   })
 }
 
