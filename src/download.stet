@@ -19,9 +19,7 @@ pub type Holdings {
   // The pieces that have been verified ever since before the ranking's latest change.
   pub readonly carried_over: BitSet = BitSet.new(),
 }
-  claim every piece: Int {
-    if @carried_over.has(piece) { @verified.has(piece) }
-  }
+  claim @verified.has_all(@carried_over)
 
 pub Holdings is Bytes
 
@@ -107,7 +105,7 @@ pub fn Download.record_check(edit self, layout: Layout, piece: Size, matches: Bo
     other == piece or @has_verified(other) == old @has_verified(other)
   }
 
-  claim identical(@selection, old @selection)
+  claim @is_same_selection_as(old self)
 
   @check_wanted(layout, piece)
   if matches { @holdings.verified.add(piece) } else { @holdings.forget(BitSet.of([piece])) }
@@ -126,7 +124,7 @@ pub fn Download.discard(edit self, layout: Layout, pieces: [Size]) fails Rejecti
     }
   }
 
-  claim identical(@selection, old @selection)
+  claim @is_same_selection_as(old self)
 
   // Whatever is asked, no finished file becomes unfinished.
   claim every file: Size {
@@ -137,6 +135,14 @@ pub fn Download.discard(edit self, layout: Layout, pieces: [Size]) fails Rejecti
   if pieces.any(piece => piece >= layout.piece_count()) { fail Rejection.no_such_piece }
   if pieces.any(piece => wanted.has(piece)) { fail Rejection.still_needed }
   @holdings.forget(BitSet.of(pieces))
+}
+
+// The selection hasn't changed, and what it carried over has lost only the pieces that are gone.
+pub spec fn Download.is_same_selection_as(self, before: Download) -> Bool {
+  identical(@selection, before.selection) and every piece: Int {
+    @holdings.carried_over.has(piece)
+      == (before.holdings.carried_over.has(piece) and @has_verified(piece))
+  }
 }
 
 // ## Finished files
