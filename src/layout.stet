@@ -119,13 +119,9 @@ pub fn Layout.all_parts(self) -> List<Part> {
   var parts = List<Part>()
   for file in 0..@files.size {
     invariant every part in parts { @is_part(part) }
-    invariant every p: Size, f: Size {
-      if f < file and @touches(p, f) { has_part(parts, p, f) }
-    }
 
     pieces = @pieces_of(file)
     for piece in pieces.start..pieces.end {
-      invariant every part in parts { @is_part(part) }
       invariant every p: Size, f: Size {
         if (f < file or (f == file and p < piece)) and @touches(p, f) { has_part(parts, p, f) }
       }

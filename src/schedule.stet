@@ -18,13 +18,6 @@ pub fn fetch_order(layout: Layout, download: Download) -> List<Size> {
   var order = List<Size>(), scheduled = BitSet.new()
   for rank, file in download.ranking() {
     invariant every other: Size { scheduled.has(other) == order.has(other) }
-    invariant every other: Size {
-      order.has(other)
-        == (download.top_files_need(layout, rank, other) and not download.has_verified(other))
-    }
-
-    invariant has_no_repeats(order)
-    invariant every count: Int { top_files_come_first(layout, download, count, order) }
 
     pieces = layout.pieces_of(file)
     for piece in pieces.start..pieces.end {
