@@ -12,3 +12,14 @@
 5. A file that I prefer never waits for a piece that only my less preferred files need.
 6. A piece counts as verified only if its bytes are the published ones.
 7. What the server has confirmed to me survives a crash, and no other member can change it.
+
+## Other rules
+- No two files share a rank. A selection that names a file twice is rejected, and an empty one chooses nothing.
+- A file's pieces are scheduled in ascending order, and may be fetched in any order.
+- An empty file touches no piece, and is complete as soon as it's chosen.
+- A file that's dropped from the selection becomes scraps, even if it was complete. They can be reused until the member discards them.
+- A `reuse` line stays in the plan until the selection next changes, even if only in its order, or its piece fails a check.
+- A wrong digest for a verified piece takes the verification back, and its files are incomplete again.
+- The server never gives out a piece's digest.
+- A member has one download, which all their connections share.
+- Hidden files are published too. Links are neither followed nor published.

@@ -1,3 +1,81 @@
 # Some Files From the Set
 
-A TCP server that delivers chosen files from a collection that's checked in fixed pieces.
+A TCP server that delivers chosen files from a collection. The files are laid end to end, and checked in equal pieces that ignore their boundaries. A member ranks the files that they want, and the server says which pieces to fetch and in what order, and what to do with the *scraps*: the bytes of unchosen files that lie in those pieces. It keeps each member's progress on disk.
+
+## Run it
+
+Build it with `stet build`, which writes tmp/main. This publishes four tiny files, in pieces of four bytes:
+
+    mkdir -p tmp/set
+    printf AAAAaa > tmp/set/a; printf B > tmp/set/b; printf cCCCCcc > tmp/set/c; printf ddD > tmp/set/d
+    MEMBERS=ann:replace-with-a-random-token tmp/main --listen 127.0.0.1:7700 \
+      --collection tmp/set --piece-size 4 --data tmp/data
+
+Then, from bash, fetch file 0 and change your mind:
+
+    sum() { printf "$1" | sha256sum | cut -c1-64; }
+    exec 3<>/dev/tcp/127.0.0.1/7700
+    printf '%s\n' 'LOGIN replace-with-a-random-token' 'SELECT 0' 'GET 0' 'GET 1' \
+      "VERIFY 0 $(sum AAAA)" "VERIFY 1 $(sum aaBc)" 'SELECT 2' QUIT >&3
+    cat <&3
+
+The reply to `SELECT 2` is:
+
+    OK 7
+    fetch 2
+    fetch 3
+    discard 0 0 0 4
+    keep 1 0 4 2
+    keep 1 1 0 1
+    reuse 1 2 0 1
+    await 3 3 0 2
+
+- `MEMBERS` is a list of `name:token` pairs, with commas between them. Tokens travel in the clear, so put a TLS proxy or a tunnel in front of a public server.
+- `--collection` publishes every regular file in and below a folder, in the order of their paths. They're all hashed at each start. Once anyone has chosen a file, the server won't start with other files or another piece size, so give a new edition a new `--data` folder.
+- `--piece-size` is 1 MiB by default, and 16 MiB at most. A collection may have 100,000 files and 262,144 pieces.
+
+## The protocol
+
+A request is one line of words, and the first has to be `LOGIN`. Files and pieces count from 0. A *listing* is `OK n` and then n lines.
+
+| Request | Reply |
+|-|-|
+| `LOGIN token` | `OK name` |
+| `INFO` | `OK files pieces piece-size total-size fingerprint` |
+| `FILES` | A listing of `file start size first-piece piece-count path`. `start` is the file's place in the collection, and the path is percent-encoded. |
+| `SELECT file…` | Replaces the selection, best file first, and lists the plan. |
+| `PLAN` | Lists the plan as it stands now. |
+| `GET piece` | `OK size`, and then that many bytes. The piece has to be *wanted*, which means that it touches a chosen file. |
+| `VERIFY piece sha256` | Checks your hex digest of a wanted piece, and lists `complete file` for each finished file that it touches. After `ERR mismatch`, the piece is scheduled again. |
+| `STATUS` | A listing of `complete` or `incomplete`, then `file verified-pieces all-pieces`, for each chosen file. |
+| `DISCARD piece…` | `OK`, and the server forgets that you have these pieces. If any is wanted, it forgets none. |
+| `QUIT` | `OK` |
+
+A plan begins with a `fetch piece` line for each piece to fetch, in order. Then comes `advice piece file offset size` for each scrap, where the offset counts from the start of the file:
+
+| Advice | Meaning |
+|-|-|
+| `await` | It will come with a piece that you fetch. Store it apart from your files. |
+| `keep` | You have it, and a wanted piece needs it. |
+| `reuse` | You had it as a scrap, and your latest change chose its file. Move it there. |
+| `discard` | No wanted piece needs it. Send `DISCARD`, and delete it only after the `OK`. |
+
+A refusal is `ERR word`, and src/rejection.stet explains each word. After `ERR down`, `ERR busy` or a lost reply, connect again and repeat the request, which is always safe.
+
+## What's proved
+
+These hold for every collection and selection, of the functions in src/layout.stet, download.stet, schedule.stet and scraps.stet:
+
+- A file is reported complete exactly when it's chosen and every piece that touches it is verified. So a scrap never is, even if it's a whole file.
+- The schedule has every wanted piece that isn't verified, once, and no others.
+- For any n, the pieces that the best n files need come before all the rest.
+- Every scrap is listed, with the right bytes and the advice above, and nothing in a wanted piece is listed to discard.
+- A discard succeeds exactly when all its pieces exist and none is wanted, and it never makes a finished file unfinished. Changing the selection loses no verified piece.
+
+A piece's digest is checked each time it's read for a member, so one that has changed on disk is refused.
+
+The rest is only tested: comparing a member's digest, putting a piece together from its files, reading requests and writing replies, logging in, keeping members apart, and surviving races and crashes. src/main.tests does that on a simulated network and disk, and test/run.stet runs the built server at its largest counts and piece size. The server can't see a member's disk, so it relies on the client to keep what it has verified.
+
+## The rest of the code
+
+src/main.stet starts the server, and talk.stet handles a connection. protocol.stet reads each request, commands.stet carries it out, and replies.stet words the answer. collection.stet reads the published files, and state.stet saves members' progress.
