@@ -38,8 +38,12 @@ pub TooLarge is Shown {
 }
 
 pub fn Layout.new(piece_size: PieceSize, sizes: [Size]) -> Layout fails TooLarge {
+  // These are README.md's limits, written out so that a slip in the constants is noticed.
+  claim succeeds == (sizes.size <= 100_000 and sizes.sum() <= 262_144 * piece_size)
   claim if succeeds {
-    result.piece_size == piece_size and result.files.size == sizes.size
+    result.piece_size == piece_size
+      and result.files.size == sizes.size
+      and result.total_size() == sizes.sum()
   }
 
   claim if succeeds {
@@ -48,7 +52,9 @@ pub fn Layout.new(piece_size: PieceSize, sizes: [Size]) -> Layout fails TooLarge
 
   if sizes.size > max_files { fail TooLarge.too_many_files }
   var files = List<Span>()
-  for size in sizes {
+  for file, size in sizes {
+    invariant (files.last()?.end else 0) == sizes[..file].sum() <= max_pieces * piece_size
+
     start = files.last()?.end else 0
     if size > max_pieces * piece_size - start { fail TooLarge.too_many_pieces }
     files.push(Span { start, end: start + size })
@@ -59,7 +65,11 @@ pub fn Layout.new(piece_size: PieceSize, sizes: [Size]) -> Layout fails TooLarge
 
 pub fn Layout.total_size(self) -> Size { @files.last()?.end else 0 }
 
-pub fn Layout.piece_count(self) -> Size { @total_size().ceil_div(@piece_size) }
+pub fn Layout.piece_count(self) -> Size {
+  claim every piece: Size { (piece < result) == (piece * @piece_size < @total_size()) }
+
+  @total_size().ceil_div(@piece_size)
+}
 
 // A piece touches a file if they have a byte in common.
 pub spec fn Layout.touches(self, piece: Int, file: Int) -> Bool {
@@ -100,14 +110,50 @@ pub fn Layout.part(self, piece: Size, file: Size) -> Part {
 
 // Returns what a piece is made of, in order.
 pub fn Layout.parts_of(self, piece: Size) -> List<Part> {
+  claim every part in result { part.piece == piece and @is_part(part) }
+
+  // Together they're the piece, with no byte left out, repeated or out of place.
+  claim @are_adjacent(result, piece * @piece_size)
+  claim if piece < @piece_count() {
+    @reach(result, piece * @piece_size) == min((piece + 1) * @piece_size, @total_size())
+  }
+
   var parts = List<Part>()
   first = @files.partition_point(bytes => bytes.end <= piece * @piece_size)
   end = @files.partition_point(bytes => bytes.start < (piece + 1) * @piece_size)
   for file in first..end {
+    invariant every part in parts { part.piece == piece and @is_part(part) }
+    invariant @are_adjacent(parts, piece * @piece_size)
+    invariant if first < end {
+      @reach(parts, piece * @piece_size)
+        == if file == first {
+          piece * @piece_size
+        } else {
+          min(@files[file - 1].end, (piece + 1) * @piece_size)
+        }
+    }
+
     if @pieces_of(file).has(piece) { parts.push(@part(piece, file)) }
   }
 
   parts
+}
+
+// Where a part starts in the whole collection.
+pub spec fn Layout.start_of(self, part: Part) -> Int {
+  (@files.get(part.file)?.start else 0) + part.offset
+}
+
+// The first part starts at `start`, and each other one starts where the one before it ends.
+pub spec fn Layout.are_adjacent(self, parts: [Part], start: Int) -> Bool {
+  every i in 0..parts.size {
+    @start_of(parts[i]) == if i == 0 { start } else { @start_of(parts[i - 1]) + parts[i - 1].size }
+  }
+}
+
+// Where the last part ends in the whole collection, or `start` if there are none.
+pub spec fn Layout.reach(self, parts: [Part], start: Int) -> Int {
+  if parts.last() is some(part) { @start_of(part) + part.size } else { start }
 }
 
 pub fn Layout.all_parts(self) -> List<Part> {
