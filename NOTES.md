@@ -15,7 +15,7 @@
 
 ## Other rules
 - No two files share a rank. A selection that names a file twice is rejected, and an empty one chooses nothing.
-- A file's pieces are scheduled in ascending order, and may be fetched in any order.
+- A file's pieces are scheduled in ascending order, apart from any that it shares with a better file, which go ahead with that one. They may be fetched in any order.
 - An empty file touches no piece, and is complete as soon as it's chosen.
 - A file that's dropped from the selection becomes scraps, even if it was complete. They can be reused until the member discards them.
 - A `reuse` line stays in the plan until the selection next changes, even if only in its order, or its piece fails a check.

@@ -2,7 +2,7 @@
 // rules for changing both. Other modules can read these, but can't write their fields.
 import bitset { BitSet }
 import bytes { Bytes }
-import ./layout { Layout }
+import ./layout { Layout, Span }
 import ./rejection { Rejection }
 
 pub type Selection {
@@ -162,8 +162,18 @@ pub fn FileStatus.is_complete(self) -> Bool { @missing == 0 }
 pub fn Download.status(self, layout: Layout) -> List<FileStatus> {
   claim result.map(status => status.file) == @ranking()
   claim every status in result { status.is_complete() == @has_finished(layout, status.file) }
+  claim every status in result { @has_right_counts(layout, status) }
 
   @ranking().map(file => @status_of(layout, file))
+}
+
+// Of all the collection's pieces, the status counts those that touch its file, and how many of them
+// aren't verified.
+pub spec fn Download.has_right_counts(self, layout: Layout, status: FileStatus) -> Bool {
+  pieces = range_list(0, layout.piece_count())
+  status.pieces == pieces.count(piece => layout.touches(piece, status.file))
+    and status.missing
+      == pieces.count(piece => layout.touches(piece, status.file) and not @has_verified(piece))
 }
 
 // Returns the finished files that a piece touches.
@@ -177,7 +187,7 @@ pub fn Download.finished_by(self, layout: Layout, piece: Size) -> List<Size> {
 }
 
 fn Download.status_of(self, layout: Layout, file: Size) -> FileStatus {
-  claim result.file == file
+  claim result.file == file and @has_right_counts(layout, result)
   claim result.is_complete() == every piece: Int {
     if layout.touches(piece, file) { @has_verified(piece) }
   }
@@ -185,8 +195,30 @@ fn Download.status_of(self, layout: Layout, file: Size) -> FileStatus {
   pieces = layout.pieces_of(file)
   var missing = 0
   for piece in pieces.start..pieces.end {
+    invariant missing == range_list(pieces.start, piece).count(other => not @has_verified(other))
+
     if not @has_verified(piece) { missing += 1 }
   }
 
+  proof counts_stay_in_span(self, layout, file, pieces, layout.piece_count())
+
   FileStatus { file, pieces: pieces.size(), missing }
+}
+
+// Counting a file's pieces among the first `end` only finds those in its span.
+proof fn counts_stay_in_span(
+  download: Download,
+  layout: Layout,
+  file: Size,
+  span: Span,
+  end: Size,
+) {
+  require every piece: Int { span.has(piece) == layout.touches(piece, file) }
+  claim range_list(0, end).count(piece => layout.touches(piece, file))
+    == max(min(end, span.end) - span.start, 0)
+  claim range_list(0, end)
+      .count(piece => layout.touches(piece, file) and not download.has_verified(piece))
+    == range_list(span.start, min(end, span.end)).count(piece => not download.has_verified(piece))
+
+  if end > 0 { counts_stay_in_span(download, layout, file, span, end - 1) }
 }

@@ -91,6 +91,11 @@ pub fn Layout.pieces_of(self, file: Size) -> Span {
 // The bytes that a piece and a file have in common. `offset` counts from the start of the file.
 pub data Part { piece: Size, file: Size, offset: Size, size: Size }
 
+// Whether this part lies earlier in the collection than another.
+pub spec fn Part.comes_before(self, other: Part) -> Bool {
+  @file < other.file or (@file == other.file and @piece < other.piece)
+}
+
 pub spec fn Layout.is_part(self, part: Part) -> Bool {
   if not @touches(part.piece, part.file) { return false }
   bytes = @files[part.file]
@@ -162,14 +167,26 @@ pub fn Layout.all_parts(self) -> List<Part> {
     if @touches(piece, file) { has_part(result, piece, file) }
   }
 
+  claim every later in 0..result.size {
+    every earlier in 0..later { result[earlier].comes_before(result[later]) }
+  }
+
   var parts = List<Part>()
   for file in 0..@files.size {
-    invariant every part in parts { @is_part(part) }
+    invariant every part in parts { @is_part(part) and part.file < file }
 
     pieces = @pieces_of(file)
     for piece in pieces.start..pieces.end {
       invariant every p: Size, f: Size {
         if (f < file or (f == file and p < piece)) and @touches(p, f) { has_part(parts, p, f) }
+      }
+
+      invariant every part in parts {
+        part.file < file or (part.file == file and part.piece < piece)
+      }
+
+      invariant every later in 0..parts.size {
+        every earlier in 0..later { parts[earlier].comes_before(parts[later]) }
       }
 
       parts.push(@part(piece, file))

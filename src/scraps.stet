@@ -27,6 +27,11 @@ pub fn advise(layout: Layout, download: Download) -> List<Scrap> {
     }
   }
 
+  // No scrap is listed twice, or out of order.
+  claim every later in 0..result.size {
+    every earlier in 0..later { result[earlier].part.comes_before(result[later].part) }
+  }
+
   // Nothing that's thrown away is in a piece that any chosen file has a byte in.
   claim every scrap in result {
     if scrap.advice is :discard {
