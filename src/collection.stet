@@ -2,14 +2,14 @@
 import codec
 import io
 import sha256
-import ./layout { Layout, PieceSize }
+import ./layout { Layout, Part, PieceSize }
 
 pub type Digest = [u8; 32]
 
 pub type Collection {
   pub readonly layout: Layout,
   pub readonly names: List<Text>,
-  pub readonly digests: List<Digest> = [],
+  digests: List<Digest> = [],  // Private, so that no reply can give one out.
   // This changes if the piece size does, or any file's name, size or contents.
   pub readonly fingerprint: Text = "",
   folder: io.Folder,
@@ -24,6 +24,20 @@ pub Damaged is Shown {
 // Lays out every regular file in the folder and below it, in the order of their paths, and reads
 // them all to hash the pieces.
 pub fn open(path: Path, piece_size: PieceSize) -> Collection {
+  claim never uses files except [files.read]
+
+  // Each piece's digest is that of its place in the files, if they don't change meanwhile.
+  claim if succeeds { result.digests.size == result.layout.piece_count() }
+  claim if succeeds {
+    every contents: List<u8> {
+      if result.is_on_disk(contents) {
+        every piece, digest in result.digests {
+          digest == sha256.sha256(result.layout.bytes_of(piece, contents))
+        }
+      }
+    }
+  }
+
   folder = io.Folder.open_to_read(path)
   files = folder.walk(enter: _ => true).filter(entry => entry.stat.kind is :file)
   var collection = Collection {
@@ -52,19 +66,71 @@ fn Collection.compute_fingerprint(self) -> Text {
   codec.hex(hash.digest())
 }
 
+pub spec fn Collection.has_digest(self, piece: Int, digest: [u8]) -> Bool {
+  0 <= piece < @digests.size and digest == @digests[piece]
+}
+
+// Whether a member's digest of a piece is the published one.
+pub fn Collection.matches(self, piece: Size, digest: [u8]) -> Bool {
+  claim result == @has_digest(piece, digest)
+
+  @digests.get(piece) is some(published) and digest == published
+}
+
 // Fails if the piece on disk is no longer the one that was published.
 pub fn Collection.read_piece(self, piece: Size) -> List<u8> {
+  claim if succeeds { @has_digest(piece, sha256.sha256(result)) }
+
   bytes = @read_unchecked(piece)
   if sha256.sha256(bytes) != @digests[piece] { fail Damaged { piece } }
   bytes
 }
 
 fn Collection.read_unchecked(self, piece: Size) -> List<u8> {
+  claim never uses files except [files.read]
+  claim every contents: List<u8> {
+    if succeeds and piece < @layout.piece_count() and @is_on_disk(contents) {
+      result == @layout.bytes_of(piece, contents)
+    }
+  }
+
   var bytes = List<u8>()
-  for part in @layout.parts_of(piece) {
-    file = @folder.open(@names[part.file])
-    bytes.append(file.read_exact(part.offset, part.size) else fail Damaged { piece })
+  parts = @layout.parts_of(piece)
+  spec start = piece * @layout.piece_size
+  for done, part in parts {
+    invariant start + bytes.size == @layout.reach(parts[..done], start)
+    invariant every contents: List<u8> {
+      if @is_on_disk(contents) {
+        every at, byte in bytes { contents.get(start + at) == byte }
+      }
+    }
+
+    bytes.append(@read_part(part))
   }
 
   bytes
+}
+
+fn Collection.read_part(self, part: Part) -> List<u8> {
+  proved require @layout.is_part(part)
+  claim if succeeds { result.size == part.size }
+  claim every contents: List<u8> {
+    if succeeds and @is_on_disk(contents) {
+      every at, byte in result { contents.get(@layout.start_of(part) + at) == byte }
+    }
+  }
+
+  file = @folder.open(@names[part.file])
+  file.read_exact(part.offset, part.size) else fail Damaged { piece: part.piece }
+}
+
+// `contents` is the files laid end to end, as every read of them has found them so far.
+spec fn Collection.is_on_disk(self, contents: [u8]) -> Bool {
+  contents.size == @layout.total_size() and every io.Folder.open(_, name) returned opened {
+    every file, span in @layout.files {
+      if @names.get(file) == name {
+        span.end <= contents.size and io.holds(opened.name, contents[span.start..span.end])
+      }
+    }
+  }
 }

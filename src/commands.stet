@@ -60,8 +60,8 @@ fn get(collection: Collection, member: Str, piece: Size) -> List<u8> {
 // finishes. The server never gives digests out, so a client has to hash what it really holds.
 fn verify(collection: Collection, member: Str, piece: Size, digest: [u8]) -> List<Size> {
   layout = collection.layout
-  published = collection.digests.get(piece) else fail Rejection.no_such_piece
-  matches = digest == published
+  if piece >= layout.piece_count() { fail Rejection.no_such_piece }
+  matches = collection.matches(piece, digest)
   checked = state.update(member, download => download.record_check(layout, piece, matches))
   if not matches { fail Rejection.mismatch }
   checked.finished_by(layout, piece)

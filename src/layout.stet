@@ -71,6 +71,11 @@ pub fn Layout.piece_count(self) -> Size {
   @total_size().ceil_div(@piece_size)
 }
 
+// A piece's bytes, where `contents` is the files laid end to end.
+pub spec fn Layout.bytes_of(self, piece: Size, contents: [u8]) -> [u8] {
+  contents[min(piece * @piece_size, contents.size)..min((piece + 1) * @piece_size, contents.size)]
+}
+
 // A piece touches a file if they have a byte in common.
 pub spec fn Layout.touches(self, piece: Int, file: Int) -> Bool {
   0 <= file < @files.size
