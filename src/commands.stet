@@ -1,6 +1,8 @@
 // Carries out a member's requests. A change is on disk before its reply is made.
 import error
+import ./change { Change }
 import ./collection { Collection }
+import ./download { Download }
 import ./layout { Layout }
 import ./protocol { Request }
 import ./rejection { Rejection }
@@ -12,14 +14,21 @@ const memory_per_line = 256
 // Roughly how many bytes it takes to build the reply, so that a crowd waits its turn for memory.
 pub fn memory_needed(layout: Layout, request: Request) -> Int {
   match request {
-    :select(_) | :plan => memory_per_line * (layout.files.size + layout.piece_count())
+    :change(:select(_)) | :plan => memory_per_line * (layout.files.size + layout.piece_count())
     :files | :status => memory_per_line * layout.files.size
     :get(_) => 3 * layout.piece_size
-    :info | :verify(_, _) | :discard(_) | :quit => 0
+    :info | :change(:verify(_, _) | :discard(_)) | :quit => 0
   }
 }
 
 pub fn respond(collection: Collection, member: Str, request: Request) -> List<u8> fails Rejection {
+  // A change is confirmed only once it's saved, and a check passes only with the right digest.
+  claim if succeeds and request is :change(change) {
+    any state.update(_, _, saved) returned download {
+      saved == change and if change is :verify(piece, _) { download.has_verified(piece) }
+    }
+  }
+
   run(collection, member, request) catch error.Error(failure) {
     Log.line("can't save a change: {failure}")
     fail Rejection.down
@@ -31,17 +40,10 @@ fn run(collection: Collection, member: Str, request: Request) -> List<u8> {
   reply: Text = match request {
     :info => replies.info(collection)
     :files => replies.files(collection)
-    :select(ranking) => {
-      replies.plan(layout, state.update(member, download => download.select(layout, ranking)))
-    }
     :plan => replies.plan(layout, state.download_of(member))
     :get(piece) => return replies.piece(get(collection, member, piece))
-    :verify(piece, digest) => replies.finished(verify(collection, member, piece, digest))
     :status => replies.status(state.download_of(member).status(layout))
-    :discard(pieces) => {
-      _ = state.update(member, download => download.discard(layout, pieces))
-      replies.ok
-    }
+    :change(change) => confirm(layout, change, state.update(collection, member, change))
     :quit => replies.ok
   }
 
@@ -56,13 +58,16 @@ fn get(collection: Collection, member: Str, piece: Size) -> List<u8> {
   }
 }
 
-// Compares the member's digest with the published one, and returns the files that the piece
-// finishes. The server never gives digests out, so a client has to hash what it really holds.
-fn verify(collection: Collection, member: Str, piece: Size, digest: [u8]) -> List<Size> {
-  layout = collection.layout
-  if piece >= layout.piece_count() { fail Rejection.no_such_piece }
-  matches = collection.matches(piece, digest)
-  checked = state.update(member, download => download.record_check(layout, piece, matches))
-  if not matches { fail Rejection.mismatch }
-  checked.finished_by(layout, piece)
+// Words the reply to a change, given the download that it left.
+fn confirm(layout: Layout, change: Change, download: Download) -> Text fails Rejection {
+  claim fails == (change is :verify(piece, _) and not download.has_verified(piece))
+
+  match change {
+    :select(_) => replies.plan(layout, download)
+    :verify(piece, _) => {
+      if not download.has_verified(piece) { fail Rejection.mismatch }
+      replies.finished(download.finished_by(layout, piece))
+    }
+    :discard(_) => replies.ok
+  }
 }

@@ -25,6 +25,14 @@ pub Holdings is Bytes
 
 pub fn Holdings.new() -> Holdings { Holdings {} }
 
+// This is `==`, in terms that a proof can follow.
+pub fn Holdings.is_same_as(self, other: Holdings) -> Bool {
+  @verified.has_all(other.verified)
+    and other.verified.has_all(@verified)
+    and @carried_over.has_all(other.carried_over)
+    and other.carried_over.has_all(@carried_over)
+}
+
 fn Holdings.forget(edit self, pieces: BitSet) {
   @carried_over.remove_all(pieces)
   @verified.remove_all(pieces)
@@ -35,6 +43,13 @@ pub data Download { selection: Selection = Selection {}, holdings: Holdings = Ho
 pub fn Download.ranking(self) -> [Size] { @selection.ranking }
 
 pub fn Download.has_verified(self, piece: Int) -> Bool { @holdings.verified.has(piece) }
+
+pub spec fn Download.is_equivalent_to(self, other: Download) -> Bool {
+  identical(@selection, other.selection) and every piece: Int {
+    @has_verified(piece) == other.has_verified(piece)
+      and @holdings.carried_over.has(piece) == other.holdings.carried_over.has(piece)
+  }
+}
 
 // ## Choosing files
 

@@ -10,8 +10,22 @@ import server/listener
 import server/saved_state
 import ./collection { Collection }
 import ./layout { PieceSize }
+import ./protocol
 import ./state { database }
 import ./talk
+
+// Nothing is saved but by these two, so their claims cover every request, and any that's added.
+claim never uses saved_state.Database.change except [state.update, state.bind_to_collection]
+
+// A connection changes only what its latest line asked to.
+claim before state.update(_, _, change) inside talk.handle_connection {
+  last protocol.parse returned :change(asked) and asked == change
+}
+
+// No member is served until the saved downloads are known to be of this collection.
+claim before serve(_, published, _) {
+  any state.bind_to_collection(fingerprint) returned _ { fingerprint == published.fingerprint }
+}
 
 data Options is cli.Cli {
   listen: net.Address,              // where members connect

@@ -1,17 +1,9 @@
 // Reads a request from its line. README.md describes the protocol.
 import codec
+import ./change { Change }
 import ./rejection { Rejection }
 
-pub type Request =
-  | info
-  | files
-  | select(ranking: List<Size>)
-  | plan
-  | get(piece: Size)
-  | verify(piece: Size, digest: List<u8>)
-  | status
-  | discard(pieces: List<Size>)
-  | quit
+pub type Request = info | files | plan | get(piece: Size) | status | change(Change) | quit
 
 // Returns the token from the line that opens a connection.
 pub fn parse_login(line: [u8]) -> Str? {
@@ -25,12 +17,12 @@ pub fn parse(line: [u8]) -> Request fails Rejection {
   match words {
     ["INFO"] => :info
     ["FILES"] => :files
-    ["SELECT", ..] => :select(words[1..].map(parse_number))
+    ["SELECT", ..] => :change(:select(words[1..].map(parse_number)))
     ["PLAN"] => :plan
     ["GET", piece] => :get(parse_number(piece))
-    ["VERIFY", piece, digest] => :verify(parse_number(piece), parse_digest(digest))
+    ["VERIFY", piece, digest] => :change(:verify(parse_number(piece), parse_digest(digest)))
     ["STATUS"] => :status
-    ["DISCARD", ..] => :discard(words[1..].map(parse_number))
+    ["DISCARD", ..] => :change(:discard(words[1..].map(parse_number)))
     ["QUIT"] => :quit
     else => fail Rejection.bad_request
   }

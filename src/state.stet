@@ -3,8 +3,9 @@ import server/config
 import server/rules
 import server/saved_state
 import server/store
+import ./change { Change }
+import ./collection { Collection }
 import ./download { Download, Holdings, Selection }
-import ./rejection { Rejection }
 
 // A download takes two rows, so that verifying a piece doesn't write a long ranking again.
 pub type State {
@@ -18,7 +19,8 @@ pub State is store.Tables
 pub State is saved_state.Stored {
   fn rules(before: State, after: State, edit tx: saved_state.Tx) {
     is_fixed = before.selections.size() == 0 or after.fingerprint == before.fingerprint
-    tx.guard_rule("the collection stays the same once anyone has chosen from it", is_fixed)
+    kept = tx.keeps_rule("the collection stays the same once anyone has chosen from it", is_fixed)
+    proved require kept
   }
 }
 
@@ -27,6 +29,9 @@ pub const database = saved_state.Database<State>.new()
 // Fails if the saved downloads are of another collection, where the same numbers mean other bytes.
 pub fn bind_to_collection(fingerprint: Str) {
   database.change(rules.no_caller(), (state, _) => {
+    claim succeeds == ((old state).selections.size() == 0 or (old state).fingerprint == fingerprint)
+    claim if succeeds { identical(state, State { ..old state, fingerprint }) }
+
     if state.selections.size() > 0 and state.fingerprint != fingerprint {
       fail config.exit_error(
         2,
@@ -47,14 +52,44 @@ fn State.download_of(self, member: Str) -> Download {
 
 pub fn download_of(member: Str) -> Download { database.state().download_of(member) }
 
-// Edits a member's download as one change, and returns it once that's on disk.
-pub fn update(member: Str, apply: pure fn(edit Download) fails Rejection uses nothing) -> Download {
+// Makes a change to a member's download, and returns the download once that's on disk.
+pub fn update(collection: Collection, member: Str, change: Change) -> Download {
   database.change(rules.no_caller(), (state, _) => {
-    before = state.download_of(member)
-    var after = copy before
-    apply(edit after)
-    if after.selection != before.selection { state.selections.put(member, after.selection) }
-    if after.holdings != before.holdings { state.holdings.put(member, after.holdings) }
-    after
+    // A change is refused only if the rules say so, and then nothing is saved.
+    claim if fails { identical(state, old state) }
+    claim succeeds == change.is_allowed(collection.layout, (old state).download_of(member))
+
+    // What's saved is what was asked for, and what the member is told.
+    claim if succeeds {
+      saved = state.download_of(member)
+      saved.is_equivalent_to(result)
+        and change.is_done(collection, saved)
+        and change.does_no_harm(collection, (old state).download_of(member), saved)
+    }
+
+    // Nobody else's download changes.
+    claim every other: Text {
+      other == member or identical(state.download_of(other), (old state).download_of(other))
+    }
+
+    state.apply(collection, member, change)
   })
+}
+
+fn State.apply(edit self, collection: Collection, member: Str, change: Change) -> Download {
+  after = change.applied_to(@download_of(member), collection)
+  @save(member, after)
+  after
+}
+
+// Writes only the rows that differ.
+fn State.save(edit self, member: Str, download: Download) {
+  claim @download_of(member).is_equivalent_to(download)
+  claim every other: Text {
+    other == member or identical(@download_of(other), old @download_of(other))
+  }
+
+  before = @download_of(member)
+  if download.selection != before.selection { @selections.put(member, download.selection) }
+  if not download.holdings.is_same_as(before.holdings) { @holdings.put(member, download.holdings) }
 }

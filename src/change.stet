@@ -1,0 +1,99 @@
+// The requests that change a download, and the rules that each of them keeps.
+import ./collection { Collection }
+import ./download { Download }
+import ./layout { Layout }
+import ./rejection { Rejection }
+
+pub type Change =
+  | select(ranking: List<Size>)
+  | verify(piece: Size, digest: List<u8>)
+  | discard(pieces: List<Size>)
+
+// Returns the download as it is after the change. A wrong digest is a change like any other, since
+// it takes a verification back.
+pub fn Change.applied_to(self, take download: Download, collection: Collection) -> Download
+    fails Rejection {
+  claim succeeds == @is_allowed(collection.layout, old download)
+  claim if succeeds {
+    @is_done(collection, result) and @does_no_harm(collection, old download, result)
+  }
+
+  layout = collection.layout
+  match self {
+    :select(ranking) => download.select(layout, ranking)
+    :verify(piece, digest) =>
+      download.record_check(layout, piece, collection.matches(piece, digest))
+    :discard(pieces) => download.discard(layout, pieces)
+  }
+
+  download
+}
+
+pub spec fn Change.is_allowed(self, layout: Layout, before: Download) -> Bool {
+  match self {
+    :select(ranking) => is_valid_ranking(layout, ranking)
+    :verify(piece, _) => before.wants(layout, piece)
+    :discard(pieces) => every piece in pieces {
+      piece < layout.piece_count() and not before.wants(layout, piece)
+    }
+  }
+}
+
+// The member has got what they asked for.
+pub spec fn Change.is_done(self, collection: Collection, after: Download) -> Bool {
+  match self {
+    :select(ranking) => after.selection.ranking == ranking
+    :verify(piece, digest) => after.has_verified(piece) == collection.has_digest(piece, digest)
+    :discard(pieces) => every piece in pieces { not after.has_verified(piece) }
+  }
+}
+
+// These are worded for any change, so they bind one that's added later too.
+pub spec fn Change.does_no_harm(
+  self,
+  collection: Collection,
+  before: Download,
+  after: Download,
+) -> Bool {
+  layout = collection.layout
+
+  // A piece becomes verified only by its published digest.
+  gains_are_checked = every piece: Size {
+    if after.has_verified(piece) and not before.has_verified(piece) {
+      self is :verify(checked, digest) and checked == piece and collection.has_digest(piece, digest)
+    }
+  }
+
+  // A piece is lost only if it fails its check, or if it's discarded and no chosen file needs it.
+  losses_are_asked_for = every piece: Size {
+    if before.has_verified(piece) and not after.has_verified(piece) {
+      (self is :verify(checked, digest)
+          and checked == piece
+          and not collection.has_digest(piece, digest))
+        or (self is :discard(pieces) and pieces.has(piece) and not after.wants(layout, piece))
+    }
+  }
+
+  // Only SELECT changes the selection, and only to files that exist, each with one rank.
+  selection_is_asked_for = identical(after.selection, before.selection)
+    or (self is :select(ranking)
+      and after.selection.ranking == ranking
+      and is_valid_ranking(layout, ranking))
+
+  gains_are_checked and losses_are_asked_for and selection_is_asked_for
+}
+
+spec fn is_valid_ranking(layout: Layout, ranking: [Size]) -> Bool {
+  every later in 0..ranking.size {
+    ranking[later] < layout.files.size
+      and every earlier in 0..later { ranking[earlier] != ranking[later] }
+  }
+}
+
+// Making a change again straight away succeeds, and changes nothing more.
+pub proof fn is_safe_to_repeat(change: Change, download: Download, collection: Collection) {
+  claim if change.applied_to(download, collection) returns once {
+    change.is_allowed(collection.layout, once)
+      and if change.applied_to(once, collection) returns twice { twice.is_equivalent_to(once) }
+  }
+}
