@@ -44,16 +44,26 @@ pub fn bind_to_collection(fingerprint: Str) {
 }
 
 fn State.download_of(self, member: Str) -> Download {
+  // Nothing that's saved for anyone else goes into it.
+  claim identical(result.selection, @selections.row(member) else Selection())
+  claim identical(result.holdings, @holdings.row(member) else Holdings())
+
   Download {
     selection: @selections.get(member) else Selection(),
     holdings: @holdings.get(member) else Holdings(),
   }
 }
 
-pub fn download_of(member: Str) -> Download { database.state().download_of(member) }
+pub fn download_of(member: Str) -> Download {
+  claim any State.download_of(_, owner) returned own { owner == member and identical(own, result) }
+
+  database.state().download_of(member)
+}
 
 // Makes a change to a member's download, and returns the download once that's on disk.
 pub fn update(collection: Collection, member: Str, change: Change) -> Download {
+  claim never uses saved_state.Store except [saved_state.Database.change]
+
   database.change(rules.no_caller(), (state, _) => {
     // A change is refused only if the rules say so, and then nothing is saved.
     claim if fails { identical(state, old state) }
@@ -70,6 +80,15 @@ pub fn update(collection: Collection, member: Str, change: Change) -> Download {
     // Nobody else's download changes.
     claim every other: Text {
       other == member or identical(state.download_of(other), (old state).download_of(other))
+    }
+
+    // The answer, or the refusal, depends on nobody else's download.
+    claim if change.applied_to((old state).download_of(member), collection) returns after {
+      succeeds and identical(result, after)
+    }
+
+    claim if change.applied_to((old state).download_of(member), collection) fails reason {
+      fails reason
     }
 
     state.apply(collection, member, change)

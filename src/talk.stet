@@ -3,11 +3,13 @@ import net
 import server/auth_throttle
 import server/config
 import server/listener
+import server/saved_state
 import ./collection { Collection }
 import ./commands
 import ./protocol
 import ./rejection { Rejection }
 import ./replies
+import ./state
 
 const max_login_size = 1_024
 const max_line_size = 2 << 20  // This is enough to name every file, or every piece.
@@ -23,6 +25,11 @@ pub fn handle_connection(
   collection: Collection,
   members: config.Tokens,
 ) {
+  // A connection reads and changes only the download of the member whose token it gave.
+  claim never uses saved_state.Store except [state.download_of, state.update]
+  claim before state.download_of(member) { is_logged_in_as(member) }
+  claim before state.update(_, member, _) { is_logged_in_as(member) }
+
   connection.mark_idle()
   login = connection.read_line(max_login_size)
   member = identify(connection.socket, login, members) catch Rejection(reason) {
@@ -43,6 +50,10 @@ pub fn handle_connection(
       if reason.closes { return }
     }
   }
+}
+
+spec fn is_logged_in_as(member: Str) -> Bool {
+  last auth_throttle.verify_token_text returned :valid(name) and name == member
 }
 
 // Returns the name of the member who is logging in.
