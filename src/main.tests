@@ -1,71 +1,13 @@
-// These tests run the real main on a simulated network, disk and clock. Its collection is:
-//
-//     piece  0    1    2    3    4
-//     bytes  AAAA aaBc CCCC ccdd D
-//     file   0000 0012 2222 2233 3
-import codec
-import sha256
+// These tests run the real main. scene.tests has their collection.
 import server/scenarios {
   checkpoint, power_loss, remove_file, run_command, send_sigterm, set_disk_fault, start,
   write_bytes, write_file,
 }
+import ./scene {
+  listing, log_in, pieces, send, token_of, verify, verify_bytes, with_files, with_server,
+}
 
 with scenarios
-
-fn token_of(member: Str) -> Text { "the-secret-token-of-{member}" }
-
-// Starts the server, and logs Ann in on the connection "ann".
-fn with_files(files: [(Str, [u8])], scenario: fn()) {
-  scenarios.run(
-    main,
-    settings: [
-      "MEMBERS=ann:{token_of("ann")},bob:{token_of("bob")}",
-      "--listen",
-      "127.0.0.1:8090",
-      "--collection",
-      "set",
-      "--piece-size",
-      "4",
-    ],
-    files: files,
-    () => {
-      log_in("ann", "ann")
-      scenario()
-    },
-  )
-}
-
-fn with_server(scenario: fn()) {
-  with_files(
-    [("set/a", "AAAAaa"), ("set/b", "B"), ("set/c", "cCCCCcc"), ("set/talks/d", "ddD")],
-    scenario,
-  )
-}
-
-// Sends a request on the named connection, which stays open. Returns the reply without its last
-// newline, or "" if there wasn't one.
-fn send(connection: Str, request: Str) -> Text {
-  write_bytes(connection, "{request}\n", 10s).bytes().utf8_lossy().trim_suffix("\n")
-}
-
-fn log_in(connection: Str, member: Str) {
-  expect send(connection, "LOGIN {token_of(member)}") == "OK {member}"
-}
-
-const pieces: List<Text> = ["AAAA", "aaBc", "CCCC", "ccdd", "D"]
-
-fn verify_bytes(connection: Str, piece: Int, bytes: Str) -> Text {
-  send(connection, "VERIFY {piece} {codec.hex(sha256.sha256(bytes))}")
-}
-
-fn verify(connection: Str, piece: Int) -> Text { verify_bytes(connection, piece, pieces[piece]) }
-
-fn listing(lines: [Str]) -> Text {
-  var text = "OK {lines.size}"
-  for line in lines { text.add("\n{line}") }
-
-  text
-}
 
 test "the files are listed end to end, with the pieces that cover them" {
   with_server(() => {

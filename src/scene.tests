@@ -1,0 +1,71 @@
+// Helpers for the tests that run the real main on a simulated network, disk and clock.
+import codec
+import sha256
+import server/scenarios { write_bytes }
+import ./main
+
+pub fn token_of(member: Str) -> Text { "the-secret-token-of-{member}" }
+
+// Starts the server, and logs Ann in on the connection "ann".
+pub fn with_files(files: [(Str, [u8])], piece_size: Int = 4, scenario: fn()) {
+  scenarios.run(
+    main.main,
+    settings: [
+      "MEMBERS=ann:{token_of("ann")},bob:{token_of("bob")}",
+      "--listen",
+      "127.0.0.1:8090",
+      "--collection",
+      "set",
+      "--piece-size",
+      "{piece_size}",
+    ],
+    files: files,
+    () => {
+      log_in("ann", "ann")
+      scenario()
+    },
+  )
+}
+
+// The collection is:
+//
+//     piece  0    1    2    3    4
+//     bytes  AAAA aaBc CCCC ccdd D
+//     file   0000 0012 2222 2233 3
+pub fn with_server(scenario: fn()) {
+  with_files(
+    [("set/a", "AAAAaa"), ("set/b", "B"), ("set/c", "cCCCCcc"), ("set/talks/d", "ddD")],
+    scenario: scenario,
+  )
+}
+
+// Sends a request on the named connection, which stays open. Returns the reply without its last
+// newline, or "" if there wasn't one.
+pub fn send(connection: Str, request: Str) -> Text {
+  write_bytes(connection, "{request}\n", 10s).bytes().utf8_lossy().trim_suffix("\n")
+}
+
+pub fn log_in(connection: Str, member: Str) {
+  expect send(connection, "LOGIN {token_of(member)}") == "OK {member}"
+}
+
+pub const pieces: List<Text> = ["AAAA", "aaBc", "CCCC", "ccdd", "D"]
+
+pub fn verify_request(piece: Int, bytes: [u8]) -> Text {
+  "VERIFY {piece} {codec.hex(sha256.sha256(bytes))}"
+}
+
+pub fn verify_bytes(connection: Str, piece: Int, bytes: Str) -> Text {
+  send(connection, verify_request(piece, bytes))
+}
+
+pub fn verify(connection: Str, piece: Int) -> Text {
+  verify_bytes(connection, piece, pieces[piece])
+}
+
+pub fn listing(lines: [Str]) -> Text {
+  var text = "OK {lines.size}"
+  for line in lines { text.add("\n{line}") }
+
+  text
+}
