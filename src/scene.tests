@@ -1,7 +1,7 @@
 // Helpers for the tests that run the real main on a simulated network, disk and clock.
 import codec
 import sha256
-import server/scenarios { write_bytes }
+import server/scenarios { main_host, start, write_bytes }
 import ./main
 
 pub fn token_of(member: Str) -> Text { "the-secret-token-of-{member}" }
@@ -10,6 +10,7 @@ pub fn token_of(member: Str) -> Text { "the-secret-token-of-{member}" }
 pub fn with_files(files: [(Str, [u8])], piece_size: Int = 4, scenario: fn()) {
   scenarios.run(
     main.main,
+    autostart: false,
     settings: [
       "MEMBERS=ann:{token_of("ann")},bob:{token_of("bob")}",
       "--listen",
@@ -21,6 +22,8 @@ pub fn with_files(files: [(Str, [u8])], piece_size: Int = 4, scenario: fn()) {
     ],
     files: files,
     () => {
+      main_host().edit_disk((edit disk) => disk.folders["set"] = true)  // There may be no files.
+      start([])
       log_in("ann", "ann")
       scenario()
     },

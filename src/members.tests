@@ -1,0 +1,113 @@
+// Several members and connections use the real server, which has to agree with model.tests.
+import tasks
+import server/scenarios { close, kill, power_loss, start }
+import ./model { Ask, Model, World, sample_world, with_numbers }
+import ./scene { listing, log_in, send, verify, verify_bytes, verify_request, with_server }
+
+with scenarios
+
+// Each member has a connection of their own name, and Ann has a second one.
+table Caller | member: Str {
+  ann        | "ann"
+  laptop     | "ann"
+  bob        | "bob"
+}
+
+// What the model says that each member has. Neither's can depend on the other's.
+data Models { ann: Model, bob: Model }
+
+fn Models.of(self, caller: Caller) -> edit Model {
+  if caller is :bob { @bob } else { @ann }
+}
+
+// Has Ann and Bob choose every file, and verify all but every third piece, so that a few generated
+// requests have something to lose.
+fn begin(world: World) -> Models {
+  for caller in [Caller.laptop, :bob] { log_in(caller.name, caller.member) }
+
+  var models = Models { ann: Model { world }, bob: Model { world } }
+  files = List.filled_by(world.sizes.size, file => Int(file))
+  for caller in [Caller.ann, :bob] {
+    edit own = models.of(caller)
+    expect send(caller.name, with_numbers("SELECT", files)) == own.select(files)
+    for piece in 0..world.piece_count() {
+      if piece % 3 == Int(caller) { continue }
+      expect send(caller.name, verify_request(piece, world.bytes_in(piece)))
+        == own.verify(piece, true)
+    }
+  }
+
+  models
+}
+
+// Whether the server says what the models do about each member's download.
+fn Models.is_current(self) -> Bool {
+  [Caller.ann, :bob].all(caller => {
+    var own = copy @of(caller)
+    send(caller.name, "PLAN") == own.answer(:plan)
+      and send(caller.name, "STATUS") == own.answer(:status)
+  })
+}
+
+type Event = request(Caller, Ask) | power_loss
+type Events = List<Event> where it.size <= 20
+
+test "each member's replies are the model's, whatever the other one does" (
+  world: World,
+  events: Events,
+) {
+  world.serve(() => {
+    var models = begin(world)
+    for event in events {
+      match event {
+        :request(caller, ask) =>
+          expect send(caller.name, world.request(ask)) == models.of(caller).answer(ask)
+        :power_loss => {
+          power_loss()
+          start([])
+          for caller in Caller.all {
+            close(caller.name)
+            log_in(caller.name, caller.member)
+          }
+        }
+      }
+
+      expect models.is_current()
+    }
+  })
+}
+
+const orders = [[0, 1, 2], [0, 2, 1], [1, 0, 2], [1, 2, 0], [2, 0, 1], [2, 1, 0]]
+
+test "requests at the same time are answered as if they came one by one" (asks: [Ask; 3]) {
+  sample_world.serve(() => {
+    before = begin(sample_world)
+    answers = simulate(only: [], () => {
+      tasks.map_index(3, i => send(Caller.all[i].name, sample_world.request(asks[i])))
+    })
+
+    expect orders.any(order => {
+      var models = copy before
+      order.all(i => models.of(Caller.all[i]).answer(asks[i]) == answers[i]) and models.is_current()
+    })
+  })
+}
+
+test "one member's checks and discards leave another's progress alone" {
+  with_server(() => {
+    log_in("bob", "bob")
+    for member in ["ann", "bob"] { _ = send(member, "SELECT 0") }
+
+    expect verify("bob", 0) == "OK 0"
+    expect send("ann", "STATUS") == listing(["incomplete 0 0 2"])
+    for piece in [0, 1] { _ = verify("ann", piece) }
+
+    expect verify_bytes("bob", 1, "aaXc") == "ERR mismatch"
+    expect send("bob", "SELECT") == listing(["discard 0 0 0 4"])
+
+    // A refusal would tell Bob that Ann wants these.
+    expect send("bob", "DISCARD 0 1") == "OK"
+    expect send("bob", "GET 0") == "ERR not_wanted"
+    expect send("ann", "STATUS") == listing(["complete 0 2 2"])
+  })
+}

@@ -1,0 +1,199 @@
+// Small generated collections, and a slow model of what the server says about them. It goes byte by
+// byte, from README.md and NOTES.md, and must share no code with the server.
+import ./scene { listing, verify_request, with_files }
+
+type SmallPieceSize = Int where 1 <= it <= 5
+type SmallFileSize = Int where 0 <= it <= 9
+type SmallFiles = List<SmallFileSize> where it.size <= 6
+
+pub data World { piece_size: SmallPieceSize, sizes: SmallFiles }
+
+pub const sample_world: World = World { piece_size: 4, sizes: [6, 1, 7, 3] }
+
+// The file that each byte of the collection belongs to.
+pub fn World.owners(self) -> List<Int> {
+  var owners = List<Int>()
+  for file, size in @sizes { owners.grow_by(size, file) }
+
+  owners
+}
+
+pub fn World.start_of(self, file: Int) -> Int { @owners().count(owner => owner < file) }
+
+pub fn World.piece_count(self) -> Int { @owners().chunks(@piece_size).count() }
+
+// Where each of a piece's bytes is in the collection.
+pub fn World.places_in(self, piece: Int) -> List<Int> {
+  List.filled_by(@owners().size, at => Int(at)).filter(at => at / @piece_size == piece)
+}
+
+// No two bytes of the collection are the same.
+pub fn byte_at(at: Int) -> u8 { u8('0' + at) }
+
+pub fn World.bytes_in(self, piece: Int) -> List<u8> { @places_in(piece).map(byte_at) }
+
+fn World.files_in(self, piece: Int) -> List<Int> {
+  owners = @owners()
+  Set.of(@places_in(piece).map(at => owners[at])).keys()
+}
+
+fn World.pieces_of(self, file: Int) -> List<Int> {
+  List.filled_by(@piece_count(), piece => Int(piece)).filter(piece => @files_in(piece).has(file))
+}
+
+// Starts the server on this collection, and logs Ann in on the connection "ann".
+pub fn World.serve(self, scenario: fn()) {
+  var files = List<(Text, List<u8>)>()
+  for file, size in @sizes {
+    files.push(("set/{file}", List.filled_by(size, i => byte_at(@start_of(file) + i))))
+  }
+
+  with_files(files.map(file => (file.0[..], file.1[..])), @piece_size, scenario)
+}
+
+// This stands for a file or a piece, or for the first number after them.
+pub type Pick = Int where 0 <= it <= 6
+type Picks = List<Pick> where it.size <= 4
+
+pub type Ask =
+  | select(Picks)
+  | get(Pick)
+  | verify(Pick)
+  | verify_wrongly(Pick)
+  | discard(Picks)
+  | plan
+  | status
+
+fn World.file_for(self, pick: Pick) -> Int { pick % (@sizes.size + 1) }
+
+// Counts from the end too, so that a long collection's last pieces are picked.
+fn World.piece_for(self, pick: Pick) -> Int {
+  (if pick <= 3 { pick } else { 3 - pick }).floor_mod(@piece_count() + 1)
+}
+
+pub fn with_numbers(word: Str, numbers: [Int]) -> Text {
+  "{word} {numbers.map(number => "{number}").join(" ")}"
+}
+
+pub fn World.request(self, ask: Ask) -> Text {
+  match ask {
+    :select(picks) => with_numbers("SELECT", picks.map(pick => @file_for(pick)))
+    :get(pick) => "GET {@piece_for(pick)}"
+    :verify(pick) => verify_request(@piece_for(pick), @bytes_in(@piece_for(pick)))
+    // This digest is right for the next piece.
+    :verify_wrongly(pick) => verify_request(@piece_for(pick), @bytes_in(@piece_for(pick) + 1))
+    :discard(picks) => with_numbers("DISCARD", picks.map(pick => @piece_for(pick)))
+    :plan => "PLAN"
+    :status => "STATUS"
+  }
+}
+
+// One member's download. `to_reuse` has a piece and a file for each scrap that was chosen.
+pub data Model {
+  world: World,
+  chosen: List<Int> = [],
+  held: Set<Int> = Set(),
+  to_reuse: List<(Int, Int)> = [],
+}
+
+pub fn Model.answer(edit self, ask: Ask) -> Text {
+  match ask {
+    :select(picks) => @select(picks.map(pick => @world.file_for(pick)))
+    :get(pick) => @get(@world.piece_for(pick))
+    :verify(pick) => @verify(@world.piece_for(pick), is_right: true)
+    :verify_wrongly(pick) => @verify(@world.piece_for(pick), is_right: false)
+    :discard(picks) => @discard(picks.map(pick => @world.piece_for(pick)))
+    :plan => @plan()
+    :status => @status()
+  }
+}
+
+fn Model.wants(self, piece: Int) -> Bool { @world.files_in(piece).any(file => @chosen.has(file)) }
+
+fn Model.is_complete(self, file: Int) -> Bool {
+  @world.pieces_of(file).all(piece => @held.has(piece))
+}
+
+fn Model.refusal(self, piece: Int) -> Text? {
+  if piece >= @world.piece_count() { return "ERR no_such_piece" }
+  if @wants(piece) { none } else { "ERR not_wanted" }
+}
+
+fn Model.forget(edit self, piece: Int) {
+  @held.swap_remove(piece)
+  @to_reuse.retain(scrap => scrap.0 != piece)
+}
+
+pub fn Model.select(edit self, files: [Int]) -> Text {
+  if files.any(file => file >= @world.sizes.size) { return "ERR no_such_file" }
+  if files.any(file => files.count(other => other == file) > 1) { return "ERR repeated_file" }
+  if files != @chosen {
+    added = files.filter(file => not @chosen.has(file))
+    @to_reuse = @held.keys().flat_map(piece => added.map(file => (piece, file)))
+    @chosen = files
+  }
+
+  @plan()
+}
+
+fn Model.get(self, piece: Int) -> Text {
+  bytes = @world.bytes_in(piece)
+  @refusal(piece) else "OK {bytes.size}\n{bytes.utf8_lossy()}"
+}
+
+pub fn Model.verify(edit self, piece: Int, is_right: Bool) -> Text {
+  if @refusal(piece) is some(refusal) { return refusal }
+  if not is_right {
+    @forget(piece)
+    return "ERR mismatch"
+  }
+
+  @held.add(piece)
+  finished = @chosen.filter(file => @world.files_in(piece).has(file) and @is_complete(file))
+  listing_of(finished.map(file => "complete {file}"))
+}
+
+fn Model.discard(edit self, pieces: [Int]) -> Text {
+  if pieces.any(piece => piece >= @world.piece_count()) { return "ERR no_such_piece" }
+  if pieces.any(piece => @wants(piece)) { return "ERR still_needed" }
+  for piece in pieces { @forget(piece) }
+
+  "OK"
+}
+
+fn Model.advice(self, piece: Int, file: Int) -> Text? {
+  if @chosen.has(file) {
+    return if @to_reuse.has((piece, file)) { "reuse" } else { none }
+  }
+
+  if @held.has(piece) {
+    return if @wants(piece) { "keep" } else { "discard" }
+  }
+
+  if @wants(piece) { "await" } else { none }
+}
+
+fn Model.plan(self) -> Text {
+  needed = Set.of(@chosen.flat_map(file => @world.pieces_of(file))).keys()
+  var lines = needed.filter(piece => not @held.has(piece)).map(piece => "fetch {piece}")
+  owners = @world.owners()
+  for piece in 0..@world.piece_count() {
+    for file in @world.files_in(piece) {
+      advice = @advice(piece, file) else continue
+      places = @world.places_in(piece).filter(at => owners[at] == file)
+      lines.push("{advice} {piece} {file} {places[0] - @world.start_of(file)} {places.size}")
+    }
+  }
+
+  listing_of(lines)
+}
+
+fn Model.status(self) -> Text {
+  listing_of(@chosen.map(file => {
+    pieces = @world.pieces_of(file)
+    progress = if @is_complete(file) { "complete" } else { "incomplete" }
+    "{progress} {file} {pieces.count(piece => @held.has(piece))} {pieces.size}"
+  }))
+}
+
+fn listing_of(lines: [Text]) -> Text { listing(lines.map(line => line[..])) }
