@@ -3,6 +3,7 @@
 ## Open questions
 - **Is an unwanted file finished if it lies wholly inside verified pieces?** We say no. It's a scrap until the member chooses it, and is then complete at once.
 - **Does a wanted piece still need its scraps once it's verified?** We say yes, since it couldn't be checked again without them.
+- **Should a `reuse` line outlast the next change of selection?** We say no, since a client has no way to say that it has moved the scrap. But if a client misses the reply to a `SELECT`, and the selection changes again before it has read the plan, it's never told to move that scrap, and the file may be called complete meanwhile. README.md tells clients how to avoid that.
 
 ## Rules that must always hold
 1. My file is called complete only when every piece that touches it has been verified.

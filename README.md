@@ -60,7 +60,9 @@ A plan begins with a `fetch piece` line for each piece to fetch, in order. Then 
 | `reuse` | You had it as a scrap, and your latest change chose its file. Move it there. |
 | `discard` | No wanted piece needs it. Send `DISCARD`, and delete it only after the `OK`. |
 
-A refusal is `ERR word`, and src/rejection.stet explains each word. After `ERR down`, `ERR busy` or a lost reply, connect again and repeat the request, which is always safe.
+A refusal is `ERR word`, and src/rejection.stet explains each word. After `ERR down`, `ERR busy` or a lost reply, connect again and repeat the request before you send any other change. If the first try was saved, the repeat changes nothing more, and gets the reply that you missed.
+
+A member's connections share one download, so a repeat that comes after another connection's change counts as a new change. It can undo that one, and a `SELECT` then doesn't get the `reuse` lines that it missed. So have one connection at a time choose and discard, and have only one check any given piece.
 
 ## What's proved
 

@@ -4,7 +4,8 @@ import server/scenarios {
   write_bytes, write_file,
 }
 import ./scene {
-  listing, log_in, pieces, send, token_of, verify, verify_bytes, with_files, with_server,
+  listing, log_in, pieces, send, token_of, verify, verify_bytes, verify_request, with_files,
+  with_server,
 }
 
 with scenarios
@@ -251,105 +252,56 @@ test "whatever fails, a file that was announced stays complete" {
   })
 }
 
-// ## A client that does as it's told
+test "whatever fails, a change that's repeated until it's confirmed outlasts a power failure" {
+  with_server(() => {
+    _ = send("ann", "SELECT 0")
+    for piece in [0, 1] { _ = verify("ann", piece) }
 
-// The file that each byte of the collection belongs to, and where each file starts.
-const owners = [0, 0, 0, 0, 0, 0, 1, 2, 2, 2, 2, 2, 2, 2, 3, 3, 3]
-const starts = [0, 6, 7, 14]
+    _ = send("ann", "SELECT 1 3")
+    reused = ["keep 1 0 4 2", "reuse 1 1 0 1", "keep 1 2 0 1"]
+    chosen_again = listing(["reuse 0 0 0 4", "reuse 1 0 4 2", "keep 1 1 0 1", "keep 1 2 0 1"])
+    (request, answer, plan) = match each(0..4) {
+      0 => ("SELECT 0", chosen_again, chosen_again)
+      1 => (
+        verify_request(4, "D"),
+        "OK 0",
+        listing(["fetch 3", "discard 0 0 0 4"] + reused + ["await 3 2 5 2"]),
+      )
+      2 => (
+        verify_request(1, "X"),
+        "ERR mismatch",
+        listing([
+          "fetch 1", "fetch 3", "fetch 4", "discard 0 0 0 4", "await 1 0 4 2", "await 1 2 0 1",
+          "await 3 2 5 2",
+        ]),
+      )
+      else => ("DISCARD 0", "OK", listing(["fetch 3", "fetch 4"] + reused + ["await 3 2 5 2"]))
+    }
 
-type FileNumber = Int where 0 <= it <= 3
-type Step = choose(List<FileNumber>) | fetch_next | tidy_up
+    first_answer = simulate(() => send("ann", request))
+    if first_answer != answer {
+      expect first_answer is "" | "ERR down"
+      log_in("again", "ann")
+      expect send("again", request) == answer
+    }
 
-// Where the client has a byte. It moves bytes only when a plan tells it to.
-type Place = nowhere | in_scraps | in_file
-
-type Client {
-  chosen: List<Int> = [],
-  places: List<Place> = List.filled(owners.size, Place.nowhere),
-}
-
-fn bytes_of_piece(piece: Int) -> List<Int> {
-  List.filled_by(pieces[piece].size, i => 4 * piece + i)
-}
-
-// Returns the numbers in each line of the reply that begins with this word.
-fn lines_of(request: Str, word: Str) -> List<List<Int>> {
-  send("ann", request).lines().filter_map(line => {
-    numbers = try line.strip_prefix("{word} ")
-    numbers.words().map(number => number.to_int() else panic("not a number"))
+    power_loss()
+    start([])
+    log_in("later", "ann")
+    expect send("later", "PLAN") == plan
   })
 }
 
-fn Client.move(edit self, part: [Int], place: Place) {
-  [_, file, offset, size] = part else panic("not a part")
-  for i in 0..size { @places[starts[file] + offset + i] = place }
-}
-
-fn Client.follow(edit self, step: Step) {
-  match step {
-    :choose(files) => {
-      @chosen = Set.of(files).keys().map(file => Int(file))
-      _ = send("ann", "SELECT {@chosen.map(file => "{file}").join(" ")}")
-      for part in lines_of("PLAN", "reuse") {
-        expect @places[starts[part[1]] + part[2]] is not :nowhere
-        @move(part, :in_file)
-      }
-
-      for part in lines_of("PLAN", "keep") + lines_of("PLAN", "discard") { @move(part, :in_scraps) }
-    }
-    :fetch_next => {
-      [[piece], ..] = lines_of("PLAN", "fetch") else return
-      for at in bytes_of_piece(piece) {
-        expect @places[at] is :nowhere
-        @places[at] = :in_file
-      }
-
-      for part in lines_of("PLAN", "await") {
-        if part[0] == piece { @move(part, :in_scraps) }
-      }
-
-      expect verify("ann", piece).starts_with("OK")
-    }
-    :tidy_up => for part in lines_of("PLAN", "discard") {
-      expect send("ann", "DISCARD {part[0]}") == "OK"
-      @move(part, :nowhere)
-    }
-  }
-}
-
-// Whether the client has all of a file, and all that's needed to check it.
-fn Client.can_check(self, file: Int) -> Bool {
-  for at, owner in owners {
-    if owner != file { continue }
-    if @places[at] is not :in_file { return false }
-    if bytes_of_piece(at / 4).any(near => @places[near] is :nowhere) { return false }
-  }
-
-  true
-}
-
-test "a client that follows its plans ends up with its files, their scraps and nothing else" (
-  steps: List<Step>,
-) {
+// README.md warns of this, and NOTES.md asks whether it should change.
+test "a repeat that comes after another connection's change is a change of its own" {
   with_server(() => {
-    var client = Client {}
-    for step in steps + List.filled(pieces.size, Step.fetch_next) + [Step.tidy_up] {
-      client.follow(step)
-      complete = lines_of("STATUS", "complete").map(line => line[0])
-      expect complete == client.chosen.filter(file => client.can_check(file))
-    }
+    _ = send("ann", "SELECT 0")
+    _ = verify("ann", 1)
+    expect send("ann", "SELECT 1") == listing(["keep 1 0 4 2", "reuse 1 1 0 1", "keep 1 2 0 1"])
 
-    for at, owner in owners {
-      is_needed = bytes_of_piece(at / 4).any(near => client.chosen.has(owners[near]))
-      expected: Place = if client.chosen.has(owner) {
-        :in_file
-      } else if is_needed {
-        :in_scraps
-      } else {
-        :nowhere
-      }
-
-      expect client.places[at] == expected
-    }
+    log_in("laptop", "ann")
+    _ = send("laptop", "SELECT 1 3")
+    expect send("ann", "SELECT 1") == listing(["keep 1 0 4 2", "keep 1 2 0 1"])
+    expect send("laptop", "STATUS") == listing(["complete 1 1 1"])
   })
 }

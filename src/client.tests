@@ -1,0 +1,199 @@
+// A client that does as its plans tell it, over two connections, whatever goes wrong on the way.
+import tasks
+import server/scenarios { close, kill, power_loss, start, write_bytes }
+import ./model { Pick, World, sample_world, with_numbers }
+import ./scene { log_in, send, verify_request }
+
+with scenarios
+
+type Line = ann | laptop
+type Mishap = nothing | request_cut_off | reply_lost | killed | power_lost
+
+// The connection that a step's requests go by, and what happens to the first try of each.
+data Route { line: Line = :ann, mishap: Mishap = :nothing }
+
+fn reconnect(line: Line) {
+  close(line.name)
+  log_in(line.name, "ann")
+}
+
+fn Route.send(self, request: Str) -> Text {
+  if @mishap is :nothing { return send(@line.name, request) }
+  if @mishap is :request_cut_off {
+    // What has arrived may look like a whole request, with fewer files or pieces.
+    expect write_bytes(@line.name, request[..request.size - 1], 200ms).bytes() == ""
+    reconnect(@line)
+    return send(@line.name, request)
+  }
+
+  lost = send(@line.name, request)
+  if @mishap is :killed | :power_lost {
+    if @mishap is :killed { kill() } else { power_loss() }
+    start([])
+  }
+
+  for line in Line.all { reconnect(line) }
+
+  expect send(@line.name, request) == lost
+  lost
+}
+
+// Returns the numbers in each line of a listing that begins with this word.
+fn lines_of(listing: Str, word: Str) -> List<List<Int>> {
+  expect listing.starts_with("OK")
+  listing.lines().filter_map(line => {
+    numbers = try line.strip_prefix("{word} ")
+    numbers.words().map(number => number.to_int() else panic("not a number"))
+  })
+}
+
+// Returns a piece's bytes, which have to be the published ones.
+fn get(world: World, route: Route, piece: Int) -> List<u8> {
+  reply = route.send("GET {piece}")
+  (head, body) = reply.cut('\n')
+  bytes = copy (body else "").bytes
+  expect head == "OK {bytes.size}" and bytes == world.bytes_in(piece)
+  bytes
+}
+
+fn fetch(world: World, route: Route, piece: Int) {
+  expect route.send(verify_request(piece, get(world, route, piece))).starts_with("OK")
+}
+
+fn damaged(take bytes: List<u8>) -> List<u8> {
+  bytes[bytes.size - 1] ^= 1
+  bytes
+}
+
+type Step =
+  | choose(List<Pick>)
+  | fetch_next
+  | fetch_on_both_lines
+  | fetch_damaged      // The next piece is damaged on its way.
+  | find_damage(Pick)  // A byte of a chosen file turns out to be damaged, and its piece is checked.
+  | tidy_up
+
+// Where the client has a byte. It moves bytes only when a plan tells it to.
+type Place = nowhere | in_scraps | in_file
+
+type Client { world: World, places: List<Place>, chosen: List<Int> = [] }
+
+fn Client.move(edit self, part: [Int], place: Place) {
+  [_, file, offset, size] = part else panic("not a part")
+  for i in 0..size {
+    at = @world.start_of(file) + offset + i
+    expect @places[at] is not :nowhere
+    @places[at] = place
+  }
+}
+
+// Stores a piece that has passed its check, by the plan that asked for it.
+fn Client.store(edit self, plan: Str, piece: Int) {
+  for at in @world.places_in(piece) {
+    expect @places[at] is :nowhere
+    @places[at] = :in_file
+  }
+
+  for part in lines_of(plan, "await") {
+    if part[0] == piece { @move(part, :in_scraps) }
+  }
+}
+
+fn Client.follow(edit self, step: Step, route: Route) {
+  match step {
+    :choose(picks) => {
+      @chosen = Set.of(picks).keys().map(file => Int(file)).filter(file => file < @world.sizes.size)
+      plan = route.send(with_numbers("SELECT", @chosen))
+      for part in lines_of(plan, "reuse") { @move(part, :in_file) }
+
+      for part in lines_of(plan, "keep") + lines_of(plan, "discard") { @move(part, :in_scraps) }
+    }
+    :fetch_next => {
+      plan = route.send("PLAN")
+      [[piece], ..] = lines_of(plan, "fetch") else return
+      fetch(@world, route, piece)
+      @store(plan, piece)
+    }
+    :fetch_on_both_lines => {
+      plan = route.send("PLAN")
+      pieces = lines_of(plan, "fetch").first_items(2).map(line => line[0])
+      _ = tasks.map_index(pieces.size, i => fetch(@world, Route { line: Line.all[i] }, pieces[i]))
+      for piece in pieces { @store(plan, piece) }
+    }
+    :fetch_damaged => {
+      [[piece], ..] = lines_of(route.send("PLAN"), "fetch") else return
+      expect route.send(verify_request(piece, damaged(get(@world, route, piece)))) == "ERR mismatch"
+    }
+    :find_damage(pick) => {
+      held = List.filled_by(@places.size, at => Int(at)).filter(at => @places[at] is :in_file)
+      if held.is_empty() { return }
+      piece = held[pick % held.size] / @world.piece_size
+      expect route.send(verify_request(piece, damaged(@world.bytes_in(piece)))) == "ERR mismatch"
+      for at in @world.places_in(piece) { @places[at] = :nowhere }
+    }
+    :tidy_up => for part in lines_of(route.send("PLAN"), "discard") {
+      expect route.send("DISCARD {part[0]}") == "OK"
+      @move(part, :nowhere)
+    }
+  }
+}
+
+// Whether the client has all of a file, and all that's needed to check it.
+fn Client.can_check(self, file: Int) -> Bool {
+  for at, owner in @world.owners() {
+    if owner != file { continue }
+    if @places[at] is not :in_file { return false }
+    if @world.places_in(at / @world.piece_size).any(near => @places[near] is :nowhere) {
+      return false
+    }
+  }
+
+  true
+}
+
+// Takes these steps, and then fetches and discards whatever is left.
+fn check_client(world: World, steps: [(Step, Route)]) {
+  world.serve(() => {
+    log_in("laptop", "ann")
+    owners = world.owners()
+    var client = Client { world, places: List.filled(owners.size, Place.nowhere) }
+    last_steps = List.filled(world.piece_count(), Step.fetch_next) + [Step.tidy_up]
+    for (step, route) in steps + last_steps.map(step => (step, Route {})) {
+      client.follow(step, route)
+      complete = lines_of(send("ann", "STATUS"), "complete").map(line => line[0])
+      expect complete == client.chosen.filter(file => client.can_check(file))
+    }
+
+    for at, owner in owners {
+      is_needed =
+        world.places_in(at / world.piece_size).any(near => client.chosen.has(owners[near]))
+      expected: Place = if client.chosen.has(owner) {
+        :in_file
+      } else if is_needed {
+        :in_scraps
+      } else {
+        :nowhere
+      }
+
+      expect client.places[at] == expected
+    }
+  })
+}
+
+test "a client that follows its plans ends up with its files, their scraps and nothing else" (
+  steps: List<Step>,
+) {
+  check_client(sample_world, steps.map(step => (step, Route {})))
+}
+
+type Steps = List<(Step, Route)> where it.size <= 16
+
+test "so does one on any collection, that repeats each request whose reply it missed" (
+  world: World,
+  steps: Steps,
+) {
+  check_client(
+    world,
+    [(Step.choose([0, 2, 4]), Route {}), (Step.fetch_on_both_lines, Route {})] + steps,
+  )
+}
