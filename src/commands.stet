@@ -10,13 +10,19 @@ import ./replies
 import ./state
 
 const memory_per_line = 256
+const memory_per_path_byte = 10  // Encoding can triple a path, which is then copied to the listing.
 
 // Roughly how many bytes it takes to build the reply, so that a crowd waits its turn for memory.
-pub fn memory_needed(layout: Layout, request: Request) -> Int {
+pub fn memory_needed(collection: Collection, request: Request) -> Int {
+  layout = collection.layout
   match request {
     :change(:select(_)) | :plan => memory_per_line * (layout.files.size + layout.piece_count())
-    :files | :status => memory_per_line * layout.files.size
+    :files => collection.names.sum(name => memory_per_line + memory_per_path_byte * name.size)
+    :status => memory_per_line * layout.files.size
     :get(_) => 3 * layout.piece_size
+    // One piece may finish every file that it touches.
+    :change(:verify(piece, _)) if piece < layout.piece_count() =>
+      memory_per_line * layout.parts_of(piece).size
     :info | :change(:verify(_, _) | :discard(_)) | :quit => 0
   }
 }

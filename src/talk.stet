@@ -30,6 +30,14 @@ pub fn handle_connection(
   claim before state.download_of(member) { is_logged_in_as(member) }
   claim before state.update(_, member, _) { is_logged_in_as(member) }
 
+  // No reply is built until there's memory for it.
+  claim before commands.respond(_, _, request) {
+    last commands.memory_needed(_, asked) returned needed
+      and asked == request
+      and last listener.Connection.reserve_memory(_, reserved) returned _
+      and reserved == needed
+  }
+
   connection.mark_idle()
   login = connection.read_line(max_login_size)
   member = identify(connection.socket, login, members) catch Rejection(reason) {
@@ -42,7 +50,7 @@ pub fn handle_connection(
     line = connection.read_line(max_line_size)
     {
       request = protocol.parse(line)
-      connection.reserve_memory(commands.memory_needed(collection.layout, request))
+      connection.reserve_memory(commands.memory_needed(collection, request))
       connection.send(commands.respond(collection, member, request))
       if request is :quit { return }
     } catch Rejection(reason) {

@@ -1,18 +1,25 @@
 // Runs the built server on real sockets and files, at the largest number of files and pieces, and
-// at the largest piece size.
+// at the largest piece size. Then crowds ask for the largest replies, with too little memory for
+// all of them at once.
 import codec
 import exec
 import io
 import net
 import settings
 import sha256
+import tasks
 import server/listener { Connection }
 
 const token = "a-token-that-only-this-test-uses"
+const max_line_size = 4_000
 
 fn main() {
   try_most_files_and_pieces()
   try_largest_pieces()
+  try_crowds_on_most_files()
+  try_crowd_on_largest_pieces()
+  try_crowd_on_piece_with_most_files()
+  try_crowd_on_long_paths()
 }
 
 // There are 99,999 files of 3 bytes, and then one that brings the count of 4-byte pieces to 2^18.
@@ -21,7 +28,7 @@ fn try_most_files_and_pieces() {
   for file in 0..99_999 { io.save("many/{file.zero_pad(5)}", "abc", durable: false) }
 
   io.save("many/last", "z".repeat((4 << 18) - 3 * 99_999), durable: false)
-  with_server("many", 4, client => {
+  with_server("many", 4, session: client => {
     check(ask_for_lines(edit client, "FILES").size == 100_000, "every file is listed")
 
     worst_first = List.filled_by(100_000, rank => "{99_999 - rank}").join(" ")
@@ -59,7 +66,7 @@ fn try_largest_pieces() {
   io.save("large/about", "before", durable: false)
   io.save("large/day-1/talk", talk, durable: false)
   io.save("large/slides", "after", durable: false)
-  with_server("large", 16 << 20, client => {
+  with_server("large", 16 << 20, session: client => {
     plan = ask_for_lines(edit client, "SELECT 1")
     check(
       plan == ["fetch 0", "fetch 1", "fetch 2", "await 0 0 0 6", "await 2 2 0 5"],
@@ -74,42 +81,123 @@ fn try_largest_pieces() {
   })
 }
 
+fn try_crowds_on_most_files() {
+  with_server("many", 4, is_short_of_memory: true, session: client => {
+    _ = ask_for_lines(edit client, select_all())
+    in_crowd(60, "PLAN", member => skip_listing(edit member, 1 << 18))
+    in_crowd(60, "FILES", member => skip_listing(edit member, 100_000))
+  })
+}
+
+fn try_crowd_on_largest_pieces() {
+  with_server("large", 16 << 20, is_short_of_memory: true, session: client => {
+    _ = ask_for_lines(edit client, "SELECT 1")
+    in_crowd(30, "GET 0", member => {
+      check(read_line(edit member) == "OK {16 << 20}", "a piece is sent")
+      for _ in 0..256 { _ = member.read_exact(64 << 10) }
+    })
+  })
+}
+
+// One piece holds all 100,000 files, and so finishes them all.
+fn try_crowd_on_piece_with_most_files() {
+  with_server("many", 1 << 20, is_short_of_memory: true, session: client => {
+    _ = ask_for_lines(edit client, select_all())
+    digest = codec.hex(sha256.sha256(fetch(edit client, 0)))
+    in_crowd(200, "VERIFY 0 {digest}", member => skip_listing(edit member, 100_000))
+  })
+}
+
+// Each path has over 900 bytes, and three times as many once it's encoded.
+fn try_crowd_on_long_paths() {
+  name = "é".repeat(115)
+  folder: Path = "long/{name}/{name}/{name}/{name}"
+  io.make_folders(folder)
+  for file in 0..5_000 { io.save("{folder}/{file}", "x", durable: false) }
+
+  with_server("long", 4, is_short_of_memory: true, session: _ => {
+    in_crowd(40, "FILES", member => skip_listing(edit member, 5_000))
+  })
+}
+
+fn select_all() -> Text {
+  "SELECT {List.filled_by(100_000, file => "{file}").join(" ")}"
+}
+
+// Has many connections send a request at once, and be slow to read the reply.
+fn in_crowd(
+  size: Size,
+  request: Str,
+  read_reply: concurrent fn(edit Connection) fails listener.EndReason,
+) {
+  _ = tasks.map_index(size, _ => {
+    with_client(member => {
+      _ = tasks.sleep(500ms)  // The others log in meanwhile.
+      member.send("{request}\n")
+      member.flush()
+      _ = tasks.sleep(500ms)
+      read_reply(edit member)
+    }) catch reason {
+      panic(
+        "expected that all of a crowd are answered, but {request.first_bytes(8)} ended with {reason}"
+      )
+    }
+  })
+}
+
+fn skip_listing(edit client: Connection, size: Int) {
+  check(read_line(edit client) == "OK {size}", "a listing has {size} lines")
+  for _ in 0..size { _ = client.read_line(max_line_size) }
+}
+
 fn with_server(
   folder: Str,
   piece_size: Int,
+  is_short_of_memory: Bool = false,
   session: fn(edit Connection) fails listener.EndReason,
 ) {
   program = Env.get("PROGRAM") else panic("PROGRAM isn't set")
-  port = settings.port("PORT") else panic("PORT isn't set")
   command = exec.any_program(program, [
     "--listen",
-    "127.0.0.1:{port}",
+    "127.0.0.1:{port()}",
     "--collection",
     folder,
     "--piece-size",
     "{piece_size}",
     "--data",
-    "{folder}-data",
+    "{folder}-{piece_size}-data",
   ])
-  members = exec.Variable { name: "MEMBERS", value: "ann:{token}" }
-  start = exec.Start { output: :pipe, error: :inherit, env: [members] }
+  var env: List<exec.Variable> = [exec.Variable { name: "MEMBERS", value: "ann:{token}" }]
+  if is_short_of_memory {
+    env.push(exec.Variable { name: "STET_MEMORY", value: "256M" })
+  }
+
+  start = exec.Start { output: :pipe, error: :inherit, env }
   :started(server) = exec.start(command, start) else panic("the server didn't start")
   if Exec.stream(server, :output)?.next() is none { panic("the server didn't start") }
 
-  socket = net.connect("127.0.0.1", port)
+  with_client(session)
+  check(exec.stop(server, :term, 10s) is :exited(0), "the server stops cleanly")
+}
+
+fn port() -> net.Port { settings.port("PORT") else panic("PORT isn't set") }
+
+fn with_client(session: fn(edit Connection) fails listener.EndReason) {
+  socket = net.connect("127.0.0.1", port())
   var client = listener.wrap_outgoing(socket.id(), 30s)
   check(ask(edit client, "LOGIN {token}") == "OK ann", "a member can log in")
   session(edit client)
-  check(exec.stop(server, :term, 10s) is :exited(0), "the server stops cleanly")
 }
 
 fn check(holds: Bool, expectation: Str) {
   if not holds { panic("expected that {expectation}") }
 }
 
+fn read_line(edit client: Connection) -> Text { client.read_line(max_line_size).utf8_lossy() }
+
 fn ask(edit client: Connection, request: Str) -> Text {
   client.send("{request}\n")
-  client.read_line(1_000).utf8_lossy()
+  read_line(edit client)
 }
 
 fn ask_for_count(edit client: Connection, request: Str) -> Int {
@@ -119,9 +207,7 @@ fn ask_for_count(edit client: Connection, request: Str) -> Int {
 
 fn ask_for_lines(edit client: Connection, request: Str) -> List<Text> {
   var lines = List<Text>()
-  for _ in 0..ask_for_count(edit client, request) {
-    lines.push(client.read_line(1_000).utf8_lossy())
-  }
+  for _ in 0..ask_for_count(edit client, request) { lines.push(read_line(edit client)) }
 
   lines
 }
