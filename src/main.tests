@@ -170,6 +170,28 @@ test "a stranger can't send a long line" {
   })
 }
 
+test "a member's line may have 2 MiB, and no more" {
+  with_server(() => {
+    expect send("ann", "STATUS".pad_end(each(64 << 10, (64 << 10) + 1, 2 << 20))) == "OK 0"
+    expect send("ann", "STATUS".pad_end((2 << 20) + 1)) == "ERR too_long"
+  })
+}
+
+test "a member who stalls in long lines holds up only their own long lines" {
+  with_server(() => {
+    long_request = "STATUS".pad_end(70_000)
+    for i in 0..10 {
+      log_in("stalled-{i}", "ann")
+      expect write_bytes("stalled-{i}", long_request, 100ms).bytes() == ""
+    }
+
+    log_in("bob", "bob")
+    expect send("bob", long_request) == "OK 0"
+    expect send("ann", "STATUS") == "OK 0"
+    expect write_bytes("ann", "{long_request}\n", 30s).bytes() == "ERR busy\n"
+  })
+}
+
 test "a shutdown doesn't wait for an idle client" {
   with_server(() => {
     expect send("ann", "FILES").starts_with("OK 4")

@@ -4,6 +4,7 @@ import server/auth_throttle
 import server/config
 import server/listener
 import server/saved_state
+import server/slots
 import ./collection { Collection }
 import ./commands
 import ./protocol
@@ -12,6 +13,7 @@ import ./replies
 import ./state
 
 const max_login_size = 1_024
+const max_short_line_size = 64 << 10
 const max_line_size = 2 << 20  // This is enough to name every file, or every piece.
 
 pub const options: listener.Options = listener.Options {
@@ -47,17 +49,49 @@ pub fn handle_connection(
   connection.send(replies.welcome(member))
   loop {
     connection.mark_idle()  // A shutdown doesn't wait for a connection that is between requests.
-    line = connection.read_line(max_line_size)
-    {
-      request = protocol.parse(line)
-      connection.reserve_memory(commands.memory_needed(collection, request))
-      connection.send(commands.respond(collection, member, request))
-      if request is :quit { return }
-    } catch Rejection(reason) {
-      connection.send(replies.rejected(reason))
-      if reason.closes { return }
+    stays_open = if read_short_line(edit connection) is some(line) {
+      answer(edit connection, collection, member, line)
+    } else {
+      connection.flush()
+      in_turn(member, () => {
+        long_line = connection.read_line(max_line_size)
+        answer(edit connection, collection, member, long_line)
+      })
     }
+
+    if not stays_open { return }
   }
+}
+
+// Returns none, and leaves the line unread, if it's a long one.
+fn read_short_line(edit connection: listener.Connection) -> List<u8>? {
+  connection.read_line(max_short_line_size) catch :too_long { return none }
+}
+
+// Replies to one request. Returns false if the connection should close.
+fn answer(
+  edit connection: listener.Connection,
+  collection: Collection,
+  member: Str,
+  line: [u8],
+) -> Bool {
+  {
+    request = protocol.parse(line)
+    connection.reserve_memory(commands.memory_needed(collection, request))
+    connection.send(commands.respond(collection, member, request))
+    request is not :quit
+  } catch Rejection(reason) {
+    connection.send(replies.rejected(reason))
+    not reason.closes
+  }
+}
+
+// A long line takes megabytes before any can be reserved, so only a few are handled at once. One
+// member can't take all of the turns.
+fn in_turn(member: Str, work: fn() -> Bool fails listener.EndReason) -> Bool {
+  slots.run_when_free("long lines from {member}", () => 2, 20s, () => {
+    slots.run_when_free("long lines", () => 8, 20s, work) else fail listener.EndReason.full
+  }) else fail listener.EndReason.full
 }
 
 spec fn is_logged_in_as(member: Str) -> Bool {

@@ -10,7 +10,7 @@ import sha256
 import tasks
 import server/listener { Connection }
 
-const token = "a-token-that-only-this-test-uses"
+const member_count = 200
 const max_line_size = 4_000
 
 fn main() {
@@ -83,16 +83,27 @@ fn try_largest_pieces() {
 
 fn try_crowds_on_most_files() {
   with_server("many", 4, is_short_of_memory: true, session: client => {
+    every_piece = List.filled_by(1 << 18, piece => "{piece}").join(" ")
+    in_crowd(
+      member_count,
+      "DISCARD {every_piece}",
+      are_different_members: true,
+      read_reply: member => {
+        check(read_line(edit member) == "OK", "each member's longest line is read")
+      },
+    )
+
     _ = ask_for_lines(edit client, select_all())
-    in_crowd(60, "PLAN", member => skip_listing(edit member, 1 << 18))
-    in_crowd(60, "FILES", member => skip_listing(edit member, 100_000))
+    in_crowd(60, select_all(), read_reply: member => skip_listing(edit member, 1 << 18))
+    in_crowd(60, "PLAN", read_reply: member => skip_listing(edit member, 1 << 18))
+    in_crowd(60, "FILES", read_reply: member => skip_listing(edit member, 100_000))
   })
 }
 
 fn try_crowd_on_largest_pieces() {
   with_server("large", 16 << 20, is_short_of_memory: true, session: client => {
     _ = ask_for_lines(edit client, "SELECT 1")
-    in_crowd(30, "GET 0", member => {
+    in_crowd(30, "GET 0", read_reply: member => {
       check(read_line(edit member) == "OK {16 << 20}", "a piece is sent")
       for _ in 0..256 { _ = member.read_exact(64 << 10) }
     })
@@ -104,7 +115,7 @@ fn try_crowd_on_piece_with_most_files() {
   with_server("many", 1 << 20, is_short_of_memory: true, session: client => {
     _ = ask_for_lines(edit client, select_all())
     digest = codec.hex(sha256.sha256(fetch(edit client, 0)))
-    in_crowd(200, "VERIFY 0 {digest}", member => skip_listing(edit member, 100_000))
+    in_crowd(200, "VERIFY 0 {digest}", read_reply: member => skip_listing(edit member, 100_000))
   })
 }
 
@@ -116,7 +127,7 @@ fn try_crowd_on_long_paths() {
   for file in 0..5_000 { io.save("{folder}/{file}", "x", durable: false) }
 
   with_server("long", 4, is_short_of_memory: true, session: _ => {
-    in_crowd(40, "FILES", member => skip_listing(edit member, 5_000))
+    in_crowd(40, "FILES", read_reply: member => skip_listing(edit member, 5_000))
   })
 }
 
@@ -128,10 +139,11 @@ fn select_all() -> Text {
 fn in_crowd(
   size: Size,
   request: Str,
+  are_different_members: Bool = false,
   read_reply: concurrent fn(edit Connection) fails listener.EndReason,
 ) {
-  _ = tasks.map_index(size, _ => {
-    with_client(member => {
+  _ = tasks.map_index(size, i => {
+    with_client(if are_different_members { i } else { 0 }, member => {
       _ = tasks.sleep(500ms)  // The others log in meanwhile.
       member.send("{request}\n")
       member.flush()
@@ -167,7 +179,8 @@ fn with_server(
     "--data",
     "{folder}-{piece_size}-data",
   ])
-  var env: List<exec.Variable> = [exec.Variable { name: "MEMBERS", value: "ann:{token}" }]
+  members = List.filled_by(member_count, member => "member-{member}:{token_of(member)}").join(",")
+  var env: List<exec.Variable> = [exec.Variable { name: "MEMBERS", value: members }]
   if is_short_of_memory {
     env.push(exec.Variable { name: "STET_MEMORY", value: "256M" })
   }
@@ -176,16 +189,18 @@ fn with_server(
   :started(server) = exec.start(command, start) else panic("the server didn't start")
   if Exec.stream(server, :output)?.next() is none { panic("the server didn't start") }
 
-  with_client(session)
+  with_client(0, session)
   check(exec.stop(server, :term, 10s) is :exited(0), "the server stops cleanly")
 }
 
+fn token_of(member: Int) -> Text { "a-token-that-only-this-test-uses-{member}" }
+
 fn port() -> net.Port { settings.port("PORT") else panic("PORT isn't set") }
 
-fn with_client(session: fn(edit Connection) fails listener.EndReason) {
+fn with_client(member: Int, session: fn(edit Connection) fails listener.EndReason) {
   socket = net.connect("127.0.0.1", port())
   var client = listener.wrap_outgoing(socket.id(), 30s)
-  check(ask(edit client, "LOGIN {token}") == "OK ann", "a member can log in")
+  check(ask(edit client, "LOGIN {token_of(member)}") == "OK member-{member}", "a member can log in")
   session(edit client)
 }
 
