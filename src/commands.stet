@@ -1,5 +1,6 @@
 // Carries out a member's requests. A change is on disk before its reply is made.
 import error
+import sha256
 import ./change { Change }
 import ./collection { Collection }
 import ./download { Download }
@@ -57,6 +58,8 @@ fn run(collection: Collection, member: Str, request: Request) -> List<u8> {
 }
 
 fn get(collection: Collection, member: Str, piece: Size) -> List<u8> {
+  claim if succeeds { collection.has_digest(piece, sha256.sha256(result)) }
+
   state.download_of(member).check_wanted(collection.layout, piece)
   collection.read_piece(piece) catch failure {
     Log.line("can't read a piece: {failure}")

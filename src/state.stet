@@ -63,6 +63,7 @@ pub fn download_of(member: Str) -> Download {
 // Makes a change to a member's download, and returns the download once that's on disk.
 pub fn update(collection: Collection, member: Str, change: Change) -> Download {
   claim never uses saved_state.Store except [saved_state.Database.change]
+  claim saved_state.Database.change.calls.size == 1
 
   database.change(rules.no_caller(), (state, _) => {
     // A change is refused only if the rules say so, and then nothing is saved.
