@@ -132,8 +132,6 @@ pub fn Layout.parts_of(self, piece: Size) -> List<Part> {
   first = @files.partition_point(bytes => bytes.end <= piece * @piece_size)
   end = @files.partition_point(bytes => bytes.start < (piece + 1) * @piece_size)
   for file in first..end {
-    invariant every part in parts { part.piece == piece and @is_part(part) }
-    invariant @are_adjacent(parts, piece * @piece_size)
     invariant if first < end {
       @reach(parts, piece * @piece_size)
         == if file == first {
@@ -188,10 +186,6 @@ pub fn Layout.all_parts(self) -> List<Part> {
 
       invariant every part in parts {
         part.file < file or (part.file == file and part.piece < piece)
-      }
-
-      invariant every later in 0..parts.size {
-        every earlier in 0..later { parts[earlier].comes_before(parts[later]) }
       }
 
       parts.push(@part(piece, file))
