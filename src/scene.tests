@@ -10,7 +10,8 @@ pub fn token_of(member: Str) -> Text { "the-secret-token-of-{member}" }
 pub fn with_files(files: [(Str, [u8])], piece_size: Int = 4, scenario: fn()) {
   scenarios.run(
     main.main,
-    autostart: false,
+    // `simulate` only waits for a restarted server to listen if `run` started it.
+    autostart: not files.is_empty(),
     settings: [
       "MEMBERS=ann:{token_of("ann")},bob:{token_of("bob")}",
       "--listen",
@@ -22,8 +23,11 @@ pub fn with_files(files: [(Str, [u8])], piece_size: Int = 4, scenario: fn()) {
     ],
     files: files,
     () => {
-      main_host().edit_disk((edit disk) => disk.folders["set"] = true)  // There may be no files.
-      start([])
+      if files.is_empty() {
+        main_host().edit_disk((edit disk) => disk.folders["set"] = true)
+        start([])
+      }
+
       log_in("ann", "ann")
       scenario()
     },
