@@ -66,18 +66,51 @@ A member's connections share one download, so a repeat that comes after another 
 
 ## What's proved
 
-These hold for every collection and selection, of the functions in src/layout.stet, download.stet, schedule.stet and scraps.stet:
+`stet prove` shows these for every collection, selection and request.
 
-- A file is reported complete exactly when it's chosen and every piece that touches it is verified. So a scrap never is, even if it's a whole file.
+**Pieces** (src/layout.stet and collection.stet)
+- A list of file sizes is accepted exactly when it's within the limits above.
+- A piece's parts are exactly its bytes, in order. The bytes that are read for a piece, and its digest, are those of its place in the files, so long as the files don't change during the reading. Finding the files and their sizes is only tested.
+
+**Plans and progress** (download.stet, schedule.stet and scraps.stet)
+- A file is reported complete exactly when it's chosen and every piece that touches it is verified. So a scrap never is, even if it's a whole file. Its counts of pieces are right too.
 - The schedule has every wanted piece that isn't verified, once, and no others.
-- For any n, the pieces that the best n files need come before all the rest.
-- Every scrap is listed, with the right bytes and the advice above, and nothing in a wanted piece is listed to discard.
-- A discard succeeds exactly when all its pieces exist and none is wanted, and it never makes a finished file unfinished. Changing the selection loses no verified piece.
+- For any n, the pieces that the best n files need come before all the rest. Those that each file adds are in ascending order.
+- Every scrap is listed once, in the collection's order, with the right bytes and the advice above. Nothing in a wanted piece is listed to discard.
+
+These are about the values that a reply is made from. Turning them into lines is only tested.
+
+**What's saved** (change.stet, state.stet, commands.stet and main.stet)
+- A download is changed only by the request that a connection has just parsed, and that's confirmed only once the store has accepted it.
+- A piece becomes verified only by a `VERIFY` with its published digest. It stops being verified only by a wrong digest, or by a `DISCARD` when no chosen file needs it. Only `SELECT` changes the selection.
+- The rules let a change through exactly when it's valid: a selection of files that exist, each once; a check of a wanted piece; or a discard of pieces that exist and aren't wanted. It then does what was asked, and otherwise nothing.
+- Making a change again straight away is allowed, and changes nothing more.
+- Nobody is served until the collection's fingerprint matches the saved one, which can't change once anyone has chosen a file. Working out the fingerprint is only tested.
+
+These take the store's word that it keeps what it accepts. It can still turn a valid change down, as when the disk is full.
+
+**Keeping members apart** (talk.stet and state.stet)
+- A connection reads and changes only the download of the member that its token was found to belong to. Nobody else's download goes into what it reads, the outcome of its change or the reason for a refusal.
+- That leaves out timing, and what members share: memory, turns and the disk. One member's load can bring another `ERR busy` or `ERR down`.
+
+**Memory** (talk.stet)
+- No request is carried out until the memory that's estimated for its reply has been reserved. That the estimate is enough is only tested.
+
+## What's checked as it runs
 
 A piece's digest is checked each time it's read for a member, so one that has changed on disk is refused.
 
-The rest is only tested: comparing a member's digest, putting a piece together from its files, reading requests and writing replies, logging in, keeping members apart, and surviving races and crashes. src/main.tests does that on a simulated network and disk, and test/run.stet runs the built server at its largest counts and piece size. The server can't see a member's disk, so it relies on the client to keep what it has verified.
+## What's only tested
+
+Reading requests, logging in, and surviving races and crashes are only tested too. The tests in src/ below run the real server on a simulated network and disk:
+
+- src/members.tests compares two members' replies with a plain model (model.tests), on generated collections, through power failures, and with three connections at once.
+- src/client.tests has a client follow its plans over two connections, through failed checks, lost replies and restarts.
+- src/main.tests has the protocol's examples, races, and crashes and disk faults in the middle of each kind of change.
+- test/run.stet runs the built server at its largest counts and piece size, and sends crowds of up to 200 connections to one that has 256 MB.
+
+The server can't see a member's disk, so it relies on the client to keep what it has verified.
 
 ## The rest of the code
 
-src/main.stet starts the server, and talk.stet handles a connection. protocol.stet reads each request, commands.stet carries it out, and replies.stet words the answer. collection.stet reads the published files, and state.stet saves members' progress.
+src/main.stet starts the server, and talk.stet handles a connection. protocol.stet reads each request, commands.stet carries it out, and replies.stet words the answer. collection.stet reads the published files, change.stet has the rules for changing a download, and state.stet saves members' progress.
