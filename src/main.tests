@@ -1,4 +1,5 @@
 // These tests run the real main. scene.tests has their collection.
+import system
 import server/scenarios {
   checkpoint, power_loss, remove_file, run_command, send_sigterm, set_disk_fault, start,
   write_bytes, write_file,
@@ -27,6 +28,14 @@ test "INFO gives the collection's sizes and its fingerprint" {
 test "an odd file name can't break up the listing" {
   with_files([("set/a b\nOK 100%", "x")], () => {
     expect send("ann", "FILES") == listing(["0 0 1 0 1 a%20b%0AOK%20100%25"])
+  })
+}
+
+test "a path is listed by its own bytes, even if they aren't UTF-8" {
+  path = each("caf%E9.pdf", "%FF/caf%C3%A9", "%F4%8F%BB%A9")
+  name = system.decode_file_name(path.bytes.percent_decode() else panic("badly encoded"))
+  with_files([("set/{name}", "x")], () => {
+    expect send("ann", "FILES") == listing(["0 0 1 0 1 {path}"])
   })
 }
 
