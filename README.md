@@ -42,7 +42,7 @@ A request is one line of words, and the first has to be `LOGIN`. Files and piece
 |-|-|
 | `LOGIN token` | `OK name` |
 | `INFO` | `OK files pieces piece-size total-size fingerprint` |
-| `FILES` | A listing of `file start size first-piece piece-count path`. `start` is the file's place in the collection, and the path is percent-encoded. |
+| `FILES` | A listing of `file start size first-piece piece-count path`. `start` is the file's place in the collection, and the path is its bytes on disk, percent-encoded. |
 | `SELECT file…` | Replaces the selection, best file first, and lists the plan. |
 | `PLAN` | Lists the plan as it stands now. |
 | `GET piece` | `OK size`, and then that many bytes. The piece has to be *wanted*, which means that it touches a chosen file. |

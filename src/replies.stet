@@ -1,4 +1,5 @@
 // Writes the replies. README.md describes them.
+import system
 import ./collection { Collection }
 import ./download { Download, FileStatus }
 import ./layout { Layout }
@@ -29,8 +30,10 @@ pub fn files(collection: Collection) -> Text {
   listing(lines)
 }
 
-// A file's name may have a space or a newline in it, which would break up a reply.
-fn encode_path(path: Str) -> Text { path.split('/').map(name => name.percent_encode()).join("/") }
+// A file's name may not be UTF-8, or may have a space or a newline that would break up a reply.
+fn encode_path(path: Str) -> Text {
+  path.split('/').map(name => system.raw_name_bytes(name).percent_encode()).join("/")
+}
 
 pub fn plan(layout: Layout, download: Download) -> Text {
   var lines = schedule.fetch_order(layout, download).map(piece => "fetch {piece}")
