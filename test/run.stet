@@ -17,6 +17,7 @@ fn main() {
   try_most_files_and_pieces()
   try_largest_pieces()
   try_crowds_on_most_files()
+  try_crowd_of_checks()
   try_crowd_on_largest_pieces()
   try_crowd_on_piece_with_most_files()
   try_crowd_on_long_paths()
@@ -31,8 +32,7 @@ fn try_most_files_and_pieces() {
   with_server("many", 4, session: client => {
     check(ask_for_lines(edit client, "FILES").size == 100_000, "every file is listed")
 
-    worst_first = List.filled_by(100_000, rank => "{99_999 - rank}").join(" ")
-    plan = ask_for_lines(edit client, "SELECT {worst_first}")
+    plan = ask_for_lines(edit client, select_all_in_reverse())
     check(plan.size == 1 << 18 and Set.of(plan).size == plan.size, "each piece is scheduled once")
     check(plan[0] == "fetch 74999", "the preferred file comes first")
     check(fetch(edit client, 74_999) == "czzz", "a piece straddles two files")
@@ -86,7 +86,7 @@ fn try_crowds_on_most_files() {
     every_piece = List.filled_by(1 << 18, piece => "{piece}").join(" ")
     in_crowd(
       member_count,
-      "DISCARD {every_piece}",
+      _ => "DISCARD {every_piece}",
       are_different_members: true,
       read_reply: member => {
         check(read_line(edit member) == "OK", "each member's longest line is read")
@@ -94,16 +94,32 @@ fn try_crowds_on_most_files() {
     )
 
     _ = ask_for_lines(edit client, select_all())
-    in_crowd(60, select_all(), read_reply: member => skip_listing(edit member, 1 << 18))
-    in_crowd(60, "PLAN", read_reply: member => skip_listing(edit member, 1 << 18))
-    in_crowd(60, "FILES", read_reply: member => skip_listing(edit member, 100_000))
+    in_crowd(60, _ => select_all(), read_reply: member => skip_listing(edit member, 1 << 18))
+    in_crowd(60, _ => "PLAN", read_reply: member => skip_listing(edit member, 1 << 18))
+    in_crowd(60, _ => "FILES", read_reply: member => skip_listing(edit member, 100_000))
+  })
+}
+
+// These replies are tiny, but each check holds a large download until it's saved.
+fn try_crowd_of_checks() {
+  with_server("many", 4, is_short_of_memory: true, session: client => {
+    for request in [select_all(), select_all_in_reverse()] {
+      _ = ask_for_lines(edit client, request)
+    }
+
+    digest = codec.hex(sha256.sha256("zzzz"))
+    in_crowd(
+      200,
+      i => "VERIFY {200_000 + i} {digest}",
+      read_reply: member => skip_listing(edit member, 0),
+    )
   })
 }
 
 fn try_crowd_on_largest_pieces() {
   with_server("large", 16 << 20, is_short_of_memory: true, session: client => {
     _ = ask_for_lines(edit client, "SELECT 1")
-    in_crowd(30, "GET 0", read_reply: member => {
+    in_crowd(30, _ => "GET 0", read_reply: member => {
       check(read_line(edit member) == "OK {16 << 20}", "a piece is sent")
       for _ in 0..256 { _ = member.read_exact(64 << 10) }
     })
@@ -115,7 +131,11 @@ fn try_crowd_on_piece_with_most_files() {
   with_server("many", 1 << 20, is_short_of_memory: true, session: client => {
     _ = ask_for_lines(edit client, select_all())
     digest = codec.hex(sha256.sha256(fetch(edit client, 0)))
-    in_crowd(200, "VERIFY 0 {digest}", read_reply: member => skip_listing(edit member, 100_000))
+    in_crowd(
+      200,
+      _ => "VERIFY 0 {digest}",
+      read_reply: member => skip_listing(edit member, 100_000),
+    )
   })
 }
 
@@ -127,7 +147,7 @@ fn try_crowd_on_long_paths() {
   for file in 0..5_000 { io.save("{folder}/{file}", "x", durable: false) }
 
   with_server("long", 4, is_short_of_memory: true, session: _ => {
-    in_crowd(40, "FILES", read_reply: member => skip_listing(edit member, 5_000))
+    in_crowd(40, _ => "FILES", read_reply: member => skip_listing(edit member, 5_000))
   })
 }
 
@@ -135,16 +155,22 @@ fn select_all() -> Text {
   "SELECT {List.filled_by(100_000, file => "{file}").join(" ")}"
 }
 
-// Has many connections send a request at once, and be slow to read the reply.
+fn select_all_in_reverse() -> Text {
+  "SELECT {List.filled_by(100_000, rank => "{99_999 - rank}").join(" ")}"
+}
+
+// Has many connections each send a request at once, and be slow to read the reply.
 fn in_crowd(
   size: Size,
-  request: Str,
+  request_of: concurrent fn(Int) -> Text,
   are_different_members: Bool = false,
   read_reply: concurrent fn(edit Connection) fails listener.EndReason,
 ) {
+  send_at = Clock.monotonic() + 500ms  // They all log in meanwhile.
   _ = tasks.map_index(size, i => {
+    request = request_of(i)
     with_client(if are_different_members { i } else { 0 }, member => {
-      _ = tasks.sleep(500ms)  // The others log in meanwhile.
+      _ = tasks.sleep(send_at - Clock.monotonic())
       member.send("{request}\n")
       member.flush()
       _ = tasks.sleep(500ms)
