@@ -1,7 +1,9 @@
-// test/run.stet shows that a crowd is answered. These replies are too small for that, so this only
-// checks that room is asked for in proportion to each.
+// test/run.stet shows that a crowd is answered. These check the memory that each request asks for.
 import system { FakeDisk }
+import tasks
+import server/saved_state
 import ./collection
+import ./layout { PieceSize }
 
 fn disk_with_files() -> FakeDisk {
   var disk = FakeDisk.new()
@@ -29,4 +31,62 @@ test "a request asks for at least twice the memory that its reply takes"
   }
 
   expect memory_needed(published, request) >= 2 * size
+}
+
+const file_count = 4_000
+const unreserved = 64 << 10  // The listener lets any request have this much.
+
+// Each of these collections makes some request take the most memory that it can.
+table Shape       | file_size: Size | piece_size: PieceSize {
+  files_in_pieces | 3               | 2
+  files_in_one    | 3               | 1 << 20
+  empty_files     | 0               | 4
+}
+
+// Takes Ann through small and large selections, and every kind of request after each.
+fn for_each_request(shape: Shape, visit: fn(Collection, Request)) {
+  published = collection.open("set", shape.piece_size)
+  digest = sha256.sha256(List.filled(min(shape.piece_size, published.layout.total_size()), u8(0)))
+  every_file: List<Size> = List.filled_by(file_count, file => file)
+  rankings: List<List<Size>> = [[0], every_file, every_file.reversed(), [], [1]]
+  for ranking in rankings {
+    requests: List<Request> = [
+      :change(:select(ranking)),
+      :get(0),
+      :change(:verify(0, digest)),
+      :plan,
+      :status,
+      :change(:discard([])),
+      :files,
+      :info,
+    ]
+    for request in requests { visit(published, request) }
+  }
+}
+
+fn Shape.disk(self) -> FakeDisk {
+  var disk = FakeDisk.new()
+  for file in 0..file_count { disk.files["set/{file}"] = List.filled(@file_size, u8(0)) }
+
+  disk
+}
+
+// A refusal counts as an empty reply.
+fn reply_to(published: Collection, request: Request) -> List<u8> {
+  respond(published, "ann", request) catch Rejection(reason) {
+    expect reason is :not_wanted | :no_such_piece
+    []
+  }
+}
+
+test "a request fits in the memory that it asks for" {
+  shape = each(Shape.all)
+  with Fs, Disk, FileInfo, FileControl = shape.disk() {
+    with saved_state.Store = state.database.open_in("data") {
+      for_each_request(shape, (published, request) => {
+        memory = unreserved + memory_needed(published, request)
+        _ = tasks.isolated(limits: tasks.Limits { memory }, () => reply_to(published, request))
+      })
+    }
+  }
 }
