@@ -11,20 +11,33 @@ import ./replies
 import ./state
 
 const memory_per_line = 256
+const memory_per_part = 96
 const memory_per_path_byte = 10  // Encoding can triple a path, which is then copied to the listing.
+const memory_per_rank = 48       // A download is copied several times on its way to the disk.
 
-// Roughly how many bytes it takes to build the reply, so that a crowd waits its turn for memory.
-pub fn memory_needed(collection: Collection, request: Request) -> Int {
+// Roughly how many bytes a request takes, so that a crowd waits its turn for memory.
+pub fn memory_needed(collection: Collection, download: Download, request: Request) -> Int {
+  memory_for_download(collection.layout, download) + memory_for_reply(collection, request)
+}
+
+// A byte for each piece is room for eight copies of a set of them.
+fn memory_for_download(layout: Layout, download: Download) -> Int {
+  ranks = download.ranking().size + download.selection.previous.size
+  memory_per_rank * ranks + layout.piece_count()
+}
+
+fn memory_for_reply(collection: Collection, request: Request) -> Int {
   layout = collection.layout
   match request {
     :change(:select(_)) | :plan => memory_per_line * (layout.files.size + layout.piece_count())
     :files => collection.names.sum(name => memory_per_line + memory_per_path_byte * name.size)
     :status => memory_per_line * layout.files.size
-    :get(_) => 3 * layout.piece_size
+    :get(piece) if piece < layout.piece_count() =>
+      3 * layout.piece_size + memory_per_part * layout.parts_of(piece).size
     // One piece may finish every file that it touches.
     :change(:verify(piece, _)) if piece < layout.piece_count() =>
       memory_per_line * layout.parts_of(piece).size
-    :info | :change(:verify(_, _) | :discard(_)) | :quit => 0
+    :info | :get(_) | :change(:verify(_, _) | :discard(_)) | :quit => 0
   }
 }
 

@@ -30,7 +30,7 @@ test "a request asks for at least twice the memory that its reply takes"
     else => (Request.change(:verify(0, [])), replies.finished(download.finished_by(layout, 0)).size)
   }
 
-  expect memory_needed(published, request) >= 2 * size
+  expect memory_needed(published, download, request) >= 2 * size
 }
 
 const file_count = 4_000
@@ -84,7 +84,7 @@ test "a request fits in the memory that it asks for" {
   with Fs, Disk, FileInfo, FileControl = shape.disk() {
     with saved_state.Store = state.database.open_in("data") {
       for_each_request(shape, (published, request) => {
-        memory = unreserved + memory_needed(published, request)
+        memory = unreserved + memory_needed(published, state.download_of("ann"), request)
         _ = tasks.isolated(limits: tasks.Limits { memory }, () => reply_to(published, request))
       })
     }

@@ -7,7 +7,7 @@ import server/saved_state
 import server/slots
 import ./collection { Collection }
 import ./commands
-import ./protocol
+import ./protocol { Request }
 import ./rejection { Rejection }
 import ./replies
 import ./state
@@ -32,12 +32,12 @@ pub fn handle_connection(
   claim before state.download_of(member) { is_logged_in_as(member) }
   claim before state.update(_, member, _) { is_logged_in_as(member) }
 
-  // No reply is built until there's memory for it.
+  // No request is carried out until there's memory for it.
   claim before commands.respond(_, _, request) {
-    last commands.memory_needed(_, asked) returned needed
+    last commands.memory_needed(_, _, asked) returned needed
       and asked == request
       and last listener.Connection.reserve_memory(_, reserved) returned _
-      and reserved == needed
+      and reserved >= needed
   }
 
   connection.mark_idle()
@@ -77,12 +77,28 @@ fn answer(
 ) -> Bool {
   {
     request = protocol.parse(line)
-    connection.reserve_memory(commands.memory_needed(collection, request))
+    wait_for_memory(edit connection, collection, member, request)
     connection.send(commands.respond(collection, member, request))
     request is not :quit
   } catch Rejection(reason) {
     connection.send(replies.rejected(reason))
     not reason.closes
+  }
+}
+
+// The member's download may grow during a wait, so what's needed is worked out again afterward.
+fn wait_for_memory(
+  edit connection: listener.Connection,
+  collection: Collection,
+  member: Str,
+  request: Request,
+) {
+  var needed = commands.memory_needed(collection, state.download_of(member), request)
+  loop {
+    reserved = needed
+    connection.reserve_memory(reserved)
+    needed = commands.memory_needed(collection, state.download_of(member), request)
+    if needed <= reserved { return }
   }
 }
 
