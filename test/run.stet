@@ -21,6 +21,7 @@ fn main() {
   try_crowd_on_largest_pieces()
   try_crowd_on_piece_with_most_files()
   try_crowd_on_long_paths()
+  try_requests_that_fit_a_small_server()
 }
 
 // There are 99,999 files of 3 bytes, and then one that brings the count of 4-byte pieces to 2^18.
@@ -82,7 +83,7 @@ fn try_largest_pieces() {
 }
 
 fn try_crowds_on_most_files() {
-  with_server("many", 4, is_short_of_memory: true, session: client => {
+  with_server("many", 4, memory: "256M", session: client => {
     every_piece = List.filled_by(1 << 18, piece => "{piece}").join(" ")
     in_crowd(
       member_count,
@@ -102,7 +103,7 @@ fn try_crowds_on_most_files() {
 
 // These replies are tiny, but each check holds a large download until it's saved.
 fn try_crowd_of_checks() {
-  with_server("many", 4, is_short_of_memory: true, session: client => {
+  with_server("many", 4, memory: "256M", session: client => {
     for request in [select_all(), select_all_in_reverse()] {
       _ = ask_for_lines(edit client, request)
     }
@@ -117,7 +118,7 @@ fn try_crowd_of_checks() {
 }
 
 fn try_crowd_on_largest_pieces() {
-  with_server("large", 16 << 20, is_short_of_memory: true, session: client => {
+  with_server("large", 16 << 20, memory: "256M", session: client => {
     _ = ask_for_lines(edit client, "SELECT 1")
     in_crowd(30, _ => "GET 0", read_reply: member => {
       check(read_line(edit member) == "OK {16 << 20}", "a piece is sent")
@@ -128,7 +129,7 @@ fn try_crowd_on_largest_pieces() {
 
 // One piece holds all 100,000 files, and so finishes them all.
 fn try_crowd_on_piece_with_most_files() {
-  with_server("many", 1 << 20, is_short_of_memory: true, session: client => {
+  with_server("many", 1 << 20, memory: "256M", session: client => {
     _ = ask_for_lines(edit client, select_all())
     digest = codec.hex(sha256.sha256(fetch(edit client, 0)))
     in_crowd(
@@ -146,8 +147,27 @@ fn try_crowd_on_long_paths() {
   io.make_folders(folder)
   for file in 0..5_000 { io.save("{folder}/{file}", "x", durable: false) }
 
-  with_server("long", 4, is_short_of_memory: true, session: _ => {
+  with_server("long", 4, memory: "256M", session: _ => {
     in_crowd(40, _ => "FILES", read_reply: member => skip_listing(edit member, 5_000))
+  })
+}
+
+fn try_requests_that_fit_a_small_server() {
+  with_server("many", 4, memory: "64M", session: client => {
+    plan: List<Text> = ["fetch 0", "await 0 1 0 1"]
+    check(ask_for_lines(edit client, "SELECT 0") == plan, "a member can choose one file of many")
+    check(ask_for_lines(edit client, "PLAN") == plan, "a member can read a short plan")
+    check(ask_for_lines(edit client, "STATUS") == ["incomplete 0 0 1"], "STATUS has one line")
+  })
+
+  // These paths take 5 MB in all, and encoding doesn't add to that.
+  name = "e".repeat(240)
+  folder: Path = "plain/{name}/{name}/{name}/{name}"
+  io.make_folders(folder)
+  for file in 0..5_000 { io.save("{folder}/{file}", "", durable: false) }
+
+  with_server("plain", 4, memory: "64M", session: client => {
+    check(ask_for_lines(edit client, "FILES").size == 5_000, "long paths are listed")
   })
 }
 
@@ -191,7 +211,7 @@ fn skip_listing(edit client: Connection, size: Int) {
 fn with_server(
   folder: Str,
   piece_size: Int,
-  is_short_of_memory: Bool = false,
+  memory: Str? = none,
   session: fn(edit Connection) fails listener.EndReason,
 ) {
   program = Env.get("PROGRAM") else panic("PROGRAM isn't set")
@@ -207,8 +227,8 @@ fn with_server(
   ])
   members = List.filled_by(member_count, member => "member-{member}:{token_of(member)}").join(",")
   var env: List<exec.Variable> = [exec.Variable { name: "MEMBERS", value: members }]
-  if is_short_of_memory {
-    env.push(exec.Variable { name: "STET_MEMORY", value: "256M" })
+  if memory is some(limit) {
+    env.push(exec.Variable { name: "STET_MEMORY", value: limit })
   }
 
   start = exec.Start { output: :pipe, error: :inherit, env }
