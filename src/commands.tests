@@ -37,10 +37,10 @@ const file_count = 4_000
 const unreserved = 64 << 10  // The listener lets any request have this much.
 
 // Each of these collections makes some request take the most memory that it can.
-table Shape       | file_size: Size | piece_size: PieceSize {
-  files_in_pieces | 3               | 2
-  files_in_one    | 3               | 1 << 20
-  empty_files     | 0               | 4
+table Shape       | file_size: Size | piece_size: PieceSize | name_size: Size {
+  files_in_pieces | 3               | 2                     | 4
+  files_in_one    | 3               | 1 << 20               | 4
+  empty_files     | 0               | 4                     | 200
 }
 
 // Takes Ann through small and large selections, and every kind of request after each.
@@ -66,7 +66,9 @@ fn for_each_request(shape: Shape, visit: fn(Collection, Request)) {
 
 fn Shape.disk(self) -> FakeDisk {
   var disk = FakeDisk.new()
-  for file in 0..file_count { disk.files["set/{file}"] = List.filled(@file_size, u8(0)) }
+  for file in 0..file_count {
+    disk.files["set/{"{file}".pad_start(@name_size, '0')}"] = List.filled(@file_size, u8(0))
+  }
 
   disk
 }
@@ -86,6 +88,28 @@ test "a request fits in the memory that it asks for" {
       for_each_request(shape, (published, request) => {
         memory = unreserved + memory_needed(published, state.download_of("ann"), request)
         _ = tasks.isolated(limits: tasks.Limits { memory }, () => reply_to(published, request))
+      })
+    }
+  }
+}
+
+// If it asked for more, it could be refused by a server that has room for it.
+test "a request asks for memory in proportion to its reply and the files that it involves" {
+  shape = each(Shape.all)
+  with Fs, Disk, FileInfo, FileControl = shape.disk() {
+    with saved_state.Store = state.database.open_in("data") {
+      for_each_request(shape, (published, request) => {
+        download = state.download_of("ann")
+        needed = memory_needed(published, download, request)
+        reply = reply_to(published, request)
+        lines = reply.count(byte => byte == '\n')
+        files = download.ranking().size + download.selection.previous.size + match request {
+          :change(:select(ranking)) => ranking.size
+          :get(piece) => published.layout.parts_of(piece).size
+          else => 0
+        }
+
+        expect needed <= unreserved + 4 * reply.size + 400 * (lines + files)
       })
     }
   }
