@@ -12,12 +12,32 @@ import ./state
 
 const memory_per_line = 256
 const memory_per_part = 96
-const memory_per_path_byte = 10  // Encoding can triple a path, which is then copied to the listing.
-const memory_per_rank = 48       // A download is copied several times on its way to the disk.
+const memory_per_rank = 48  // A download is copied several times on its way to the disk.
+const copies_per_byte = 3   // This is for a piece's bytes, or a path's, on their way to the reply.
 
-// Roughly how many bytes a request takes, so that a crowd waits its turn for memory.
+// Roughly how many bytes a request takes, so that a crowd waits its turn for memory. A request is
+// refused if there's never this much to spare, so it mustn't be far too high either.
 pub fn memory_needed(collection: Collection, download: Download, request: Request) -> Int {
-  memory_for_download(collection.layout, download) + memory_for_reply(collection, request)
+  layout = collection.layout
+  for_request = match request {
+    :info | :quit => return 0
+    :files => return collection.names.sum(name => memory_to_list(name))
+    :change(:select(ranking)) => memory_for_select(layout, download, ranking)
+    :plan => memory_for_plan(layout, download)
+    :status => memory_per_line * download.ranking().size
+    :get(piece) if piece < layout.piece_count() =>
+      layout.parts_of(piece).sum(part => memory_per_part + copies_per_byte * part.size)
+    // One piece may finish every chosen file that it touches.
+    :change(:verify(piece, _)) if piece < layout.piece_count() =>
+      memory_per_line * min(layout.parts_of(piece).size, download.ranking().size)
+    :get(_) | :change(:verify(_, _) | :discard(_)) => 0
+  }
+
+  for_request + memory_for_download(layout, download)
+}
+
+fn memory_to_list(path: Str) -> Int {
+  memory_per_line + copies_per_byte * replies.encode_path(path).size
 }
 
 // A byte for each piece is room for eight copies of a set of them.
@@ -26,19 +46,14 @@ fn memory_for_download(layout: Layout, download: Download) -> Int {
   memory_per_rank * ranks + layout.piece_count()
 }
 
-fn memory_for_reply(collection: Collection, request: Request) -> Int {
-  layout = collection.layout
-  match request {
-    :change(:select(_)) | :plan => memory_per_line * (layout.files.size + layout.piece_count())
-    :files => collection.names.sum(name => memory_per_line + memory_per_path_byte * name.size)
-    :status => memory_per_line * layout.files.size
-    :get(piece) if piece < layout.piece_count() =>
-      3 * layout.piece_size + memory_per_part * layout.parts_of(piece).size
-    // One piece may finish every file that it touches.
-    :change(:verify(piece, _)) if piece < layout.piece_count() =>
-      memory_per_line * layout.parts_of(piece).size
-    :info | :get(_) | :change(:verify(_, _) | :discard(_)) | :quit => 0
-  }
+fn memory_for_select(layout: Layout, take download: Download, ranking: [Size]) -> Int {
+  download.select(layout, ranking) catch _ { return 0 }  // A refusal has no plan.
+  memory_per_rank * ranking.size + memory_for_plan(layout, download)
+}
+
+// Each part has a line at most, as a piece's `fetch` stands in for a part that gets no advice.
+fn memory_for_plan(layout: Layout, download: Download) -> Int {
+  memory_per_line * layout.count_parts_in(download.wanted_or_verified(layout))
 }
 
 pub fn respond(collection: Collection, member: Str, request: Request) -> List<u8> fails Rejection {

@@ -101,6 +101,17 @@ pub fn Download.wanted_pieces(self, layout: Layout) -> BitSet {
   wanted
 }
 
+// The only pieces that a plan has anything to say about.
+pub fn Download.wanted_or_verified(self, layout: Layout) -> BitSet {
+  claim every piece: Int {
+    result.has(piece) == (@wants(layout, piece) or @has_verified(piece))
+  }
+
+  var pieces = @wanted_pieces(layout)
+  pieces.add_all(@holdings.verified)
+  pieces
+}
+
 pub fn Download.check_wanted(self, layout: Layout, piece: Size) fails Rejection {
   claim succeeds == @wants(layout, piece)
 

@@ -1,5 +1,6 @@
 // Where the files and the pieces lie. Files are laid end to end, and the whole is cut into equal
 // pieces that ignore their boundaries. Only the last piece may be shorter. Both count from 0.
+import bitset { BitSet }
 
 pub const max_piece_size = 16 << 20
 pub const max_pieces = 1 << 18
@@ -164,10 +165,11 @@ pub spec fn Layout.reach(self, parts: [Part], start: Int) -> Int {
   if parts.last() is some(part) { @start_of(part) + part.size } else { start }
 }
 
-pub fn Layout.all_parts(self) -> List<Part> {
+// Returns what these pieces are made of, in the collection's order.
+pub fn Layout.parts_in(self, listed: BitSet) -> List<Part> {
   claim every part in result { @is_part(part) }
   claim every piece: Size, file: Size {
-    if @touches(piece, file) { has_part(result, piece, file) }
+    if listed.has(piece) and @touches(piece, file) { has_part(result, piece, file) }
   }
 
   claim every later in 0..result.size {
@@ -181,18 +183,31 @@ pub fn Layout.all_parts(self) -> List<Part> {
     pieces = @pieces_of(file)
     for piece in pieces.start..pieces.end {
       invariant every p: Size, f: Size {
-        if (f < file or (f == file and p < piece)) and @touches(p, f) { has_part(parts, p, f) }
+        if (f < file or (f == file and p < piece)) and listed.has(p) and @touches(p, f) {
+          has_part(parts, p, f)
+        }
       }
 
       invariant every part in parts {
         part.file < file or (part.file == file and part.piece < piece)
       }
 
-      parts.push(@part(piece, file))
+      if listed.has(piece) { parts.push(@part(piece, file)) }
     }
   }
 
   parts
+}
+
+// Counts what `parts_in` would return, without taking the memory for it.
+pub fn Layout.count_parts_in(self, listed: BitSet) -> Int {
+  var count = 0
+  for file in 0..@files.size {
+    pieces = @pieces_of(file)
+    count += listed.count_in(pieces.start, pieces.end)
+  }
+
+  count
 }
 
 pub spec fn has_part(parts: [Part], piece: Int, file: Int) -> Bool {

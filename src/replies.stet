@@ -31,7 +31,7 @@ pub fn files(collection: Collection) -> Text {
 }
 
 // A file's name may not be UTF-8, or may have a space or a newline that would break up a reply.
-fn encode_path(path: Str) -> Text {
+pub fn encode_path(path: Str) -> Text {
   path.split('/').map(name => system.raw_name_bytes(name).percent_encode()).join("/")
 }
 
@@ -58,6 +58,7 @@ pub fn status(files: [FileStatus]) -> Text {
 
 fn listing(lines: [Text]) -> Text {
   var reply = "OK {lines.size}\n"
+  reply.reserve(lines.sum(line => line.size + 1))
   for line in lines { reply.add("{line}\n") }
 
   reply

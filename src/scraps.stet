@@ -42,7 +42,7 @@ pub fn advise(layout: Layout, download: Download) -> List<Scrap> {
   wanted = download.wanted_pieces(layout)
   chosen = BitSet.of(download.ranking())
   chosen_before = BitSet.of(download.selection.previous)
-  layout.all_parts().filter_map(part => {
+  layout.parts_in(download.wanted_or_verified(layout)).filter_map(part => {
     advice: Advice? = if not chosen.has(part.file) {
       advice_if_unchosen(wanted.has(part.piece), download.has_verified(part.piece))
     } else if not chosen_before.has(part.file) and download.holdings.carried_over.has(part.piece) {

@@ -153,8 +153,8 @@ fn try_crowd_on_long_paths() {
 }
 
 fn try_requests_that_fit_a_small_server() {
-  with_server("many", 4, memory: "64M", session: client => {
-    plan: List<Text> = ["fetch 0", "await 0 1 0 1"]
+  with_server("many", 8, memory: "64M", session: client => {
+    plan: List<Text> = ["fetch 0", "await 0 1 0 3", "await 0 2 0 2"]
     check(ask_for_lines(edit client, "SELECT 0") == plan, "a member can choose one file of many")
     check(ask_for_lines(edit client, "PLAN") == plan, "a member can read a short plan")
     check(ask_for_lines(edit client, "STATUS") == ["incomplete 0 0 1"], "STATUS has one line")
