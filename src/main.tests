@@ -201,6 +201,18 @@ test "a member who stalls in long lines holds up only their own long lines" {
   })
 }
 
+test "a reply that's read slowly doesn't hold up a long line" {
+  with_files([("set/talk", "x".repeat(1 << 20))], 1 << 20, () => {
+    _ = send("ann", "SELECT 0")
+    for name in ["slow-1", "slow-2"] {
+      log_in(name, "ann")
+      _ = write_bytes(name, "{"GET 0".pad_end(70_000)}\n", 0s)
+    }
+
+    expect write_bytes("ann", "{"PLAN".pad_end(70_000)}\n", 30s).bytes() == "OK 1\nfetch 0\n"
+  })
+}
+
 test "a shutdown doesn't wait for an idle client" {
   with_server(() => {
     expect send("ann", "FILES").starts_with("OK 4")
