@@ -105,6 +105,9 @@ fn wait_for_memory(
 // A long line takes megabytes before any can be reserved, so only a few are handled at once. One
 // member can't take all of the turns.
 fn in_turn(member: Str, work: fn() -> Bool fails listener.EndReason) -> Bool {
+  // A turn never waits for a client to read its reply, which may take any length of time.
+  claim listener.Connection.send never called
+
   slots.run_when_free("long lines from {member}", () => 2, 20s, () => {
     slots.run_when_free("long lines", () => 8, 20s, work) else fail listener.EndReason.full
   }) else fail listener.EndReason.full
