@@ -23,5 +23,5 @@
 - A wrong digest for a verified piece takes the verification back, and its files are incomplete again.
 - The server never gives out a piece's digest.
 - A member has one download, which all their connections share.
-- A line may have 2 MiB. Those over 64 KiB take turns, 8 at a time and 2 for one member, and one that waits 20 s for either limit gets `ERR busy`.
+- A line may have 2 MiB. Those over 64 KiB take turns, 8 at a time and 2 for one member, and one that waits 20 s for either limit gets `ERR busy`. A turn ends before the reply is sent.
 - Hidden files are published too. Links are neither followed nor published.

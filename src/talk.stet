@@ -49,7 +49,7 @@ pub fn handle_connection(
   connection.send(replies.welcome(member))
   loop {
     connection.mark_idle()  // A shutdown doesn't wait for a connection that is between requests.
-    stays_open = if read_short_line(edit connection) is some(line) {
+    reply = if read_short_line(edit connection) is some(line) {
       answer(edit connection, collection, member, line)
     } else {
       connection.flush()
@@ -59,7 +59,8 @@ pub fn handle_connection(
       })
     }
 
-    if not stays_open { return }
+    connection.send(reply.bytes)
+    if reply.closes { return }
   }
 }
 
@@ -68,21 +69,21 @@ fn read_short_line(edit connection: listener.Connection) -> List<u8>? {
   connection.read_line(max_short_line_size) catch :too_long { return none }
 }
 
-// Replies to one request. Returns false if the connection should close.
+type Reply { bytes: List<u8>, closes: Bool }
+
+// Carries out one request, and returns what to send.
 fn answer(
   edit connection: listener.Connection,
   collection: Collection,
   member: Str,
   line: [u8],
-) -> Bool {
+) -> Reply {
   {
     request = protocol.parse(line)
     wait_for_memory(edit connection, collection, member, request)
-    connection.send(commands.respond(collection, member, request))
-    request is not :quit
+    Reply { bytes: commands.respond(collection, member, request), closes: request is :quit }
   } catch Rejection(reason) {
-    connection.send(replies.rejected(reason))
-    not reason.closes
+    Reply { bytes: replies.rejected(reason).into_bytes(), closes: reason.closes }
   }
 }
 
@@ -104,7 +105,7 @@ fn wait_for_memory(
 
 // A long line takes megabytes before any can be reserved, so only a few are handled at once. One
 // member can't take all of the turns.
-fn in_turn(member: Str, work: fn() -> Bool fails listener.EndReason) -> Bool {
+fn in_turn(member: Str, work: fn() -> Reply fails listener.EndReason) -> Reply {
   // A turn never waits for a client to read its reply, which may take any length of time.
   claim listener.Connection.send never called
 
