@@ -3,7 +3,9 @@
 ## Open questions
 - **Is an unwanted file finished if it lies wholly inside verified pieces?** We say no. It's a scrap until the member chooses it, and is then complete at once.
 - **Does a wanted piece still need its scraps once it's verified?** We say yes, since it couldn't be checked again without them.
-- **Should a `reuse` line outlast the next change of selection?** We say no, since a client has no way to say that it has moved the scrap. But if a client misses the reply to a `SELECT`, and the selection changes again before it has read the plan, it's never told to move that scrap, and the file may be called complete meanwhile. README.md tells clients how to avoid that.
+- **Should a `reuse` line outlast the next change of selection?** We say no, since a client has no way to say that it has moved the scrap. But if a client misses the reply to a `SELECT`, and the selection changes again before it has read the plan, it's never told to move that scrap, and the file may be called complete meanwhile. Nor is it told to move a scrap whose file it chose between that piece's `GET` and `VERIFY`. README.md tells clients how to avoid both. The alternative is a request that confirms each move, with the line kept until then.
+- **Should a finished file be thrown away when it's dropped from the selection?** We say yes: it becomes scraps. So a member who finishes one talk, and then chooses only the next, is told to discard the first. The alternative is to leave finished files out of the advice.
+- **Should each member have a limit on connections?** We say no, and trust members. Four who stall in long lines can get everyone's long lines refused, and thousands of large requests at once can run a small server out of memory, which resets some connections.
 
 ## Rules that must always hold
 1. My file is called complete only when every piece that touches it has been verified.
@@ -24,4 +26,5 @@
 - The server never gives out a piece's digest.
 - A member has one download, which all their connections share.
 - A line may have 2 MiB. Those over 64 KiB take turns, 8 at a time and 2 for one member, and one that waits 20 s for either limit gets `ERR busy`. A turn ends before the reply is sent.
+- A request waits up to 30 s for memory, and then gets `ERR busy`. It gets that at once if its client closes the sending side meanwhile.
 - Hidden files are published too. Links are neither followed nor published.

@@ -64,6 +64,8 @@ A refusal is `ERR word`, and src/rejection.stet explains each word. After `ERR d
 
 A member's connections share one download, so a repeat that comes after another connection's change counts as a new change. It can undo that one, and a `SELECT` then doesn't get the `reuse` lines that it missed. So have one connection at a time choose and discard, and have only one check any given piece.
 
+The server counts a piece as yours only once it's verified. If a `SELECT` lists `fetch` for a piece that you've already received, store that piece again by the new plan, since its scraps get no `reuse` lines. A `reuse` line may also be repeated in later plans, after you've moved its scrap.
+
 ## What's proved
 
 `stet prove` shows these for every collection, selection and request.
@@ -94,7 +96,8 @@ These take the store's word that it keeps what it accepts. It can still turn a v
 - That leaves out timing, and what members share: memory, turns and the disk. One member's load can bring another `ERR busy` or `ERR down`.
 
 **Memory** (talk.stet)
-- No request is carried out until the memory that's estimated for its reply has been reserved. That the estimate is enough is only tested.
+- No request is carried out until the memory that's estimated for it has been reserved. That the estimate is enough, and not far too much, is only tested.
+- A long line's reply isn't sent during its turn, so a client that's slow to read it doesn't keep the turn.
 
 ## What's checked as it runs
 
@@ -102,12 +105,13 @@ A piece's digest is checked each time it's read for a member, so one that has ch
 
 ## What's only tested
 
-Reading requests, logging in, and surviving races and crashes are only tested too. The tests in src/ below run the real server on a simulated network and disk:
+Reading requests, logging in, and surviving races and crashes are only tested too. The first three of these run the real server on a simulated network and disk:
 
 - src/members.tests compares two members' replies with a plain model (model.tests), on generated collections, through power failures, and with three connections at once.
 - src/client.tests has a client follow its plans over two connections, through failed checks, lost replies and restarts.
 - src/main.tests has the protocol's examples, races, and crashes and disk faults in the middle of each kind of change.
-- test/run.stet runs the built server at its largest counts and piece size, and sends crowds of up to 200 connections to one that has 256 MB.
+- src/commands.tests runs each kind of request in just the memory that it asks for.
+- test/run.stet runs the built server at its largest counts and piece size. It sends crowds of up to 200 connections to one that has 256 MB, and small requests to one that has 64 MB.
 
 The server can't see a member's disk, so it relies on the client to keep what it has verified.
 

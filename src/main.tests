@@ -348,3 +348,14 @@ test "a repeat that comes after another connection's change is a change of its o
     expect send("laptop", "STATUS") == listing(["complete 1 1 1"])
   })
 }
+
+// README.md warns of this too.
+test "a scrap that's chosen before its piece is verified is fetched, and not reused" {
+  with_server(() => {
+    _ = send("ann", "SELECT 0")
+    expect send("ann", "GET 1") == "OK 4\naaBc"
+    expect send("ann", "SELECT 0 1") == listing(["fetch 0", "fetch 1", "await 1 2 0 1"])
+    expect verify("ann", 1) == listing(["complete 1"])
+    expect send("ann", "PLAN") == listing(["fetch 0", "keep 1 2 0 1"])
+  })
+}
