@@ -335,6 +335,25 @@ test "whatever fails, a change that's repeated until it's confirmed outlasts a p
   })
 }
 
+test "a scrap is still to be moved after the reply that said so was lost" {
+  with_server(() => {
+    _ = send("ann", "SELECT 0")
+    _ = verify("ann", 1)
+    _ = send("ann", "SELECT 0 1")
+    expect send("ann", "SELECT 1 0") == listing(["fetch 0", "reuse 1 1 0 1", "keep 1 2 0 1"])
+    expect send("ann", "STATUS") == listing(["incomplete 1 1 1", "incomplete 0 1 2"])
+  })
+}
+
+test "a scrap that's chosen before its piece is verified is to be moved afterward" {
+  with_server(() => {
+    _ = send("ann", "SELECT 0")
+    if each(true, false) { expect send("ann", "GET 1") == "OK 4\naaBc" }
+    expect send("ann", "SELECT 0 1") == listing(["fetch 0", "fetch 1", "await 1 2 0 1"])
+    expect verify("ann", 1) == listing(["reuse 1 1 0 1"])
+  })
+}
+
 // README.md warns of this, and NOTES.md asks whether it should change.
 test "a repeat that comes after another connection's change is a change of its own" {
   with_server(() => {
