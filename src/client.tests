@@ -56,10 +56,6 @@ fn get(world: World, route: Route, piece: Int) -> List<u8> {
   bytes
 }
 
-fn fetch(world: World, route: Route, piece: Int) {
-  expect route.send(verify_request(piece, get(world, route, piece))).starts_with("OK")
-}
-
 fn damaged(take bytes: List<u8>) -> List<u8> {
   bytes[bytes.size - 1] ^= 1
   bytes
@@ -67,6 +63,9 @@ fn damaged(take bytes: List<u8>) -> List<u8> {
 
 type Step =
   | choose(List<Pick>)
+  | choose_unheard(List<Pick>)  // The reply is lost, and the client doesn't ask again.
+  | read_plan
+  | receive_next  // The next piece is stored, and left to be checked by a later step.
   | fetch_next
   | fetch_on_both_lines
   | fetch_damaged      // The next piece is damaged on its way.
@@ -76,7 +75,13 @@ type Step =
 // Where the client has a byte. It moves bytes only when a plan tells it to.
 type Place = nowhere | in_scraps | in_file
 
-type Client { world: World, places: List<Place>, chosen: List<Int> = [] }
+type Client {
+  world: World,
+  places: List<Place>,
+  chosen: List<Int> = [],
+  unchecked: Set<Int> = Set(),  // The pieces that it has stored, and not yet verified.
+  has_missed_plan: Bool = false,
+}
 
 fn Client.move(edit self, part: [Int], place: Place) {
   [_, file, offset, size] = part else panic("not a part")
@@ -87,8 +92,9 @@ fn Client.move(edit self, part: [Int], place: Place) {
   }
 }
 
-// Stores a piece that has passed its check, by the plan that asked for it.
+// Stores a piece by the plan that asked for it, unless it's already waiting for its check.
 fn Client.store(edit self, plan: Str, piece: Int) {
+  if not @unchecked.add(piece) { return }
   for at in @world.places_in(piece) {
     expect @places[at] is :nowhere
     @places[at] = :in_file
@@ -99,50 +105,97 @@ fn Client.store(edit self, plan: Str, piece: Int) {
   }
 }
 
+fn Client.delete(edit self, piece: Int) {
+  @unchecked.swap_remove(piece)
+  for at in @world.places_in(piece) { @places[at] = :nowhere }
+}
+
+fn Client.wants(self, piece: Int) -> Bool {
+  owners = @world.owners()
+  @world.places_in(piece).any(at => @chosen.has(owners[at]))
+}
+
+fn Client.choose(edit self, picks: [Pick], route: Route) -> Text {
+  @chosen = Set.of(picks).keys().map(file => Int(file)).filter(file => file < @world.sizes.size)
+  route.send(with_numbers("SELECT", @chosen))
+}
+
+fn Client.reuse(edit self, reply: Str) {
+  for part in lines_of(reply, "reuse") { @move(part, :in_file) }
+}
+
+fn Client.read_plan(edit self, plan: Str) {
+  @reuse(plan)
+  for part in lines_of(plan, "keep") + lines_of(plan, "discard") { @move(part, :in_scraps) }
+
+  @has_missed_plan = false
+}
+
+// Gets and verifies the next pieces at the same time, one by each of these routes.
+fn Client.fetch(edit self, plan: Str, routes: [Route]) {
+  pieces = lines_of(plan, "fetch").first_items(routes.size).map(line => line[0])
+  replies = tasks.map_index(pieces.size, i => {
+    routes[i].send(verify_request(pieces[i], get(@world, routes[i], pieces[i])))
+  })
+
+  for i, piece in pieces {
+    @store(plan, piece)
+    @unchecked.swap_remove(piece)
+    @reuse(replies[i])
+  }
+}
+
 fn Client.follow(edit self, step: Step, route: Route) {
   match step {
     :choose(picks) => {
-      @chosen = Set.of(picks).keys().map(file => Int(file)).filter(file => file < @world.sizes.size)
-      plan = route.send(with_numbers("SELECT", @chosen))
-      for part in lines_of(plan, "reuse") { @move(part, :in_file) }
-
-      for part in lines_of(plan, "keep") + lines_of(plan, "discard") { @move(part, :in_scraps) }
+      plan = @choose(picks, route)
+      @read_plan(plan)
     }
-    :fetch_next => {
+    :choose_unheard(picks) => {
+      _ = @choose(picks, route)
+      @has_missed_plan = true
+    }
+    :read_plan => @read_plan(route.send("PLAN"))
+    :receive_next => {
       plan = route.send("PLAN")
       [[piece], ..] = lines_of(plan, "fetch") else return
-      fetch(@world, route, piece)
+      _ = get(@world, route, piece)
       @store(plan, piece)
     }
-    :fetch_on_both_lines => {
-      plan = route.send("PLAN")
-      pieces = lines_of(plan, "fetch").first_items(2).map(line => line[0])
-      _ = tasks.map_index(pieces.size, i => fetch(@world, Route { line: Line.all[i] }, pieces[i]))
-      for piece in pieces { @store(plan, piece) }
-    }
+    :fetch_next => @fetch(route.send("PLAN"), [route])
+    :fetch_on_both_lines => @fetch(route.send("PLAN"), Line.all.map(line => Route { line }))
     :fetch_damaged => {
       [[piece], ..] = lines_of(route.send("PLAN"), "fetch") else return
       expect route.send(verify_request(piece, damaged(get(@world, route, piece)))) == "ERR mismatch"
     }
     :find_damage(pick) => {
-      held = List.filled_by(@places.size, at => Int(at)).filter(at => @places[at] is :in_file)
+      owners = @world.owners()
+      held = List
+        .filled_by(@places.size, at => Int(at))
+        .filter(at => @places[at] is :in_file and @chosen.has(owners[at]))
       if held.is_empty() { return }
       piece = held[pick % held.size] / @world.piece_size
       expect route.send(verify_request(piece, damaged(@world.bytes_in(piece)))) == "ERR mismatch"
-      for at in @world.places_in(piece) { @places[at] = :nowhere }
+      @delete(piece)
     }
-    :tidy_up => for part in lines_of(route.send("PLAN"), "discard") {
-      expect route.send("DISCARD {part[0]}") == "OK"
-      @move(part, :nowhere)
+    :tidy_up => {
+      for part in lines_of(route.send("PLAN"), "discard") {
+        expect route.send("DISCARD {part[0]}") == "OK"
+        @move(part, :nowhere)
+      }
+
+      // No plan lists a piece that was never verified and is no longer wanted.
+      for piece in @unchecked.keys().filter(piece => not @wants(piece)) { @delete(piece) }
     }
   }
 }
 
-// Whether the client has all of a file, and all that's needed to check it.
+// Whether the client has all of a file in place and checked, and all that's needed to check it
+// again.
 fn Client.can_check(self, file: Int) -> Bool {
   for at, owner in @world.owners() {
     if owner != file { continue }
-    if @places[at] is not :in_file { return false }
+    if @places[at] is not :in_file or @unchecked.has(at / @world.piece_size) { return false }
     if @world.places_in(at / @world.piece_size).any(near => @places[near] is :nowhere) {
       return false
     }
@@ -157,19 +210,19 @@ fn check_client(world: World, steps: [(Step, Route)]) {
     log_in("laptop", "ann")
     owners = world.owners()
     var client = Client { world, places: List.filled(owners.size, Place.nowhere) }
-    last_steps = List.filled(world.piece_count(), Step.fetch_next) + [Step.tidy_up]
+    last_steps = List.filled(world.piece_count(), Step.fetch_next) + [Step.read_plan, :tidy_up]
     for (step, route) in steps + last_steps.map(step => (step, Route {})) {
       client.follow(step, route)
       complete = lines_of(send("ann", "STATUS"), "complete").map(line => line[0])
-      expect complete == client.chosen.filter(file => client.can_check(file))
+      whole = client.chosen.filter(file => client.can_check(file))
+      expect complete.all(file => whole.has(file))
+      if not client.has_missed_plan { expect complete == whole }
     }
 
     for at, owner in owners {
-      is_needed =
-        world.places_in(at / world.piece_size).any(near => client.chosen.has(owners[near]))
       expected: Place = if client.chosen.has(owner) {
         :in_file
-      } else if is_needed {
+      } else if client.wants(at / world.piece_size) {
         :in_scraps
       } else {
         :nowhere
@@ -196,4 +249,19 @@ test "so does one on any collection, that repeats each request whose reply it mi
     world,
     [(Step.choose([0, 2, 4]), Route {}), (Step.fetch_on_both_lines, Route {})] + steps,
   )
+}
+
+// Random steps seldom change the selection several times around one piece, so these always do.
+data Round { picks: List<Pick>, is_heard: Bool, is_checked: Bool }
+
+test "so does one that keeps changing its mind, misses plans and checks pieces late" (
+  rounds: [Round; 4],
+) {
+  steps = rounds.flat_map(round => {
+    picks = round.picks.map(pick => Pick(pick % sample_world.sizes.size))
+    choice: Step = if round.is_heard { :choose(picks) } else { :choose_unheard(picks) }
+    [choice, if round.is_checked { :fetch_on_both_lines } else { :receive_next }]
+  })
+
+  check_client(sample_world, steps.map(step => (step, Route {})))
 }
