@@ -1,6 +1,6 @@
 // The requests that change a download, and the rules that each of them keeps.
 import ./collection { Collection }
-import ./download { Download }
+import ./download { Download, Move, names_part }
 import ./layout { Layout }
 import ./rejection { Rejection }
 
@@ -8,6 +8,7 @@ pub type Change =
   | select(ranking: List<Size>)
   | verify(piece: Size, digest: List<u8>)
   | discard(pieces: List<Size>)
+  | moved(moves: List<Move>)
 
 // Returns the download as it is after the change. A wrong digest is a change like any other, since
 // it takes a verification back.
@@ -24,6 +25,7 @@ pub fn Change.applied_to(self, take download: Download, collection: Collection) 
     :verify(piece, digest) =>
       download.record_check(layout, piece, collection.matches(piece, digest))
     :discard(pieces) => download.discard(layout, pieces)
+    :moved(moves) => download.confirm_moves(layout, moves)
   }
 
   download
@@ -36,6 +38,9 @@ pub spec fn Change.is_allowed(self, layout: Layout, before: Download) -> Bool {
     :discard(pieces) => every piece in pieces {
       piece < layout.piece_count() and not before.wants(layout, piece)
     }
+    :moved(moves) => every move in moves {
+      move.piece < layout.piece_count() and move.file < layout.files.size
+    }
   }
 }
 
@@ -44,7 +49,13 @@ pub spec fn Change.is_done(self, collection: Collection, after: Download) -> Boo
   match self {
     :select(ranking) => after.selection.ranking == ranking
     :verify(piece, digest) => after.has_verified(piece) == collection.has_digest(piece, digest)
-    :discard(pieces) => every piece in pieces { not after.has_verified(piece) }
+    :discard(pieces) => every piece in pieces {
+      not after.has_verified(piece)
+        and every file: Size { not after.is_apart(collection.layout, piece, file) }
+    }
+    :moved(moves) => every move in moves {
+      not after.is_to_move(collection.layout, move.piece, move.file)
+    }
   }
 }
 
@@ -80,7 +91,28 @@ pub spec fn Change.does_no_harm(
       and after.selection.ranking == ranking
       and is_valid_ranking(layout, ranking))
 
-  gains_are_checked and losses_are_asked_for and selection_is_asked_for
+  // A part stays apart until the member confirms a move that their plan asked for, or discards it.
+  no_scrap_is_forgotten = every piece: Size, file: Size {
+    if before.is_apart(layout, piece, file) and not after.is_apart(layout, piece, file) {
+      (self is :moved(moves)
+          and names_part(moves, piece, file)
+          and before.is_to_move(layout, piece, file))
+        or (self is :discard(pieces) and pieces.has(piece))
+    }
+  }
+
+  // A part comes to be apart only by being a scrap in the plan.
+  only_scraps_are_set_apart = every piece: Size, file: Size {
+    if after.is_apart(layout, piece, file) and not before.is_apart(layout, piece, file) {
+      self is :select(_) and after.is_scrap(layout, piece, file)
+    }
+  }
+
+  gains_are_checked
+    and losses_are_asked_for
+    and selection_is_asked_for
+    and no_scrap_is_forgotten
+    and only_scraps_are_set_apart
 }
 
 spec fn is_valid_ranking(layout: Layout, ranking: [Size]) -> Bool {

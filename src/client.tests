@@ -120,12 +120,18 @@ fn Client.choose(edit self, picks: [Pick], route: Route) -> Text {
   route.send(with_numbers("SELECT", @chosen))
 }
 
-fn Client.reuse(edit self, reply: Str) {
-  for part in lines_of(reply, "reuse") { @move(part, :in_file) }
+// Moves the parts that a reply says to reuse, and then confirms them.
+fn Client.reuse(edit self, reply: Str, route: Route) {
+  parts = lines_of(reply, "reuse")
+  if parts.is_empty() { return }
+  for part in parts { @move(part, :in_file) }
+
+  confirmed = route.send(with_numbers("MOVED", parts.flat_map(part => [part[0], part[1]])))
+  expect lines_of(confirmed, "complete").all(line => @can_check(line[0]))
 }
 
-fn Client.read_plan(edit self, plan: Str) {
-  @reuse(plan)
+fn Client.read_plan(edit self, plan: Str, route: Route) {
+  @reuse(plan, route)
   for part in lines_of(plan, "keep") + lines_of(plan, "discard") { @move(part, :in_scraps) }
 
   @has_missed_plan = false
@@ -141,7 +147,11 @@ fn Client.fetch(edit self, plan: Str, routes: [Route]) {
   for i, piece in pieces {
     @store(plan, piece)
     @unchecked.swap_remove(piece)
-    @reuse(replies[i])
+  }
+
+  for i, reply in replies {
+    expect lines_of(reply, "complete").all(line => @can_check(line[0]))
+    @reuse(reply, routes[i])
   }
 }
 
@@ -149,13 +159,13 @@ fn Client.follow(edit self, step: Step, route: Route) {
   match step {
     :choose(picks) => {
       plan = @choose(picks, route)
-      @read_plan(plan)
+      @read_plan(plan, route)
     }
     :choose_unheard(picks) => {
       _ = @choose(picks, route)
       @has_missed_plan = true
     }
-    :read_plan => @read_plan(route.send("PLAN"))
+    :read_plan => @read_plan(route.send("PLAN"), route)
     :receive_next => {
       plan = route.send("PLAN")
       [[piece], ..] = lines_of(plan, "fetch") else return

@@ -27,9 +27,10 @@ pub fn memory_needed(collection: Collection, download: Download, request: Reques
     :status => memory_per_line * download.ranking().size
     :get(piece) if piece < layout.piece_count() =>
       layout.parts_of(piece).sum(part => memory_per_part + copies_per_byte * part.size)
-    // One piece may finish every chosen file that it touches.
+    // Each chosen file that a piece touches may have a line, to reuse its part or to finish it.
     :change(:verify(piece, _)) if piece < layout.piece_count() =>
       memory_per_line * min(layout.parts_of(piece).size, download.ranking().size)
+    :change(:moved(moves)) => memory_per_line * min(moves.size, download.ranking().size)
     :get(_) | :change(:verify(_, _) | :discard(_)) => 0
   }
 
@@ -40,10 +41,10 @@ fn memory_to_list(path: Str) -> Int {
   memory_per_line + copies_per_byte * replies.encode_path(path).size
 }
 
-// A byte for each piece is room for eight copies of a set of them.
+// A byte for each piece and each file is room for eight copies of a set of pieces or parts.
 fn memory_for_download(layout: Layout, download: Download) -> Int {
   ranks = download.ranking().size + download.selection.previous.size
-  memory_per_rank * ranks + layout.piece_count()
+  memory_per_rank * ranks + layout.piece_count() + layout.files.size
 }
 
 fn memory_for_select(layout: Layout, take download: Download, ranking: [Size]) -> Int {
@@ -103,8 +104,9 @@ fn confirm(layout: Layout, change: Change, download: Download) -> Text fails Rej
     :select(_) => replies.plan(layout, download)
     :verify(piece, _) => {
       if not download.has_verified(piece) { fail Rejection.mismatch }
-      replies.finished(download.finished_by(layout, piece))
+      replies.verified(layout, download, piece)
     }
     :discard(_) => replies.ok
+    :moved(moves) => replies.finished(download.finished_among(layout, moves))
   }
 }

@@ -27,7 +27,7 @@ test "a request asks for at least twice the memory that its reply takes"
     2 => (Request.change(:select(download.ranking())), plan.size)
     3 => (Request.status, replies.status(download.status(layout)).size)
     4 => (Request.get(0), published.read_piece(0).size)
-    else => (Request.change(:verify(0, [])), replies.finished(download.finished_by(layout, 0)).size)
+    else => (Request.change(:verify(0, [])), replies.verified(layout, download, 0).size)
   }
 
   expect memory_needed(published, download, request) >= 2 * size

@@ -1,13 +1,15 @@
-// One member's download: the files that they've chosen, the pieces that they've verified, and the
-// rules for changing both. Other modules can read these, but can't write their fields.
+// One member's download: the files that they've chosen, the pieces that they've verified, the parts
+// that they have apart from their files, and the rules for changing these. Other modules can read
+// them, but can't write their fields.
 import bitset { BitSet }
 import bytes { Bytes }
 import ./layout { Layout, Span }
+import ./part_set { PartSet }
 import ./rejection { Rejection }
 
 pub type Selection {
   pub readonly ranking: List<Size> = [],   // The chosen files, with the most preferred first.
-  pub readonly previous: List<Size> = [],  // The ranking before its latest change.
+  pub readonly previous: List<Size> = [],  // Only an older server wrote this.
 }
 
 pub Selection is Bytes
@@ -16,8 +18,9 @@ pub fn Selection.new() -> Selection { Selection {} }
 
 pub type Holdings {
   pub readonly verified: BitSet = BitSet.new(),
-  // The pieces that have been verified ever since before the ranking's latest change.
-  pub readonly carried_over: BitSet = BitSet.new(),
+  pub readonly carried_over: BitSet = BitSet.new(),  // Only an older server wrote this.
+  // The scraps of earlier selections that haven't been moved or discarded since.
+  pub readonly set_apart: PartSet = PartSet.new(),
 }
   claim @verified.has_all(@carried_over)
 
@@ -31,6 +34,7 @@ pub fn Holdings.is_same_as(self, other: Holdings) -> Bool {
     and other.verified.has_all(@verified)
     and @carried_over.has_all(other.carried_over)
     and other.carried_over.has_all(@carried_over)
+    and @set_apart.is_same_as(other.set_apart)
 }
 
 fn Holdings.forget(edit self, pieces: BitSet) {
@@ -45,10 +49,7 @@ pub fn Download.ranking(self) -> [Size] { @selection.ranking }
 pub fn Download.has_verified(self, piece: Int) -> Bool { @holdings.verified.has(piece) }
 
 pub spec fn Download.is_equivalent_to(self, other: Download) -> Bool {
-  identical(@selection, other.selection) and every piece: Int {
-    @has_verified(piece) == other.has_verified(piece)
-      and @holdings.carried_over.has(piece) == other.holdings.carried_over.has(piece)
-  }
+  identical(@selection, other.selection) and @holdings.is_same_as(other.holdings)
 }
 
 // ## Choosing files
@@ -60,19 +61,22 @@ pub fn Download.select(edit self, layout: Layout, ranking: [Size]) fails Rejecti
 
   // Repeating a selection changes nothing, so a client that missed the reply gets the same plan.
   claim if ranking == old @ranking() { identical(self, old self) }
-  claim if succeeds and ranking != old @ranking() {
-    @selection.previous == old @ranking()
-      and identical(@holdings.carried_over, old @holdings.verified)
-  }
 
   // A change of mind loses nothing. Only `discard` gives up a good piece.
   claim every piece: Int { @has_verified(piece) == old @has_verified(piece) }
 
+  // What was apart stays apart, and only the new selection's scraps are added.
+  claim every piece: Size, file: Size {
+    @is_apart(layout, piece, file)
+      == (old @is_apart(layout, piece, file) or @is_scrap(layout, piece, file))
+  }
+
   if ranking.any(file => file >= layout.files.size) { fail Rejection.no_such_file }
   if Set.of(ranking).size != ranking.size { fail Rejection.repeated_file }
   if ranking == @ranking() { return }
-  @selection = Selection { ranking, previous: @ranking() }
-  @holdings.carried_over = @holdings.verified
+  scraps = PartSet.of(layout, @wanted_or_verified(layout), excepted: @ranking())
+  @holdings.set_apart.add_all(scraps)
+  @selection = Selection { ranking }
 }
 
 // A piece is wanted if it touches a chosen file.
@@ -131,7 +135,8 @@ pub fn Download.record_check(edit self, layout: Layout, piece: Size, matches: Bo
     other == piece or @has_verified(other) == old @has_verified(other)
   }
 
-  claim @is_same_selection_as(old self)
+  claim identical(@selection, old @selection)
+  claim every p: Size, file: Size { @is_apart(layout, p, file) == old @is_apart(layout, p, file) }
 
   @check_wanted(layout, piece)
   if matches { @holdings.verified.add(piece) } else { @holdings.forget(BitSet.of([piece])) }
@@ -150,7 +155,14 @@ pub fn Download.discard(edit self, layout: Layout, pieces: [Size]) fails Rejecti
     }
   }
 
-  claim @is_same_selection_as(old self)
+  claim if succeeds {
+    every piece: Size, file: Size {
+      @is_apart(layout, piece, file)
+        == (old @is_apart(layout, piece, file) and not pieces.has(piece))
+    }
+  }
+
+  claim identical(@selection, old @selection)
 
   // Whatever is asked, no finished file becomes unfinished.
   claim every file: Size {
@@ -160,29 +172,79 @@ pub fn Download.discard(edit self, layout: Layout, pieces: [Size]) fails Rejecti
   wanted = @wanted_pieces(layout)
   if pieces.any(piece => piece >= layout.piece_count()) { fail Rejection.no_such_piece }
   if pieces.any(piece => wanted.has(piece)) { fail Rejection.still_needed }
-  @holdings.forget(BitSet.of(pieces))
+  discarded = BitSet.of(pieces)
+  @holdings.forget(discarded)
+  @holdings.set_apart.remove_all(PartSet.of(layout, discarded))
 }
 
-// The selection hasn't changed, and what it carried over has lost only the pieces that are gone.
-pub spec fn Download.is_same_selection_as(self, before: Download) -> Bool {
-  identical(@selection, before.selection) and every piece: Int {
-    @holdings.carried_over.has(piece)
-      == (before.holdings.carried_over.has(piece) and @has_verified(piece))
+// ## Parts that are apart from their files
+
+// The plan has `await`, `keep` or `discard` for a scrap.
+pub spec fn Download.is_scrap(self, layout: Layout, piece: Size, file: Size) -> Bool {
+  layout.touches(piece, file)
+    and not @selection.ranking.has(file)
+    and (@wants(layout, piece) or @has_verified(piece))
+}
+
+// A part is apart from the moment that it's a scrap, until it's moved or its piece is discarded.
+// So a chosen file's part is apart only if an earlier selection set it apart.
+pub spec fn Download.is_apart(self, layout: Layout, piece: Size, file: Size) -> Bool {
+  @is_scrap(layout, piece, file) or @holdings.set_apart.has(layout, piece, file)
+}
+
+// The plan has `reuse` for such a part.
+pub spec fn Download.is_to_move(self, layout: Layout, piece: Size, file: Size) -> Bool {
+  @is_apart(layout, piece, file) and @selection.ranking.has(file) and @has_verified(piece)
+}
+
+// A member's word that they've moved a part into its file.
+pub data Move { piece: Size, file: Size }
+
+pub spec fn names_part(moves: [Move], piece: Int, file: Int) -> Bool {
+  any move in moves { move.piece == piece and move.file == file }
+}
+
+// Confirms the moves that the plan asks for, and ignores the rest. It's safe to repeat.
+pub fn Download.confirm_moves(edit self, layout: Layout, moves: [Move]) fails Rejection {
+  claim succeeds == every move in moves {
+    move.piece < layout.piece_count() and move.file < layout.files.size
+  }
+
+  claim if fails { identical(self, old self) }
+  claim if succeeds {
+    every piece: Size, file: Size {
+      @is_apart(layout, piece, file)
+        == (old @is_apart(layout, piece, file)
+          and not (names_part(moves, piece, file) and old @is_to_move(layout, piece, file)))
+    }
+  }
+
+  claim identical(@selection, old @selection)
+  claim identical(@holdings.verified, old @holdings.verified)
+
+  if moves.any(move => move.piece >= layout.piece_count()) { fail Rejection.no_such_piece }
+  if moves.any(move => move.file >= layout.files.size) { fail Rejection.no_such_file }
+  chosen = BitSet.of(@ranking())
+  for move in moves {
+    if chosen.has(move.file) and @has_verified(move.piece) {
+      @holdings.set_apart.remove(layout, move.piece, move.file)
+    }
   }
 }
 
 // ## Finished files
 
-// A file is finished if it's chosen, and every piece that touches it has been verified.
+// A file is finished if it's chosen, every piece that touches it has been verified, and none of its
+// parts is apart.
 pub spec fn Download.has_finished(self, layout: Layout, file: Size) -> Bool {
-  @selection.ranking.has(file) and every piece: Int {
-    if layout.touches(piece, file) { @has_verified(piece) }
+  @selection.ranking.has(file) and every piece: Size {
+    if layout.touches(piece, file) { @has_verified(piece) and not @is_apart(layout, piece, file) }
   }
 }
 
-pub data FileStatus { file: Size, pieces: Size, missing: Size }
+pub data FileStatus { file: Size, pieces: Size, missing: Size, has_part_apart: Bool }
 
-pub fn FileStatus.is_complete(self) -> Bool { @missing == 0 }
+pub fn FileStatus.is_complete(self) -> Bool { @missing == 0 and not @has_part_apart }
 
 // Returns how far each chosen file has got, in the order of their ranks.
 pub fn Download.status(self, layout: Layout) -> List<FileStatus> {
@@ -212,23 +274,34 @@ pub fn Download.finished_by(self, layout: Layout, piece: Size) -> List<Size> {
     .filter(file => layout.pieces_of(file).has(piece) and @status_of(layout, file).is_complete())
 }
 
-fn Download.status_of(self, layout: Layout, file: Size) -> FileStatus {
-  claim result.file == file and @has_right_counts(layout, result)
-  claim result.is_complete() == every piece: Int {
-    if layout.touches(piece, file) { @has_verified(piece) }
+// Returns the finished files that any of these moves names.
+pub fn Download.finished_among(self, layout: Layout, moves: [Move]) -> List<Size> {
+  claim every file: Size {
+    result.has(file) == (moves.any(move => move.file == file) and @has_finished(layout, file))
   }
 
+  var named = BitSet.new()
+  for move in moves { named.add(move.file) }
+
+  @ranking().filter(file => named.has(file) and @status_of(layout, file).is_complete())
+}
+
+fn Download.status_of(self, layout: Layout, file: Size) -> FileStatus {
+  claim result.file == file and @has_right_counts(layout, result)
+  claim if @ranking().has(file) { result.is_complete() == @has_finished(layout, file) }
+
   pieces = layout.pieces_of(file)
-  var missing = 0
+  var missing = 0, has_part_apart = false
   for piece in pieces.start..pieces.end {
     invariant missing == range_list(pieces.start, piece).count(other => not @has_verified(other))
 
     if not @has_verified(piece) { missing += 1 }
+    if @holdings.set_apart.has(layout, piece, file) { has_part_apart = true }
   }
 
   proof counts_stay_in_span(self, layout, file, pieces, layout.piece_count())
 
-  FileStatus { file, pieces: pieces.size(), missing }
+  FileStatus { file, pieces: pieces.size(), missing, has_part_apart }
 }
 
 // Counting a file's pieces among the first `end` only finds those in its span.

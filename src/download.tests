@@ -5,7 +5,8 @@ fn Download.complete_files(self) -> List<Size> {
 }
 
 test "a file is complete only once its edge pieces are verified too" {
-  expect download_of([2], [1, 2]).status(sample) == [FileStatus { file: 2, pieces: 3, missing: 1 }]
+  expect download_of([2], [1, 2]).status(sample)
+    == [FileStatus { file: 2, pieces: 3, missing: 1, has_part_apart: false }]
   expect download_of([2], [2, 3]).complete_files() == []
   expect download_of([2], [1, 2, 3]).complete_files() == [2]
 }
@@ -14,12 +15,15 @@ test "an empty file is complete as soon as it's chosen" {
   expect download_of([4], []).complete_files() == [4]
 }
 
-test "a whole file that came as a scrap isn't finished until it's chosen" {
+test "a whole file that came as a scrap isn't finished until it's chosen and moved" {
   var download = download_of([0], [0, 1])
   expect download.complete_files() == [0]
   expect download.finished_by(sample, 1) == [0]
 
   download.select(sample, [1])
+  expect download.complete_files() == []
+
+  download.confirm_moves(sample, [Move { piece: 1, file: 1 }])
   expect download.complete_files() == [1]
 }
 

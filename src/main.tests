@@ -342,6 +342,7 @@ test "a scrap is still to be moved after the reply that said so was lost" {
     _ = send("ann", "SELECT 0 1")
     expect send("ann", "SELECT 1 0") == listing(["fetch 0", "reuse 1 1 0 1", "keep 1 2 0 1"])
     expect send("ann", "STATUS") == listing(["incomplete 1 1 1", "incomplete 0 1 2"])
+    for _ in 0..2 { expect send("ann", "MOVED 1 1") == listing(["complete 1"]) }
   })
 }
 
@@ -351,10 +352,12 @@ test "a scrap that's chosen before its piece is verified is to be moved afterwar
     if each(true, false) { expect send("ann", "GET 1") == "OK 4\naaBc" }
     expect send("ann", "SELECT 0 1") == listing(["fetch 0", "fetch 1", "await 1 2 0 1"])
     expect verify("ann", 1) == listing(["reuse 1 1 0 1"])
+    expect send("ann", "MOVED 1 1") == listing(["complete 1"])
+    expect send("ann", "PLAN") == listing(["fetch 0", "keep 1 2 0 1"])
   })
 }
 
-// README.md warns of this, and NOTES.md asks whether it should change.
+// README.md warns of this.
 test "a repeat that comes after another connection's change is a change of its own" {
   with_server(() => {
     _ = send("ann", "SELECT 0")
@@ -363,18 +366,7 @@ test "a repeat that comes after another connection's change is a change of its o
 
     log_in("laptop", "ann")
     _ = send("laptop", "SELECT 1 3")
-    expect send("ann", "SELECT 1") == listing(["keep 1 0 4 2", "keep 1 2 0 1"])
-    expect send("laptop", "STATUS") == listing(["complete 1 1 1"])
-  })
-}
-
-// README.md warns of this too.
-test "a scrap that's chosen before its piece is verified is fetched, and not reused" {
-  with_server(() => {
-    _ = send("ann", "SELECT 0")
-    expect send("ann", "GET 1") == "OK 4\naaBc"
-    expect send("ann", "SELECT 0 1") == listing(["fetch 0", "fetch 1", "await 1 2 0 1"])
-    expect verify("ann", 1) == listing(["complete 1"])
-    expect send("ann", "PLAN") == listing(["fetch 0", "keep 1 2 0 1"])
+    expect send("ann", "SELECT 1") == listing(["keep 1 0 4 2", "reuse 1 1 0 1", "keep 1 2 0 1"])
+    expect send("laptop", "STATUS") == listing(["incomplete 1 1 1"])
   })
 }

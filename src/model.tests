@@ -54,6 +54,7 @@ pub fn World.serve(self, scenario: fn()) {
 // This stands for a file or a piece, or for the first number after them.
 pub type Pick = Int where 0 <= it <= 6
 type Picks = List<Pick> where it.size <= 4
+type Pairs = List<(Pick, Pick)> where it.size <= 4
 
 pub type Ask =
   | select(Picks)
@@ -61,6 +62,8 @@ pub type Ask =
   | verify(Pick)
   | verify_wrongly(Pick)
   | discard(Picks)
+  | moved(Pairs)
+  | moved_all_in(Pick)  // This names the piece with every file, whether they touch or not.
   | plan
   | status
 
@@ -69,6 +72,18 @@ fn World.file_for(self, pick: Pick) -> Int { pick % (@sizes.size + 1) }
 // Counts from the end too, so that a long collection's last pieces are picked.
 fn World.piece_for(self, pick: Pick) -> Int {
   (if pick <= 3 { pick } else { 3 - pick }).floor_mod(@piece_count() + 1)
+}
+
+fn World.pairs_for(self, pairs: Pairs) -> List<(Int, Int)> {
+  pairs.map(((piece, file)) => (@piece_for(piece), @file_for(file)))
+}
+
+fn World.pairs_in(self, pick: Pick) -> List<(Int, Int)> {
+  List.filled_by(@sizes.size, file => (@piece_for(pick), Int(file)))
+}
+
+fn moved_request(pairs: [(Int, Int)]) -> Text {
+  with_numbers("MOVED", pairs.flat_map(((piece, file)) => [piece, file]))
 }
 
 pub fn with_numbers(word: Str, numbers: [Int]) -> Text {
@@ -83,17 +98,19 @@ pub fn World.request(self, ask: Ask) -> Text {
     // This digest is right for the next piece.
     :verify_wrongly(pick) => verify_request(@piece_for(pick), @bytes_in(@piece_for(pick) + 1))
     :discard(picks) => with_numbers("DISCARD", picks.map(pick => @piece_for(pick)))
+    :moved(pairs) => moved_request(@pairs_for(pairs))
+    :moved_all_in(pick) => moved_request(@pairs_in(pick))
     :plan => "PLAN"
     :status => "STATUS"
   }
 }
 
-// One member's download. `to_reuse` has a piece and a file for each scrap that was chosen.
+// One member's download. `apart` has a piece and a file for each part that's apart.
 pub data Model {
   world: World,
   chosen: List<Int> = [],
   held: Set<Int> = Set(),
-  to_reuse: List<(Int, Int)> = [],
+  apart: Set<(Int, Int)> = Set(),
 }
 
 pub fn Model.answer(edit self, ask: Ask) -> Text {
@@ -103,6 +120,8 @@ pub fn Model.answer(edit self, ask: Ask) -> Text {
     :verify(pick) => @verify(@world.piece_for(pick), is_right: true)
     :verify_wrongly(pick) => @verify(@world.piece_for(pick), is_right: false)
     :discard(picks) => @discard(picks.map(pick => @world.piece_for(pick)))
+    :moved(pairs) => @moved(@world.pairs_for(pairs))
+    :moved_all_in(pick) => @moved(@world.pairs_in(pick))
     :plan => @plan()
     :status => @status()
   }
@@ -111,7 +130,7 @@ pub fn Model.answer(edit self, ask: Ask) -> Text {
 fn Model.wants(self, piece: Int) -> Bool { @world.files_in(piece).any(file => @chosen.has(file)) }
 
 fn Model.is_complete(self, file: Int) -> Bool {
-  @world.pieces_of(file).all(piece => @held.has(piece))
+  @world.pieces_of(file).all(piece => @held.has(piece) and not @apart.has((piece, file)))
 }
 
 fn Model.refusal(self, piece: Int) -> Text? {
@@ -119,20 +138,20 @@ fn Model.refusal(self, piece: Int) -> Text? {
   if @wants(piece) { none } else { "ERR not_wanted" }
 }
 
-fn Model.forget(edit self, piece: Int) {
-  @held.swap_remove(piece)
-  @to_reuse.retain(scrap => scrap.0 != piece)
+// This follows every change, whether or not anyone reads the plan.
+fn Model.set_scraps_apart(edit self) {
+  for piece in 0..@world.piece_count() {
+    for file in @world.files_in(piece) {
+      if @advice(piece, file) is some("await" | "keep" | "discard") { @apart.add((piece, file)) }
+    }
+  }
 }
 
 pub fn Model.select(edit self, files: [Int]) -> Text {
   if files.any(file => file >= @world.sizes.size) { return "ERR no_such_file" }
   if files.any(file => files.count(other => other == file) > 1) { return "ERR repeated_file" }
-  if files != @chosen {
-    added = files.filter(file => not @chosen.has(file))
-    @to_reuse = @held.keys().flat_map(piece => added.map(file => (piece, file)))
-    @chosen = files
-  }
-
+  @chosen = files
+  @set_scraps_apart()
   @plan()
 }
 
@@ -143,27 +162,39 @@ fn Model.get(self, piece: Int) -> Text {
 
 pub fn Model.verify(edit self, piece: Int, is_right: Bool) -> Text {
   if @refusal(piece) is some(refusal) { return refusal }
-  if not is_right {
-    @forget(piece)
-    return "ERR mismatch"
-  }
+  if is_right { @held.add(piece) } else { @held.swap_remove(piece) }
+  @set_scraps_apart()
+  if not is_right { return "ERR mismatch" }
 
-  @held.add(piece)
   finished = @chosen.filter(file => @world.files_in(piece).has(file) and @is_complete(file))
-  listing_of(finished.map(file => "complete {file}"))
+  to_reuse = @advice_lines(piece).filter(line => line.starts_with("reuse"))
+  listing_of(to_reuse + finished.map(file => "complete {file}"))
 }
 
 fn Model.discard(edit self, pieces: [Int]) -> Text {
   if pieces.any(piece => piece >= @world.piece_count()) { return "ERR no_such_piece" }
   if pieces.any(piece => @wants(piece)) { return "ERR still_needed" }
-  for piece in pieces { @forget(piece) }
-
+  @held.retain(piece => not pieces.has(piece))
+  @apart.retain(part => not pieces.has(part.0))
+  @set_scraps_apart()
   "OK"
+}
+
+fn Model.moved(edit self, pairs: [(Int, Int)]) -> Text {
+  if pairs.any(pair => pair.0 >= @world.piece_count()) { return "ERR no_such_piece" }
+  if pairs.any(pair => pair.1 >= @world.sizes.size) { return "ERR no_such_file" }
+  for (piece, file) in pairs {
+    if @advice(piece, file) is some("reuse") { @apart.swap_remove((piece, file)) }
+  }
+
+  @set_scraps_apart()
+  finished = @chosen.filter(file => pairs.any(pair => pair.1 == file) and @is_complete(file))
+  listing_of(finished.map(file => "complete {file}"))
 }
 
 fn Model.advice(self, piece: Int, file: Int) -> Text? {
   if @chosen.has(file) {
-    return if @to_reuse.has((piece, file)) { "reuse" } else { none }
+    return if @apart.has((piece, file)) and @held.has(piece) { "reuse" } else { none }
   }
 
   if @held.has(piece) {
@@ -173,17 +204,19 @@ fn Model.advice(self, piece: Int, file: Int) -> Text? {
   if @wants(piece) { "await" } else { none }
 }
 
+fn Model.advice_lines(self, piece: Int) -> List<Text> {
+  owners = @world.owners()
+  @world.files_in(piece).filter_map(file => {
+    advice = try @advice(piece, file)
+    places = @world.places_in(piece).filter(at => owners[at] == file)
+    "{advice} {piece} {file} {places[0] - @world.start_of(file)} {places.size}"
+  })
+}
+
 fn Model.plan(self) -> Text {
   needed = Set.of(@chosen.flat_map(file => @world.pieces_of(file))).keys()
   var lines = needed.filter(piece => not @held.has(piece)).map(piece => "fetch {piece}")
-  owners = @world.owners()
-  for piece in 0..@world.piece_count() {
-    for file in @world.files_in(piece) {
-      advice = @advice(piece, file) else continue
-      places = @world.places_in(piece).filter(at => owners[at] == file)
-      lines.push("{advice} {piece} {file} {places[0] - @world.start_of(file)} {places.size}")
-    }
-  }
+  for piece in 0..@world.piece_count() { lines.append(@advice_lines(piece)) }
 
   listing_of(lines)
 }

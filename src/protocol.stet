@@ -1,6 +1,7 @@
 // Reads a request from its line. README.md describes the protocol.
 import codec
 import ./change { Change }
+import ./download { Move }
 import ./rejection { Rejection }
 
 pub type Request = info | files | plan | get(piece: Size) | status | change(Change) | quit
@@ -23,6 +24,7 @@ pub fn parse(line: [u8]) -> Request fails Rejection {
     ["VERIFY", piece, digest] => :change(:verify(parse_number(piece), parse_digest(digest)))
     ["STATUS"] => :status
     ["DISCARD", ..] => :change(:discard(words[1..].map(parse_number)))
+    ["MOVED", ..] => :change(:moved(words[1..].chunks(2).map(parse_move)))
     ["QUIT"] => :quit
     else => fail Rejection.bad_request
   }
@@ -31,6 +33,11 @@ pub fn parse(line: [u8]) -> Request fails Rejection {
 fn parse_number(word: Str) -> Size fails Rejection {
   number = word.parse_digits(10) else fail Rejection.bad_request
   Size.of(number) else fail Rejection.bad_request
+}
+
+fn parse_move(words: [Str]) -> Move fails Rejection {
+  [piece, file] = words else fail Rejection.bad_request
+  Move { piece: parse_number(piece), file: parse_number(file) }
 }
 
 fn parse_digest(word: Str) -> List<u8> fails Rejection {

@@ -5,7 +5,7 @@ import ./download { Download, FileStatus }
 import ./layout { Layout }
 import ./rejection { Rejection }
 import ./schedule
-import ./scraps
+import ./scraps { Scrap }
 
 pub const ok = "OK\n"
 
@@ -37,17 +37,26 @@ pub fn encode_path(path: Str) -> Text {
 
 pub fn plan(layout: Layout, download: Download) -> Text {
   var lines = schedule.fetch_order(layout, download).map(piece => "fetch {piece}")
-  for scrap in scraps.advise(layout, download) {
-    part = scrap.part
-    lines.push("{scrap.advice.name} {part.piece} {part.file} {part.offset} {part.size}")
-  }
+  for scrap in scraps.advise(layout, download) { lines.push(scrap_line(scrap)) }
 
   listing(lines)
 }
 
+fn scrap_line(scrap: Scrap) -> Text {
+  part = scrap.part
+  "{scrap.advice.name} {part.piece} {part.file} {part.offset} {part.size}"
+}
+
 pub fn piece(bytes: [u8]) -> List<u8> { concat(["OK {bytes.size}\n", bytes]) }
 
-pub fn finished(files: [Size]) -> Text { listing(files.map(file => "complete {file}")) }
+pub fn verified(layout: Layout, download: Download, piece: Size) -> Text {
+  to_reuse = scraps.to_reuse_in(layout, download, piece).map(scrap_line)
+  listing(to_reuse + download.finished_by(layout, piece).map(complete_line))
+}
+
+pub fn finished(files: [Size]) -> Text { listing(files.map(complete_line)) }
+
+fn complete_line(file: Size) -> Text { "complete {file}" }
 
 pub fn status(files: [FileStatus]) -> Text {
   listing(files.map(entry => {

@@ -7,7 +7,7 @@ import ./layout { Layout, Part }
 pub type Advice =
   | await    // It will come with a wanted piece, which can't be checked without it.
   | keep     // The member has it, and a wanted piece needs it.
-  | reuse    // The member had it as a scrap, and has now chosen its file.
+  | reuse    // The member has it apart, and has to move it into its file, which is now chosen.
   | discard  // The member has it, and no wanted piece needs it.
 
 pub data Scrap { advice: Advice, part: Part }
@@ -41,11 +41,10 @@ pub fn advise(layout: Layout, download: Download) -> List<Scrap> {
 
   wanted = download.wanted_pieces(layout)
   chosen = BitSet.of(download.ranking())
-  chosen_before = BitSet.of(download.selection.previous)
   layout.parts_in(download.wanted_or_verified(layout)).filter_map(part => {
     advice: Advice? = if not chosen.has(part.file) {
       advice_if_unchosen(wanted.has(part.piece), download.has_verified(part.piece))
-    } else if not chosen_before.has(part.file) and download.holdings.carried_over.has(part.piece) {
+    } else if should_reuse(layout, download, part.piece, part.file) {
       :reuse
     } else {
       none
@@ -53,6 +52,34 @@ pub fn advise(layout: Layout, download: Download) -> List<Scrap> {
 
     Scrap { advice: try advice, part }
   })
+}
+
+// Returns one piece's scraps to reuse, as `advise` has them.
+pub fn to_reuse_in(layout: Layout, download: Download, piece: Size) -> List<Scrap> {
+  claim every scrap in result {
+    scrap.advice is :reuse
+      and scrap.part.piece == piece
+      and layout.is_part(scrap.part)
+      and applies(:reuse, layout, download, piece, scrap.part.file)
+  }
+
+  claim every file: Size {
+    if applies(:reuse, layout, download, piece, file) {
+      any scrap in result { scrap.part.file == file }
+    }
+  }
+
+  claim every later in 0..result.size {
+    every earlier in 0..later { result[earlier].part.comes_before(result[later].part) }
+  }
+
+  files = BitSet.of(download.ranking().filter(file => should_reuse(layout, download, piece, file)))
+  files.list().map(file => Scrap { advice: :reuse, part: layout.part(piece, file) })
+}
+
+// This is for a chosen file's part.
+fn should_reuse(layout: Layout, download: Download, piece: Size, file: Size) -> Bool {
+  download.holdings.set_apart.has(layout, piece, file) and download.has_verified(piece)
 }
 
 table advice_if_unchosen(is_piece_wanted: Bool, is_piece_verified: Bool) -> Advice? {
@@ -72,12 +99,10 @@ spec fn applies(
   is_chosen = download.selection.ranking.has(file)
   is_wanted = download.wants(layout, piece)
   is_held = download.has_verified(piece)
-  was_scrap =
-    download.holdings.carried_over.has(piece) and not download.selection.previous.has(file)
   match advice {
     :await => not is_chosen and is_wanted and not is_held
     :keep => not is_chosen and is_wanted and is_held
-    :reuse => is_chosen and was_scrap and is_held
+    :reuse => is_chosen and download.is_apart(layout, piece, file) and is_held
     :discard => not is_wanted and is_held
   }
 }

@@ -34,7 +34,7 @@ test "a file that's chosen again reuses whatever wasn't discarded" {
   expect summary(download) == ["reuse 0[0..4]", "await 1[0..1]", "await 2[0..1]"]
 }
 
-test "a scrap from a piece that failed its check is never reused" {
+test "a scrap from a piece that failed its check is reused only once the piece passes" {
   var download = download_of([0], [1])
   download.select(sample, [0, 1, 2, 3])
   expect summary(download) == ["reuse 1[0..1]", "reuse 2[0..1]"]
@@ -42,5 +42,5 @@ test "a scrap from a piece that failed its check is never reused" {
   download.record_check(sample, 1, false)
   expect summary(download) == []
   download.record_check(sample, 1, true)
-  expect summary(download) == []
+  expect summary(download) == ["reuse 1[0..1]", "reuse 2[0..1]"]
 }
