@@ -9,7 +9,7 @@ import ./rejection { Rejection }
 
 pub type Selection {
   pub readonly ranking: List<Size> = [],   // The chosen files, with the most preferred first.
-  pub readonly previous: List<Size> = [],  // Only an older server wrote this.
+  pub readonly previous: List<Size> = [],  // Only old data has this: see `upgraded`.
 }
 
 pub Selection is Bytes
@@ -18,7 +18,7 @@ pub fn Selection.new() -> Selection { Selection {} }
 
 pub type Holdings {
   pub readonly verified: BitSet = BitSet.new(),
-  pub readonly carried_over: BitSet = BitSet.new(),  // Only an older server wrote this.
+  pub readonly carried_over: BitSet = BitSet.new(),  // Only old data has this: see `upgraded`.
   // The scraps of earlier selections that haven't been moved or discarded since.
   pub readonly set_apart: PartSet = PartSet.new(),
 }
@@ -230,6 +230,35 @@ pub fn Download.confirm_moves(edit self, layout: Layout, moves: [Move]) fails Re
       @holdings.set_apart.remove(layout, move.piece, move.file)
     }
   }
+}
+
+// Before there was MOVED, a server saved the ranking before the latest change as `previous`, and
+// the pieces that had been verified ever since as `carried_over`. It listed those pieces' parts to
+// reuse if their files were newly chosen. This sets such parts apart, and changes no newer
+// download.
+pub fn Download.upgraded(take self, layout: Layout) -> Download {
+  claim result.is_upgraded()
+  claim if (old self).is_upgraded() { identical(result, old self) }
+  claim identical(result.selection, old @selection)
+  claim identical(result.holdings.verified, old @holdings.verified)
+  claim every piece: Size, file: Size {
+    was_to_reuse = layout.touches(piece, file)
+      and (old self).selection.ranking.has(file)
+      and (old self).holdings.carried_over.has(piece)
+      and not (old self).selection.previous.has(file)
+    result.is_apart(layout, piece, file)
+      == ((old self).is_apart(layout, piece, file) or was_to_reuse)
+  }
+
+  if @holdings.carried_over.first_from(0) is none { return self }
+  scraps = PartSet.of(layout, @holdings.carried_over, excepted: @selection.previous)
+  @holdings.set_apart.add_all(scraps)
+  @holdings.carried_over = BitSet.new()
+  self
+}
+
+pub spec fn Download.is_upgraded(self) -> Bool {
+  every piece: Int { not @holdings.carried_over.has(piece) }
 }
 
 // ## Finished files

@@ -6,6 +6,7 @@ import server/store
 import ./change { Change }
 import ./collection { Collection }
 import ./download { Download, Holdings, Selection }
+import ./layout { Layout }
 
 // A download takes two rows, so that verifying a piece doesn't write a long ranking again.
 pub type State {
@@ -43,7 +44,7 @@ pub fn bind_to_collection(fingerprint: Str) {
   })
 }
 
-fn State.download_of(self, member: Str) -> Download {
+fn State.rows_of(self, member: Str) -> Download {
   // Nothing that's saved for anyone else goes into it.
   claim identical(result.selection, @selections.row(member) else Selection())
   claim identical(result.holdings, @holdings.row(member) else Holdings())
@@ -54,10 +55,17 @@ fn State.download_of(self, member: Str) -> Download {
   }
 }
 
-pub fn download_of(member: Str) -> Download {
-  claim any State.download_of(_, owner) returned own { owner == member and identical(own, result) }
+// Old rows are upgraded each time that they're read, until the member's next change is saved.
+fn State.download_of(self, layout: Layout, member: Str) -> Download {
+  @rows_of(member).upgraded(layout)
+}
 
-  database.state().download_of(member)
+pub fn download_of(layout: Layout, member: Str) -> Download {
+  claim any State.download_of(_, _, owner) returned own {
+    owner == member and identical(own, result)
+  }
+
+  database.state().download_of(layout, member)
 }
 
 // Makes a change to a member's download, and returns the download once that's on disk.
@@ -68,27 +76,38 @@ pub fn update(collection: Collection, member: Str, change: Change) -> Download {
   database.change(rules.no_caller(), (state, _) => {
     // A change is refused only if the rules say so, and then nothing is saved.
     claim if fails { identical(state, old state) }
-    claim succeeds == change.is_allowed(collection.layout, (old state).download_of(member))
+    claim succeeds
+      == change.is_allowed(collection.layout, (old state).download_of(collection.layout, member))
 
     // What's saved is what was asked for, and what the member is told.
     claim if succeeds {
-      saved = state.download_of(member)
+      saved = state.download_of(collection.layout, member)
       saved.is_equivalent_to(result)
         and change.is_done(collection, saved)
-        and change.does_no_harm(collection, (old state).download_of(member), saved)
+        and change.does_no_harm(
+          collection,
+          (old state).download_of(collection.layout, member),
+          saved,
+        )
     }
 
     // Nobody else's download changes.
     claim every other: Text {
-      other == member or identical(state.download_of(other), (old state).download_of(other))
+      other == member or identical(state.rows_of(other), (old state).rows_of(other))
     }
 
     // The answer, or the refusal, depends on nobody else's download.
-    claim if change.applied_to((old state).download_of(member), collection) returns after {
+    claim if change.applied_to(
+      (old state).download_of(collection.layout, member),
+      collection,
+    ) returns after {
       succeeds and identical(result, after)
     }
 
-    claim if change.applied_to((old state).download_of(member), collection) fails reason {
+    claim if change.applied_to(
+      (old state).download_of(collection.layout, member),
+      collection,
+    ) fails reason {
       fails reason
     }
 
@@ -97,19 +116,19 @@ pub fn update(collection: Collection, member: Str, change: Change) -> Download {
 }
 
 fn State.apply(edit self, collection: Collection, member: Str, change: Change) -> Download {
-  after = change.applied_to(@download_of(member), collection)
+  after = change.applied_to(@download_of(collection.layout, member), collection)
   @save(member, after)
   after
 }
 
 // Writes only the rows that differ.
 fn State.save(edit self, member: Str, download: Download) {
-  claim @download_of(member).is_equivalent_to(download)
+  claim @rows_of(member).is_equivalent_to(download)
   claim every other: Text {
-    other == member or identical(@download_of(other), old @download_of(other))
+    other == member or identical(@rows_of(other), old @rows_of(other))
   }
 
-  before = @download_of(member)
+  before = @rows_of(member)
   if download.selection != before.selection { @selections.put(member, download.selection) }
   if not download.holdings.is_same_as(before.holdings) { @holdings.put(member, download.holdings) }
 }

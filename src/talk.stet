@@ -29,7 +29,7 @@ pub fn handle_connection(
 ) {
   // A connection reads and changes only the download of the member whose token it gave.
   claim never uses saved_state.Store except [state.download_of, state.update]
-  claim before state.download_of(member) { is_logged_in_as(member) }
+  claim before state.download_of(_, member) { is_logged_in_as(member) }
   claim before state.update(_, member, _) { is_logged_in_as(member) }
 
   // No request is carried out until there's memory for it.
@@ -94,11 +94,12 @@ fn wait_for_memory(
   member: Str,
   request: Request,
 ) {
-  var needed = commands.memory_needed(collection, state.download_of(member), request)
+  layout = collection.layout
+  var needed = commands.memory_needed(collection, state.download_of(layout, member), request)
   loop {
     reserved = needed
     connection.reserve_memory(reserved)
-    needed = commands.memory_needed(collection, state.download_of(member), request)
+    needed = commands.memory_needed(collection, state.download_of(layout, member), request)
     if needed <= reserved { return }
   }
 }
