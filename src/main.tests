@@ -303,7 +303,7 @@ test "whatever fails, a change that's repeated until it's confirmed outlasts a p
     _ = send("ann", "SELECT 1 3")
     reused = ["keep 1 0 4 2", "reuse 1 1 0 1", "keep 1 2 0 1"]
     chosen_again = listing(["reuse 0 0 0 4", "reuse 1 0 4 2", "keep 1 1 0 1", "keep 1 2 0 1"])
-    (request, answer, plan) = match each(0..4) {
+    (request, answer, plan) = match each(0..5) {
       0 => ("SELECT 0", chosen_again, chosen_again)
       1 => (
         verify_request(4, "D"),
@@ -316,6 +316,13 @@ test "whatever fails, a change that's repeated until it's confirmed outlasts a p
         listing([
           "fetch 1", "fetch 3", "fetch 4", "discard 0 0 0 4", "await 1 0 4 2", "await 1 2 0 1",
           "await 3 2 5 2",
+        ]),
+      )
+      3 => (
+        "MOVED 1 1",
+        listing(["complete 1"]),
+        listing([
+          "fetch 3", "fetch 4", "discard 0 0 0 4", "keep 1 0 4 2", "keep 1 2 0 1", "await 3 2 5 2",
         ]),
       )
       else => ("DISCARD 0", "OK", listing(["fetch 3", "fetch 4"] + reused + ["await 3 2 5 2"]))
@@ -332,28 +339,6 @@ test "whatever fails, a change that's repeated until it's confirmed outlasts a p
     start([])
     log_in("later", "ann")
     expect send("later", "PLAN") == plan
-  })
-}
-
-test "a scrap is still to be moved after the reply that said so was lost" {
-  with_server(() => {
-    _ = send("ann", "SELECT 0")
-    _ = verify("ann", 1)
-    _ = send("ann", "SELECT 0 1")
-    expect send("ann", "SELECT 1 0") == listing(["fetch 0", "reuse 1 1 0 1", "keep 1 2 0 1"])
-    expect send("ann", "STATUS") == listing(["incomplete 1 1 1", "incomplete 0 1 2"])
-    for _ in 0..2 { expect send("ann", "MOVED 1 1") == listing(["complete 1"]) }
-  })
-}
-
-test "a scrap that's chosen before its piece is verified is to be moved afterward" {
-  with_server(() => {
-    _ = send("ann", "SELECT 0")
-    if each(true, false) { expect send("ann", "GET 1") == "OK 4\naaBc" }
-    expect send("ann", "SELECT 0 1") == listing(["fetch 0", "fetch 1", "await 1 2 0 1"])
-    expect verify("ann", 1) == listing(["reuse 1 1 0 1"])
-    expect send("ann", "MOVED 1 1") == listing(["complete 1"])
-    expect send("ann", "PLAN") == listing(["fetch 0", "keep 1 2 0 1"])
   })
 }
 

@@ -21,8 +21,9 @@ fn Models.of(self, caller: Caller) -> edit Model {
 }
 
 // Has Ann and Bob choose every file, and verify all but every third piece, so that a few generated
-// requests have something to lose.
-fn begin(world: World) -> Models {
+// requests have something to lose. If `has_moves`, they then drop the files and choose them again,
+// which leaves every verified part to be moved.
+fn begin(world: World, has_moves: Bool) -> Models {
   for caller in [Caller.laptop, :bob] { log_in(caller.name, caller.member) }
 
   var models = Models { ann: Model { world }, bob: Model { world } }
@@ -34,6 +35,11 @@ fn begin(world: World) -> Models {
       if piece % 3 == Int(caller) { continue }
       expect send(caller.name, verify_request(piece, world.bytes_in(piece)))
         == own.verify(piece, true)
+    }
+
+    if has_moves {
+      expect send(caller.name, "SELECT") == own.select([])
+      expect send(caller.name, with_numbers("SELECT", files)) == own.select(files)
     }
   }
 
@@ -54,10 +60,11 @@ type Events = List<Event> where it.size <= 20
 
 test "each member's replies are the model's, whatever the other one does" (
   world: World,
+  has_moves: Bool,
   events: Events,
 ) {
   world.serve(() => {
-    var models = begin(world)
+    var models = begin(world, has_moves)
     for event in events {
       match event {
         :request(caller, ask) =>
@@ -79,9 +86,12 @@ test "each member's replies are the model's, whatever the other one does" (
 
 const orders = [[0, 1, 2], [0, 2, 1], [1, 0, 2], [1, 2, 0], [2, 0, 1], [2, 1, 0]]
 
-test "requests at the same time are answered as if they came one by one" (asks: [Ask; 3]) {
+test "requests at the same time are answered as if they came one by one" (
+  has_moves: Bool,
+  asks: [Ask; 3],
+) {
   sample_world.serve(() => {
-    before = begin(sample_world)
+    before = begin(sample_world, has_moves)
     answers = simulate(only: [], () => {
       tasks.map_index(3, i => send(Caller.all[i].name, sample_world.request(asks[i])))
     })

@@ -1,6 +1,6 @@
 // The real main opens data that a server from before MOVED saved.
-import server/scenarios { close, power_loss, start }
-import ./scene { listing, log_in, send, verify_request, with_files }
+import server/scenarios
+import ./scene { listing, restart, send, verify_request, with_files }
 
 with scenarios
 
@@ -33,13 +33,6 @@ test "old data has the same plan, and each part that it gives advice for is apar
       "fetch 2", "fetch 3", "keep 1 0 4 2", "reuse 1 1 0 1", "reuse 1 2 0 1", "await 3 3 0 2",
     ])
   })
-}
-
-fn restart() {
-  power_loss()
-  start([])
-  close("ann")
-  log_in("ann", "ann")
 }
 
 test "an old reuse line outlasts other changes, and doesn't come back once it's confirmed" {

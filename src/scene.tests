@@ -1,7 +1,7 @@
 // Helpers for the tests that run the real main on a simulated network, disk and clock.
 import codec
 import sha256
-import server/scenarios { main_host, start, write_bytes }
+import server/scenarios { close, main_host, power_loss, start, write_bytes }
 import ./main
 
 pub fn token_of(member: Str) -> Text { "the-secret-token-of-{member}" }
@@ -54,6 +54,14 @@ pub fn send(connection: Str, request: Str) -> Text {
 
 pub fn log_in(connection: Str, member: Str) {
   expect send(connection, "LOGIN {token_of(member)}") == "OK {member}"
+}
+
+// Cuts the server's power, starts it again, and logs Ann back in.
+pub fn restart() {
+  power_loss()
+  start([])
+  close("ann")
+  log_in("ann", "ann")
 }
 
 pub const pieces: List<Text> = ["AAAA", "aaBc", "CCCC", "ccdd", "D"]
