@@ -3,6 +3,7 @@ import system { FakeDisk }
 import tasks
 import server/saved_state
 import ./collection
+import ./download { Move }
 import ./layout { PieceSize }
 
 fn disk_with_files() -> FakeDisk {
@@ -21,12 +22,17 @@ test "a request asks for at least twice the memory that its reply takes"
   plan = replies.plan(layout, download)
   download.record_check(layout, 0, true)
 
-  (request, size) = match each(0..6) {
+  moves = List.filled_by(50, file => Move { piece: 0, file })
+  (request, size) = match each(0..7) {
     0 => (Request.files, replies.files(published).size)
     1 => (Request.plan, plan.size)
     2 => (Request.change(:select(download.ranking())), plan.size)
     3 => (Request.status, replies.status(download.status(layout)).size)
     4 => (Request.get(0), published.read_piece(0).size)
+    5 => (
+      Request.change(:moved(moves)),
+      replies.finished(download.finished_among(layout, moves)).size,
+    )
     else => (Request.change(:verify(0, [])), replies.verified(layout, download, 0).size)
   }
 
@@ -49,6 +55,7 @@ fn for_each_request(shape: Shape, visit: fn(Collection, Request)) {
   digest = sha256.sha256(List.filled(min(shape.piece_size, published.layout.total_size()), u8(0)))
   every_file: List<Size> = List.filled_by(file_count, file => file)
   rankings: List<List<Size>> = [[0], every_file, every_file.reversed(), [], [1]]
+  moves = every_file.map(file => Move { piece: 0, file })
   for ranking in rankings {
     requests: List<Request> = [
       :change(:select(ranking)),
@@ -56,6 +63,8 @@ fn for_each_request(shape: Shape, visit: fn(Collection, Request)) {
       :change(:verify(0, digest)),
       :plan,
       :status,
+      :change(:moved(moves)),
+      :change(:verify(0, digest)),
       :change(:discard([])),
       :files,
       :info,

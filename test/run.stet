@@ -20,6 +20,7 @@ fn main() {
   try_crowd_of_checks()
   try_crowd_on_largest_pieces()
   try_crowd_on_piece_with_most_files()
+  try_crowd_on_most_moves()
   try_crowd_on_long_paths()
   try_requests_that_fit_a_small_server()
 }
@@ -137,6 +138,27 @@ fn try_crowd_on_piece_with_most_files() {
       _ => "VERIFY 0 {digest}",
       read_reply: member => skip_listing(edit member, 100_000),
     )
+  })
+}
+
+// That piece's files are dropped and chosen again, so each has a part to move.
+fn try_crowd_on_most_moves() {
+  with_server("many", 1 << 20, memory: "256M", session: client => {
+    for request in [select_all(), "SELECT", select_all()] {
+      _ = ask_for_lines(edit client, request)
+    }
+
+    verify = "VERIFY 0 {codec.hex(sha256.sha256(fetch(edit client, 0)))}"
+    to_reuse = ask_for_lines(edit client, verify)
+    check(to_reuse.count(line => line.starts_with("reuse")) == 100_000, "every part is to be moved")
+    in_crowd(60, _ => verify, read_reply: member => skip_listing(edit member, 100_000))
+
+    moved = "MOVED {List.filled_by(100_000, file => "0 {file}").join(" ")}"
+    in_crowd(30, _ => moved, read_reply: member => skip_listing(edit member, 100_000))
+    check(ask(edit client, "PLAN") == "OK 0", "nothing is left to move")
+
+    longest = "MOVED{" 0 0".repeat(((2 << 20) - 5) / 4)}"
+    check(ask_for_lines(edit client, longest) == ["complete 0"], "a line can be full of moves")
   })
 }
 
