@@ -119,6 +119,11 @@ pub fn Layout.part(self, piece: Size, file: Size) -> Part {
   Part { piece, file, offset: start - bytes.start, size: end - start }
 }
 
+// Counts the files that end before a piece begins.
+pub fn Layout.files_before(self, piece: Size) -> Size {
+  @files.partition_point(bytes => bytes.end <= piece * @piece_size)
+}
+
 // Returns what a piece is made of, in order.
 pub fn Layout.parts_of(self, piece: Size) -> List<Part> {
   claim every part in result { part.piece == piece and @is_part(part) }
@@ -130,7 +135,7 @@ pub fn Layout.parts_of(self, piece: Size) -> List<Part> {
   }
 
   var parts = List<Part>()
-  first = @files.partition_point(bytes => bytes.end <= piece * @piece_size)
+  first = @files_before(piece)
   end = @files.partition_point(bytes => bytes.start < (piece + 1) * @piece_size)
   for file in first..end {
     invariant if first < end {

@@ -19,13 +19,18 @@ pub fn PartSet.of(layout: Layout, pieces: BitSet, excepted: [Size] = []) -> Part
   }
 
   skipped = BitSet.of(excepted)
-  var numbers = BitSet.new()
-  for file in 0..layout.files.size {
-    if skipped.has(file) { continue }
+  var numbers = BitSet.new(), file: Size = 0
+  while file < layout.files.size {
     span = layout.pieces_of(file)
-    for piece in span.start..span.end {
-      if pieces.has(piece) { numbers.add(piece + file) }
+    next = pieces.first_from(span.start) else break
+    if not skipped.has(file) {
+      for piece in span.start..span.end {
+        if pieces.has(piece) { numbers.add(piece + file) }
+      }
     }
+
+    // A few pieces mustn't cost a walk through every file.
+    file = if next < span.end { file + 1 } else { max(file + 1, layout.files_before(next)) }
   }
 
   PartSet { numbers }
