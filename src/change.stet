@@ -19,6 +19,8 @@ pub fn Change.applied_to(self, take download: Download, collection: Collection) 
     @is_done(collection, result) and @does_no_harm(collection, old download, result)
   }
 
+  claim if succeeds and (old download).is_upgraded() { result.is_upgraded() }
+
   layout = collection.layout
   match self {
     :select(ranking) => download.select(layout, ranking)
@@ -126,6 +128,8 @@ spec fn is_valid_ranking(layout: Layout, ranking: [Size]) -> Bool {
 pub proof fn is_safe_to_repeat(change: Change, download: Download, collection: Collection) {
   claim if change.applied_to(download, collection) returns once {
     change.is_allowed(collection.layout, once)
-      and if change.applied_to(once, collection) returns twice { twice.is_equivalent_to(once) }
+      and if change.applied_to(once, collection) returns twice {
+        twice.is_equivalent_to(collection.layout, once)
+      }
   }
 }

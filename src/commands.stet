@@ -76,9 +76,9 @@ fn run(collection: Collection, member: Str, request: Request) -> List<u8> {
   reply: Text = match request {
     :info => replies.info(collection)
     :files => replies.files(collection)
-    :plan => replies.plan(layout, state.download_of(layout, member))
+    :plan => replies.plan(layout, state.download_of(collection, member))
     :get(piece) => return replies.piece(get(collection, member, piece))
-    :status => replies.status(state.download_of(layout, member).status(layout))
+    :status => replies.status(state.download_of(collection, member).status(layout))
     :change(change) => confirm(layout, change, state.update(collection, member, change))
     :quit => replies.ok
   }
@@ -89,7 +89,7 @@ fn run(collection: Collection, member: Str, request: Request) -> List<u8> {
 fn get(collection: Collection, member: Str, piece: Size) -> List<u8> {
   claim if succeeds { collection.has_digest(piece, sha256.sha256(result)) }
 
-  state.download_of(collection.layout, member).check_wanted(collection.layout, piece)
+  state.download_of(collection, member).check_wanted(collection.layout, piece)
   collection.read_piece(piece) catch failure {
     Log.line("can't read a piece: {failure}")
     fail Rejection.unreadable

@@ -95,8 +95,7 @@ test "a request fits in the memory that it asks for" {
   with Fs, Disk, FileInfo, FileControl = shape.disk() {
     with saved_state.Store = state.database.open_in("data") {
       for_each_request(shape, (published, request) => {
-        memory =
-          unreserved + memory_needed(published, state.download_of(published.layout, "ann"), request)
+        memory = unreserved + memory_needed(published, state.download_of(published, "ann"), request)
         _ = tasks.isolated(limits: tasks.Limits { memory }, () => reply_to(published, request))
       })
     }
@@ -109,7 +108,7 @@ test "a request asks for memory in proportion to its reply and the files that it
   with Fs, Disk, FileInfo, FileControl = shape.disk() {
     with saved_state.Store = state.database.open_in("data") {
       for_each_request(shape, (published, request) => {
-        download = state.download_of(published.layout, "ann")
+        download = state.download_of(published, "ann")
         needed = memory_needed(published, download, request)
         reply = reply_to(published, request)
         lines = reply.count(byte => byte == '\n')

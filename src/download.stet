@@ -48,8 +48,12 @@ pub fn Download.ranking(self) -> [Size] { @selection.ranking }
 
 pub fn Download.has_verified(self, piece: Int) -> Bool { @holdings.verified.has(piece) }
 
-pub spec fn Download.is_equivalent_to(self, other: Download) -> Bool {
-  identical(@selection, other.selection) and @holdings.is_same_as(other.holdings)
+pub spec fn Download.is_equivalent_to(self, layout: Layout, other: Download) -> Bool {
+  identical(@selection, other.selection)
+    and (every piece: Int { @has_verified(piece) == other.has_verified(piece) })
+    and every piece: Size, file: Size {
+      @is_apart(layout, piece, file) == other.is_apart(layout, piece, file)
+    }
 }
 
 // ## Choosing files
@@ -221,6 +225,7 @@ pub fn Download.confirm_moves(edit self, layout: Layout, moves: [Move]) fails Re
 
   claim identical(@selection, old @selection)
   claim identical(@holdings.verified, old @holdings.verified)
+  claim identical(@holdings.carried_over, old @holdings.carried_over)
 
   if moves.any(move => move.piece >= layout.piece_count()) { fail Rejection.no_such_piece }
   if moves.any(move => move.file >= layout.files.size) { fail Rejection.no_such_file }
@@ -232,10 +237,11 @@ pub fn Download.confirm_moves(edit self, layout: Layout, moves: [Move]) fails Re
   }
 }
 
+// ## Old data
+
 // Before there was MOVED, a server saved the ranking before the latest change as `previous`, and
 // the pieces that had been verified ever since as `carried_over`. It listed those pieces' parts to
-// reuse if their files were newly chosen. This sets such parts apart, and changes no newer
-// download.
+// reuse if their files were newly chosen. This sets such parts apart, and leaves newer data alone.
 pub fn Download.upgraded(take self, layout: Layout) -> Download {
   claim result.is_upgraded()
   claim if (old self).is_upgraded() { identical(result, old self) }

@@ -21,10 +21,23 @@ pub fn PartSet.of(layout: Layout, pieces: BitSet, excepted: [Size] = []) -> Part
   skipped = BitSet.of(excepted)
   var numbers = BitSet.new(), file: Size = 0
   while file < layout.files.size {
+    invariant every p: Size, f: Size {
+      if layout.touches(p, f) {
+        numbers.has(p + f) == (f < file and pieces.has(p) and not excepted.has(f))
+      }
+    }
+
     span = layout.pieces_of(file)
     next = pieces.first_from(span.start) else break
     if not skipped.has(file) {
       for piece in span.start..span.end {
+        invariant every p: Size, f: Size {
+          if layout.touches(p, f) {
+            is_done = f < file or (f == file and p < piece)
+            numbers.has(p + f) == (is_done and pieces.has(p) and not excepted.has(f))
+          }
+        }
+
         if pieces.has(piece) { numbers.add(piece + file) }
       }
     }

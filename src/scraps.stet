@@ -39,6 +39,23 @@ pub fn advise(layout: Layout, download: Download) -> List<Scrap> {
     }
   }
 
+  // What the rules for changes take for a scrap, or for a move to confirm, is what's listed here.
+  claim every scrap in result {
+    if scrap.advice is :reuse {
+      download.is_to_move(layout, scrap.part.piece, scrap.part.file)
+    } else {
+      download.is_scrap(layout, scrap.part.piece, scrap.part.file)
+    }
+  }
+
+  // Every scrap gets advice, and so does every other part that's apart in a verified piece.
+  claim every piece: Size, file: Size {
+    if download.is_scrap(layout, piece, file)
+        or (download.is_apart(layout, piece, file) and download.has_verified(piece)) {
+      any scrap in result { scrap.part.piece == piece and scrap.part.file == file }
+    }
+  }
+
   wanted = download.wanted_pieces(layout)
   chosen = BitSet.of(download.ranking())
   layout.parts_in(download.wanted_or_verified(layout)).filter_map(part => {

@@ -6,7 +6,6 @@ import server/store
 import ./change { Change }
 import ./collection { Collection }
 import ./download { Download, Holdings, Selection }
-import ./layout { Layout }
 
 // A download takes two rows, so that verifying a piece doesn't write a long ranking again.
 pub type State {
@@ -56,16 +55,16 @@ fn State.rows_of(self, member: Str) -> Download {
 }
 
 // Old rows are upgraded each time that they're read, until the member's next change is saved.
-fn State.download_of(self, layout: Layout, member: Str) -> Download {
-  @rows_of(member).upgraded(layout)
+fn State.download_of(self, collection: Collection, member: Str) -> Download {
+  @rows_of(member).upgraded(collection.layout)
 }
 
-pub fn download_of(layout: Layout, member: Str) -> Download {
+pub fn download_of(collection: Collection, member: Str) -> Download {
   claim any State.download_of(_, _, owner) returned own {
     owner == member and identical(own, result)
   }
 
-  database.state().download_of(layout, member)
+  database.state().download_of(collection, member)
 }
 
 // Makes a change to a member's download, and returns the download once that's on disk.
@@ -77,18 +76,14 @@ pub fn update(collection: Collection, member: Str, change: Change) -> Download {
     // A change is refused only if the rules say so, and then nothing is saved.
     claim if fails { identical(state, old state) }
     claim succeeds
-      == change.is_allowed(collection.layout, (old state).download_of(collection.layout, member))
+      == change.is_allowed(collection.layout, (old state).download_of(collection, member))
 
     // What's saved is what was asked for, and what the member is told.
     claim if succeeds {
-      saved = state.download_of(collection.layout, member)
-      saved.is_equivalent_to(result)
+      saved = state.download_of(collection, member)
+      saved.is_equivalent_to(collection.layout, result)
         and change.is_done(collection, saved)
-        and change.does_no_harm(
-          collection,
-          (old state).download_of(collection.layout, member),
-          saved,
-        )
+        and change.does_no_harm(collection, (old state).download_of(collection, member), saved)
     }
 
     // Nobody else's download changes.
@@ -98,14 +93,14 @@ pub fn update(collection: Collection, member: Str, change: Change) -> Download {
 
     // The answer, or the refusal, depends on nobody else's download.
     claim if change.applied_to(
-      (old state).download_of(collection.layout, member),
+      (old state).download_of(collection, member),
       collection,
     ) returns after {
       succeeds and identical(result, after)
     }
 
     claim if change.applied_to(
-      (old state).download_of(collection.layout, member),
+      (old state).download_of(collection, member),
       collection,
     ) fails reason {
       fails reason
@@ -116,14 +111,15 @@ pub fn update(collection: Collection, member: Str, change: Change) -> Download {
 }
 
 fn State.apply(edit self, collection: Collection, member: Str, change: Change) -> Download {
-  after = change.applied_to(@download_of(collection.layout, member), collection)
+  after = change.applied_to(@download_of(collection, member), collection)
   @save(member, after)
   after
 }
 
 // Writes only the rows that differ.
 fn State.save(edit self, member: Str, download: Download) {
-  claim @rows_of(member).is_equivalent_to(download)
+  claim identical(@rows_of(member).selection, download.selection)
+  claim @rows_of(member).holdings.is_same_as(download.holdings)
   claim every other: Text {
     other == member or identical(@rows_of(other), old @rows_of(other))
   }

@@ -94,12 +94,11 @@ fn wait_for_memory(
   member: Str,
   request: Request,
 ) {
-  layout = collection.layout
-  var needed = commands.memory_needed(collection, state.download_of(layout, member), request)
+  var needed = commands.memory_needed(collection, state.download_of(collection, member), request)
   loop {
     reserved = needed
     connection.reserve_memory(reserved)
-    needed = commands.memory_needed(collection, state.download_of(layout, member), request)
+    needed = commands.memory_needed(collection, state.download_of(collection, member), request)
     if needed <= reserved { return }
   }
 }
