@@ -33,6 +33,8 @@ The reply to `SELECT 2` is:
 - `MEMBERS` is a list of `name:token` pairs, with commas between them. Tokens travel in the clear, so put a TLS proxy or a tunnel in front of a public server.
 - `--collection` publishes every regular file in and below a folder, in the order of their paths. They're all hashed at each start. Once anyone has chosen a file, the server won't start with other files or another piece size, so give a new edition a new `--data` folder.
 - `--piece-size` is 1 MiB by default, and 16 MiB at most. A collection may have 100,000 files and 262,144 pieces.
+- Members are trusted, and have no limit on connections. Four who stall in long lines can get everyone's long lines refused, and thousands of large requests at once can run a small server out of memory, which resets some connections.
+- A `--data` folder from before `MOVED` opens with the same plans, and each part that they give advice for is apart. Once this server has saved to it, the older one refuses it.
 
 ## The protocol
 
@@ -43,10 +45,11 @@ A request is one line of words, and the first has to be `LOGIN`. Files and piece
 | `LOGIN token` | `OK name` |
 | `INFO` | `OK files pieces piece-size total-size fingerprint` |
 | `FILES` | A listing of `file start size first-piece piece-count path`. `start` is the file's place in the collection, and the path is its bytes on disk, percent-encoded. |
-| `SELECT file…` | Replaces the selection, best file first, and lists the plan. |
+| `SELECT file…` | Replaces the selection, best file first, and lists the plan. **Name everything that you want to hold:** a finished file that you leave out becomes scraps, which you may be told to discard. |
 | `PLAN` | Lists the plan as it stands now. |
 | `GET piece` | `OK size`, and then that many bytes. The piece has to be *wanted*, which means that it touches a chosen file. |
-| `VERIFY piece sha256` | Checks your hex digest of a wanted piece, and lists `complete file` for each finished file that it touches. After `ERR mismatch`, the piece is scheduled again. |
+| `VERIFY piece sha256` | Checks your hex digest of a wanted piece, and lists the plan's `reuse` lines for it, and then `complete file` for each complete file that it touches. After `ERR mismatch`, the piece is scheduled again. |
+| `MOVED piece file…` | Confirms that you've moved these parts into their files, and lists `complete file` for each named file that's now complete, once and in rank order. A pair with no `reuse` line changes nothing. If any piece or file doesn't exist, it confirms none. A line may have 2 MiB, so send very many pairs in several requests. |
 | `STATUS` | A listing of `complete` or `incomplete`, then `file verified-pieces all-pieces`, for each chosen file. |
 | `DISCARD piece…` | `OK`, and the server forgets that you have these pieces. If any is wanted, it forgets none. |
 | `QUIT` | `OK` |
@@ -57,14 +60,16 @@ A plan begins with a `fetch piece` line for each piece to fetch, in order. Then 
 |-|-|
 | `await` | It will come with a piece that you fetch. Store it apart from your files. |
 | `keep` | You have it, and a wanted piece needs it. |
-| `reuse` | You had it as a scrap, and your latest change chose its file. Move it there. |
+| `reuse` | You have it apart, its piece is verified and its file is chosen. Move it there, and then send `MOVED`. |
 | `discard` | No wanted piece needs it. Send `DISCARD`, and delete it only after the `OK`. |
+
+A *part* is one file's bytes in one piece. It's *apart* from the moment that your plan has `await`, `keep` or `discard` for it, whether or not you read that plan or fetched the piece. It stays apart until you confirm its move, or an accepted `DISCARD` names its piece. A chosen file is *complete* when all its pieces are verified and none of its parts is apart, so `STATUS` may say `incomplete 1 1 1`.
+
+The server can't see your disk, so `reuse` may name a part that's already in its file. Then just confirm it. When a piece fails its check, delete your scraps of it, so that a later `reuse` doesn't have you move a damaged one over good bytes.
 
 A refusal is `ERR word`, and src/rejection.stet explains each word. After `ERR down`, `ERR busy` or a lost reply, connect again and repeat the request before you send any other change. If the first try was saved, the repeat changes nothing more, and gets the reply that you missed.
 
-A member's connections share one download, so a repeat that comes after another connection's change counts as a new change. It can undo that one, and a `SELECT` then doesn't get the `reuse` lines that it missed. So have one connection at a time choose and discard, and have only one check any given piece.
-
-The server counts a piece as yours only once it's verified. If a `SELECT` lists `fetch` for a piece that you've already received, store that piece again by the new plan, since its scraps get no `reuse` lines. A `reuse` line may also be repeated in later plans, after you've moved its scrap.
+A member's connections share one download, so a repeat that comes after another connection's change counts as a new change. It can undo that one, or confirm the move of a part that has gone back among your scraps. So have one connection at a time choose, move and discard, and have only one check any given piece.
 
 ## What's proved
 
@@ -74,18 +79,21 @@ The server counts a piece as yours only once it's verified. If a `SELECT` lists 
 - A list of file sizes is accepted exactly when it's within the limits above.
 - A piece's parts are exactly its bytes, in order. The bytes that are read for a piece, and its digest, are those of its place in the files, so long as the files don't change during the reading. Finding the files and their sizes is only tested.
 
-**Plans and progress** (download.stet, schedule.stet and scraps.stet)
-- A file is reported complete exactly when it's chosen and every piece that touches it is verified. So a scrap never is, even if it's a whole file. Its counts of pieces are right too.
+**Plans and progress** (download.stet, part_set.stet, schedule.stet and scraps.stet)
+- A file is reported complete exactly when it's chosen, every piece that touches it is verified and none of its parts is apart. So a scrap never is, even if it's a whole file. Its counts of pieces are right too.
 - The schedule has every wanted piece that isn't verified, once, and no others.
 - For any n, the pieces that the best n files need come before all the rest. Those that each file adds are in ascending order.
 - Every scrap is listed once, in the collection's order, with the right bytes and the advice above. Nothing in a wanted piece is listed to discard.
+- A part is listed to reuse exactly when it's apart, its file is chosen and its piece is verified. `VERIFY` has just those of its piece, in the same order.
+- In data from before `MOVED`, the parts that are apart are its scraps and those that it had to reuse. Reading that data from disk is only tested.
 
-These are about the values that a reply is made from. Turning them into lines is only tested.
+These are about the values that a reply is made from. Turning them into lines is only tested, and so is that `complete` lines come once each and in rank order after `VERIFY` and `MOVED`.
 
 **What's saved** (change.stet, state.stet, commands.stet and main.stet)
 - A download is changed only by the request that a connection has just parsed, and that's confirmed only once the store has accepted it.
 - A piece becomes verified only by a `VERIFY` with its published digest. It stops being verified only by a wrong digest, or by a `DISCARD` when no chosen file needs it. Only `SELECT` changes the selection.
-- The rules let a change through exactly when it's valid: a selection of files that exist, each once; a check of a wanted piece; or a discard of pieces that exist and aren't wanted. It then does what was asked, and otherwise nothing.
+- A part comes to be apart only by being a scrap in the plan. It stops only by a `MOVED` that names it while it's listed to reuse, or by a `DISCARD` of its piece.
+- The rules let a change through exactly when it's valid: a selection of files that exist, each once; a check of a wanted piece; a discard of pieces that exist and aren't wanted; or moves whose pieces and files exist. It then does what was asked, and otherwise nothing.
 - Making a change again straight away is allowed, and changes nothing more.
 - Nobody is served until the collection's fingerprint matches the saved one, which can't change once anyone has chosen a file. Working out the fingerprint is only tested.
 
@@ -105,15 +113,17 @@ A piece's digest is checked each time it's read for a member, so one that has ch
 
 ## What's only tested
 
-Reading requests, logging in, and surviving races and crashes are only tested too. The first three of these run the real server on a simulated network and disk:
+Reading requests, logging in, and surviving races and crashes are only tested too. The first five of these run the real server on a simulated network and disk:
 
 - src/members.tests compares two members' replies with a plain model (model.tests), on generated collections, through power failures, and with three connections at once.
-- src/client.tests has a client follow its plans over two connections, through failed checks, lost replies and restarts.
+- src/client.tests has a client follow its plans over two connections, through failed and late checks, lost replies, missed plans and restarts. It keeps track of where each byte is, and is never told that a file is complete before it's all in place.
 - src/main.tests has the protocol's examples, races, and crashes and disk faults in the middle of each kind of change.
+- src/moves.tests has examples of parts that are apart, and races between moves.
+- src/old_data.tests opens test/old-data, which a server from before `MOVED` wrote.
 - src/commands.tests runs each kind of request in just the memory that it asks for.
 - test/run.stet runs the built server at its largest counts and piece size. It sends crowds of up to 200 connections to one that has 256 MB, and small requests to one that has 64 MB.
 
-The server can't see a member's disk, so it relies on the client to keep what it has verified.
+The server can't see a member's disk, so it relies on the client to keep what it has verified, and to make the moves that it confirms.
 
 ## The rest of the code
 
