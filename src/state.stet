@@ -56,6 +56,9 @@ fn State.rows_of(self, member: Str) -> Download {
 
 // Old rows are upgraded each time that they're read, until the member's next change is saved.
 fn State.download_of(self, collection: Collection, member: Str) -> Download {
+  // The upgrade brings in nobody else's rows either.
+  claim identical(result, @rows_of(member).upgraded(collection.layout))
+
   @rows_of(member).upgraded(collection.layout)
 }
 
