@@ -13,6 +13,8 @@ None.
 7. What the server has confirmed to me survives a crash, and no other member can change it.
 8. Whatever replies I miss, my plan tells me to move each verified scrap of a chosen file until I confirm it.
 9. Confirming a move changes no other part, no selection and no verification.
+10. An upgrade never counts a changed or unchecked byte as verified, and never has me fetch a piece whose bytes are all unchanged and verified.
+11. Until I upgrade, no new edition or other member's upgrade changes my download, and my numbers are never applied to another edition.
 
 ## Other rules
 - No two files share a rank. A selection that names a file twice is rejected, and an empty one chooses nothing.
@@ -27,3 +29,7 @@ None.
 - A line may have 2 MiB. Those over 64 KiB take turns, 8 at a time and 2 for one member, and one that waits 20 s for either limit gets `ERR busy`. A turn ends before the reply is sent.
 - A request waits up to 30 s for memory, and then gets `ERR busy`. It gets that at once if its client closes the sending side meanwhile.
 - Hidden files are published too. Links are neither followed nor published.
+- Until someone has chosen a file, the files and the piece size may change without `--new-edition`, even with data from before editions.
+- Going back to an earlier edition is a change like any other, and needs `--new-edition`.
+- An empty `SELECT` doesn't put me on an edition. Once I've chosen a file, I stay on mine even if my selection becomes empty, by my choice or by an upgrade.
+- A line that isn't a request, such as one with a malformed number, gets `ERR bad_request` even while I'm behind.
