@@ -19,7 +19,7 @@ pub fn Change.applied_to(self, take download: Download, collection: Collection) 
     @is_done(collection, result) and @does_no_harm(collection, old download, result)
   }
 
-  claim if succeeds and (old download).is_upgraded() { result.is_upgraded() }
+  claim if succeeds and (old download).is_migrated() { result.is_migrated() }
 
   layout = collection.layout
   match self {

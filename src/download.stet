@@ -9,7 +9,7 @@ import ./rejection { Rejection }
 
 pub type Selection {
   pub readonly ranking: List<Size> = [],   // The chosen files, with the most preferred first.
-  pub readonly previous: List<Size> = [],  // Only old data has this: see `upgraded`.
+  pub readonly previous: List<Size> = [],  // Only old data has this: see `migrated`.
 }
 
 pub Selection is Bytes
@@ -18,7 +18,7 @@ pub fn Selection.new() -> Selection { Selection {} }
 
 pub type Holdings {
   pub readonly verified: BitSet = BitSet.new(),
-  pub readonly carried_over: BitSet = BitSet.new(),  // Only old data has this: see `upgraded`.
+  pub readonly carried_over: BitSet = BitSet.new(),  // Only old data has this: see `migrated`.
   // The scraps of earlier selections that haven't been moved or discarded since.
   pub readonly set_apart: PartSet = PartSet.new(),
 }
@@ -242,9 +242,9 @@ pub fn Download.confirm_moves(edit self, layout: Layout, moves: [Move]) fails Re
 // Before there was MOVED, a server saved the ranking before the latest change as `previous`, and
 // the pieces that had been verified ever since as `carried_over`. It listed those pieces' parts to
 // reuse if their files were newly chosen. This sets such parts apart, and leaves newer data alone.
-pub fn Download.upgraded(take self, layout: Layout) -> Download {
-  claim result.is_upgraded()
-  claim if (old self).is_upgraded() { identical(result, old self) }
+pub fn Download.migrated(take self, layout: Layout) -> Download {
+  claim result.is_migrated()
+  claim if (old self).is_migrated() { identical(result, old self) }
   claim identical(result.selection, old @selection)
   claim identical(result.holdings.verified, old @holdings.verified)
   claim every piece: Size, file: Size {
@@ -263,7 +263,7 @@ pub fn Download.upgraded(take self, layout: Layout) -> Download {
   self
 }
 
-pub spec fn Download.is_upgraded(self) -> Bool {
+pub spec fn Download.is_migrated(self) -> Bool {
   every piece: Int { not @holdings.carried_over.has(piece) }
 }
 

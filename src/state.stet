@@ -54,12 +54,12 @@ fn State.rows_of(self, member: Str) -> Download {
   }
 }
 
-// Old rows are upgraded each time that they're read, until the member's next change is saved.
+// Old rows are migrated each time that they're read, until the member's next change is saved.
 fn State.download_of(self, collection: Collection, member: Str) -> Download {
-  // The upgrade brings in nobody else's rows either.
-  claim identical(result, @rows_of(member).upgraded(collection.layout))
+  // The migration brings in nobody else's rows either.
+  claim identical(result, @rows_of(member).migrated(collection.layout))
 
-  @rows_of(member).upgraded(collection.layout)
+  @rows_of(member).migrated(collection.layout)
 }
 
 pub fn download_of(collection: Collection, member: Str) -> Download {
