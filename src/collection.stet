@@ -2,9 +2,8 @@
 import codec
 import io
 import sha256
+import ./edition { Digest, Edition, File }
 import ./layout { Layout, Part, PieceSize }
-
-pub type Digest = [u8; 32]
 
 pub type Collection {
   pub readonly layout: Layout,
@@ -64,6 +63,32 @@ fn Collection.compute_fingerprint(self) -> Text {
   for digest in @digests { hash.add(digest) }
 
   codec.hex(hash.digest())
+}
+
+// Reads the files again to hash each one. That goes through the pieces' checks, so that a file
+// which has changed since `open` can't be saved under this fingerprint with other contents.
+pub fn Collection.read_edition(self) -> Edition {
+  var files = List<Frozen<File>>(), piece: Size = 0, bytes = List<u8>(), at: Size = 0
+  files.reserve(@names.size)
+  for file, span in @layout.files {
+    var hash = sha256.Sha256.new(), left = span.size()
+    while left > 0 {
+      if at == bytes.size {
+        bytes = @read_piece(piece)
+        piece += 1
+        at = 0
+      }
+
+      size = min(left, bytes.size - at)
+      hash.add(bytes[at..at + size])
+      at += size
+      left -= size
+    }
+
+    files.push(Frozen.of(File { path: @names[file], size: span.size(), digest: hash.digest() }))
+  }
+
+  Edition { piece_size: @layout.piece_size, files }
 }
 
 pub spec fn Collection.has_digest(self, piece: Int, digest: [u8]) -> Bool {

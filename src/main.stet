@@ -24,7 +24,7 @@ claim before state.update(_, _, change) inside talk.handle_connection {
 
 // No member is served until the saved downloads are known to be of this collection.
 claim before serve(_, published, _) {
-  any state.bind_to_collection(fingerprint) returned _ { fingerprint == published.fingerprint }
+  any state.bind_to_collection(bound) returned _ { bound.fingerprint == published.fingerprint }
 }
 
 data Options is cli.Cli {
@@ -55,9 +55,11 @@ fn main() {
     fail config.exit_error(2, "--data is inside --collection, where it would be published")
   }
 
-  with saved_state.Store = database.open_in(data) {
+  // An edition is saved in one change, whatever the length of its paths.
+  store_options = saved_state.Options { max_change_bytes: system.no_limit }
+  with saved_state.Store = database.open_in(data, store_options) {
     published = collection.open(options.collection.path(), options.piece_size)
-    state.bind_to_collection(published.fingerprint)
+    state.bind_to_collection(published)
     database.upkeep().run(() => serve(options.listen, published, members))
   }
 }

@@ -3,6 +3,7 @@ import server/config
 import server/rules
 import server/saved_state
 import server/store
+import ./catalog { Catalog }
 import ./change { Change }
 import ./collection { Collection }
 import ./download { Download, Holdings, Selection }
@@ -12,6 +13,7 @@ pub type State {
   fingerprint: Text = "",
   selections: store.Table<Text, Selection> = store.Table(),
   holdings: store.Table<Text, Holdings> = store.Table(),
+  editions: Catalog = Catalog(),
 }
 
 pub State is store.Tables
@@ -27,10 +29,19 @@ pub State is saved_state.Stored {
 pub const database = saved_state.Database<State>.new()
 
 // Fails if the saved downloads are of another collection, where the same numbers mean other bytes.
-pub fn bind_to_collection(fingerprint: Str) {
+pub fn bind_to_collection(collection: Collection) {
+  fingerprint = collection.fingerprint
+  unsaved = if database.state().editions.has(fingerprint) {
+    none
+  } else {
+    collection.read_edition()
+  }
+
   database.change(rules.no_caller(), (state, _) => {
     claim succeeds == ((old state).selections.size() == 0 or (old state).fingerprint == fingerprint)
-    claim if succeeds { identical(state, State { ..old state, fingerprint }) }
+    claim if succeeds {
+      identical(state, State { ..old state, fingerprint, editions: state.editions })
+    }
 
     if state.selections.size() > 0 and state.fingerprint != fingerprint {
       fail config.exit_error(
@@ -40,6 +51,7 @@ pub fn bind_to_collection(fingerprint: Str) {
     }
 
     state.fingerprint = fingerprint
+    if unsaved is some(edition) { state.editions.add(fingerprint, edition) }
   })
 }
 
