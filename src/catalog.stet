@@ -26,3 +26,11 @@ pub fn Catalog.add(edit self, fingerprint: Str, edition: Edition) {
   @piece_sizes.put(fingerprint, edition.piece_size)
   for row, files in edition.files.chunks(files_per_row) { @files.put((fingerprint, row), files) }
 }
+
+pub fn Catalog.keep_only(edit self, fingerprints: [Text]) {
+  for fingerprint in @piece_sizes.all().keys() {
+    if fingerprints.has(fingerprint) { continue }
+    @piece_sizes.remove(fingerprint)
+    for key in @files.all().under(fingerprint).keys() { @files.remove(key) }
+  }
+}

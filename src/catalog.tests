@@ -16,3 +16,12 @@ test "an edition comes back as it was saved, however many rows it takes" {
   expect catalog.get("ab") == edition
   expect catalog.get("a") is none
 }
+
+test "an edition that's forgotten leaves no rows, and takes none of another's" {
+  var catalog = Catalog()
+  catalog.add("ab", edition_with(2_500))
+  catalog.add("abc", edition_with(3))
+  catalog.keep_only(["abc", "unknown"])
+  expect catalog.get("ab") is none and catalog.files.size() == 1
+  expect catalog.get("abc") == edition_with(3)
+}

@@ -17,11 +17,19 @@ const copies_per_byte = 3   // This is for a piece's bytes, or a path's, on thei
 
 // Roughly how many bytes a request takes, so that a crowd waits its turn for memory. A request is
 // refused if there's never this much to spare, so it mustn't be far too high either.
-pub fn memory_needed(collection: Collection, download: Download, request: Request) -> Int {
-  layout = collection.layout
+// If the member is behind and the request needs their download, this fails, so that its numbers are
+// never looked at.
+pub fn memory_needed(collection: Collection, member: Str, request: Request) -> Int fails Rejection {
+  match request {
+    :info | :quit => 0
+    :files => collection.names.sum(name => memory_to_list(name))
+    :plan | :status | :get(_) | :change(_) =>
+      memory_to_work_on(collection.layout, state.download_of(collection, member), request)
+  }
+}
+
+fn memory_to_work_on(layout: Layout, download: Download, request: Request) -> Int {
   for_request = match request {
-    :info | :quit => return 0
-    :files => return collection.names.sum(name => memory_to_list(name))
     :change(:select(ranking)) => memory_for_select(layout, download, ranking)
     :plan => memory_for_plan(layout, download)
     :status => memory_per_line * download.ranking().size
@@ -31,7 +39,7 @@ pub fn memory_needed(collection: Collection, download: Download, request: Reques
     :change(:verify(piece, _)) if piece < layout.piece_count() =>
       memory_per_line * min(layout.parts_of(piece).size, download.ranking().size)
     :change(:moved(moves)) => memory_per_line * min(moves.size, download.ranking().size)
-    :get(_) | :change(:verify(_, _) | :discard(_)) => 0
+    else => 0
   }
 
   for_request + memory_for_download(layout, download)

@@ -36,7 +36,11 @@ test "a request asks for at least twice the memory that its reply takes"
     else => (Request.change(:verify(0, [])), replies.verified(layout, download, 0).size)
   }
 
-  expect memory_needed(published, download, request) >= 2 * size
+  with saved_state.Store = state.database.open_in("data") {
+    _ = state.update(published, "ann", :select(download.ranking()))
+    _ = state.update(published, "ann", :verify(0, sha256.sha256(published.read_piece(0))))
+    expect memory_needed(published, "ann", request) >= 2 * size
+  }
 }
 
 const file_count = 4_000
@@ -95,7 +99,7 @@ test "a request fits in the memory that it asks for" {
   with Fs, Disk, FileInfo, FileControl = shape.disk() {
     with saved_state.Store = state.database.open_in("data") {
       for_each_request(shape, (published, request) => {
-        memory = unreserved + memory_needed(published, state.download_of(published, "ann"), request)
+        memory = unreserved + memory_needed(published, "ann", request)
         _ = tasks.isolated(limits: tasks.Limits { memory }, () => reply_to(published, request))
       })
     }
@@ -109,7 +113,7 @@ test "a request asks for memory in proportion to its reply and the files that it
     with saved_state.Store = state.database.open_in("data") {
       for_each_request(shape, (published, request) => {
         download = state.download_of(published, "ann")
-        needed = memory_needed(published, download, request)
+        needed = memory_needed(published, "ann", request)
         reply = reply_to(published, request)
         lines = reply.count(byte => byte == '\n')
         files = download.ranking().size + download.selection.previous.size + match request {

@@ -22,9 +22,9 @@ claim before state.update(_, _, change) inside talk.handle_connection {
   last protocol.parse returned :change(asked) and asked == change
 }
 
-// No member is served until the saved downloads are known to be of this collection.
+// No member is served until this collection has been saved as the current edition.
 claim before serve(_, published, _) {
-  any state.bind_to_collection(bound) returned _ { bound.fingerprint == published.fingerprint }
+  any state.bind_to_collection(bound, _) returned _ { bound.fingerprint == published.fingerprint }
 }
 
 data Options is cli.Cli {
@@ -32,6 +32,7 @@ data Options is cli.Cli {
   collection: cli.File,             // the folder of files to publish
   piece_size: PieceSize = 1 << 20,  // in bytes
   data: cli.File?,                  // the folder for members' progress (data by default)
+  new_edition: Bool = false,        // publish other files or another piece size than last time
 }
 
 fn serve(address: net.Address, published: Collection, members: config.Tokens) {
@@ -59,7 +60,7 @@ fn main() {
   store_options = saved_state.Options { max_change_bytes: system.no_limit }
   with saved_state.Store = database.open_in(data, store_options) {
     published = collection.open(options.collection.path(), options.piece_size)
-    state.bind_to_collection(published)
+    state.bind_to_collection(published, options.new_edition)
     database.upkeep().run(() => serve(options.listen, published, members))
   }
 }

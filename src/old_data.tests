@@ -1,28 +1,34 @@
-// The real main opens data that a server from before MOVED saved.
-import server/scenarios
-import ./scene { listing, restart, send, verify_request, with_files }
+// The real main opens data that older servers saved. Each log's padding is cut off.
+import server/scenarios { remove_file, send_sigterm, start, write_file }
+import ./main
+import ./scene {
+  arguments, expect_refusal, listing, members, publish, restart, send, verify_request, with_files,
+}
 
 with scenarios
 
-// That server wrote these as Ann sent SELECT 0, verified piece 1, and sent SELECT 0 1. The log's
-// padding is cut off.
-const empty_log: [u8] = embed "../test/old-data/state.0"
-const log: [u8] = embed "../test/old-data/state.1"
-const log_end: [u8] = embed "../test/old-data/state.end"
+// A server from before MOVED wrote this as Ann sent SELECT 0, verified piece 1, and sent SELECT
+// 0 1.
+const before_moved = embed "../test/old-data/"
+
+// One from before editions wrote this as Ann sent SELECT 0, and verified pieces 0 and 1.
+const before_editions = embed "../test/data-before-editions/"
+
+// The disk has README.md's files, and this data folder.
+fn with_disk(data: [(Str, [u8])], scenario: fn([(Str, [u8])])) {
+  paths = data.map(file => "data/{file.0}")
+  var files: List<(Str, [u8])> = [
+    ("set/a", "AAAAaa"),
+    ("set/b", "B"),
+    ("set/c", "cCCCCcc"),
+    ("set/d", "ddD"),
+  ]
+  for i, file in data { files.push((paths[i], file.1)) }
+  scenario(files)
+}
 
 fn with_old_data(scenario: fn()) {
-  with_files(
-    [
-      ("set/a", "AAAAaa"),
-      ("set/b", "B"),
-      ("set/c", "cCCCCcc"),
-      ("set/d", "ddD"),
-      ("data/state.0", empty_log),
-      ("data/state.1", log),
-      ("data/state.end", log_end),
-    ],
-    scenario: scenario,
-  )
+  with_disk(before_moved, files => with_files(files, scenario: scenario))
 }
 
 test "old data has the same plan, and each part that it gives advice for is apart" {
@@ -45,5 +51,23 @@ test "an old reuse line outlasts other changes, and doesn't come back once it's 
     expect send("ann", "MOVED 1 1") == listing(["complete 1"])
     restart()
     expect send("ann", "SELECT 1").ends_with("\nkeep 1 0 4 2\nkeep 1 2 0 1")
+  })
+}
+
+test "data from before editions needs one start on its own files before a new edition" {
+  with_disk(before_editions, files => {
+    scenarios.run(main.main, autostart: false, settings: [members()], files: files, () => {
+      write_file("set/e", "EE")
+      expect_refusal(arguments(), "needs one start on its own files")
+      expect_refusal(arguments() + ["--new-edition"], "needs one start on its own files")
+
+      remove_file("set/e")
+      start(if each(true, false) { arguments() + ["--new-edition"] } else { arguments() })
+      send_sigterm()
+
+      write_file("set/e", "EE")
+      publish()
+      expect send("ann", "STATUS") == "ERR wrong_edition"
+    })
   })
 }

@@ -1,26 +1,27 @@
 // Helpers for the tests that run the real main on a simulated network, disk and clock.
 import codec
 import sha256
-import server/scenarios { close, main_host, power_loss, start, write_bytes }
+import server/scenarios {
+  checkpoint, close, main_host, power_loss, send_sigterm, start, write_bytes,
+}
 import ./main
 
 pub fn token_of(member: Str) -> Text { "the-secret-token-of-{member}" }
 
+pub fn members() -> Text { "MEMBERS=ann:{token_of("ann")},bob:{token_of("bob")}" }
+
+pub fn arguments(piece_size: Int = 4) -> List<Text> {
+  ["--listen", "127.0.0.1:8090", "--collection", "set", "--piece-size", "{piece_size}"]
+}
+
 // Starts the server, and logs Ann in on the connection "ann".
 pub fn with_files(files: [(Str, [u8])], piece_size: Int = 4, scenario: fn()) {
+  settings = [members()] + arguments(piece_size)
   scenarios.run(
     main.main,
     // `simulate` only waits for a restarted server to listen if `run` started it.
     autostart: not files.is_empty(),
-    settings: [
-      "MEMBERS=ann:{token_of("ann")},bob:{token_of("bob")}",
-      "--listen",
-      "127.0.0.1:8090",
-      "--collection",
-      "set",
-      "--piece-size",
-      "{piece_size}",
-    ],
+    settings: settings.map(setting => setting[..]),
     files: files,
     () => {
       if files.is_empty() {
@@ -62,6 +63,31 @@ pub fn restart() {
   start([])
   close("ann")
   log_in("ann", "ann")
+}
+
+// Restarts the server with these arguments, and logs Ann and Bob in on connections of their names.
+pub fn start_with(arguments: [Text]) {
+  start(arguments)
+  for member in ["ann", "bob"] {
+    _ = write_bytes(member, "", 0s)  // Only a connection that has been used can be closed.
+    close(member)
+    log_in(member, member)
+  }
+}
+
+pub fn publish(piece_size: Int = 4) { start_with(arguments(piece_size) + ["--new-edition"]) }
+
+// Starts the server, which has to exit with 2 and log this reason.
+pub fn expect_refusal(arguments: [Text], reason: Str) {
+  if scenarios.program_is_running() { send_sigterm() }
+  since = checkpoint()
+  start(arguments)
+  expect since.exit_codes() == [2]
+  expect since.was_logged(reason)
+}
+
+pub fn fingerprint() -> Text {
+  send("ann", "INFO").words().last() else panic("INFO got no reply")
 }
 
 pub const pieces: List<Text> = ["AAAA", "aaBc", "CCCC", "ccdd", "D"]

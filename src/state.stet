@@ -1,4 +1,4 @@
-// What's saved: each member's download, and which collection its numbers refer to.
+// What's saved: each member's download, and which edition its numbers refer to.
 import server/config
 import server/rules
 import server/saved_state
@@ -7,53 +7,94 @@ import ./catalog { Catalog }
 import ./change { Change }
 import ./collection { Collection }
 import ./download { Download, Holdings, Selection }
+import ./rejection { Rejection }
 
 // A download takes two rows, so that verifying a piece doesn't write a long ranking again.
 pub type State {
-  fingerprint: Text = "",
+  fingerprint: Text = "",  // This is the current edition's.
+  // Everyone who has ever chosen a file has a row here, and nobody else does.
   selections: store.Table<Text, Selection> = store.Table(),
   holdings: store.Table<Text, Holdings> = store.Table(),
   editions: Catalog = Catalog(),
+  // The edition that a new one left each member on. Anyone else is on the current one.
+  pinned: store.Table<Text, Text> = store.Table(),
 }
 
 pub State is store.Tables
 
 pub State is saved_state.Stored {
   fn rules(before: State, after: State, edit tx: saved_state.Tx) {
-    is_fixed = before.selections.size() == 0 or after.fingerprint == before.fingerprint
-    kept = tx.keeps_rule("the collection stays the same once anyone has chosen from it", is_fixed)
+    nobody_moves = after.fingerprint == before.fingerprint
+      or before.selections.all()
+        .keys()
+        .all(member => after.edition_of(member) == before.edition_of(member))
+    kept =
+      tx.keeps_rule("a new edition leaves whoever has chosen a file on their own", nobody_moves)
     proved require kept
   }
 }
 
 pub const database = saved_state.Database<State>.new()
 
-// Fails if the saved downloads are of another collection, where the same numbers mean other bytes.
-pub fn bind_to_collection(collection: Collection) {
+// ## Editions
+
+fn State.edition_of(self, member: Str) -> Text { @pinned.get(member) else @fingerprint }
+
+fn State.is_behind(self, member: Str) -> Bool { @edition_of(member) != @fingerprint }
+
+// Makes this collection the current edition. If that would leave the saved downloads with another,
+// where the same numbers mean other bytes, it fails unless `allows_new_edition`.
+pub fn bind_to_collection(collection: Collection, allows_new_edition: Bool) {
   fingerprint = collection.fingerprint
-  unsaved = if database.state().editions.has(fingerprint) {
-    none
-  } else {
-    collection.read_edition()
-  }
+
+  // The files are read again only for an edition that's going to be saved.
+  database.state().check_start(fingerprint, allows_new_edition)
+  is_saved = database.state().editions.has(fingerprint)
+  unsaved = if is_saved { none } else { collection.read_edition() }
 
   database.change(rules.no_caller(), (state, _) => {
-    claim succeeds == ((old state).selections.size() == 0 or (old state).fingerprint == fingerprint)
-    claim if succeeds {
-      identical(state, State { ..old state, fingerprint, editions: state.editions })
-    }
+    claim succeeds
+      == ((old state).selections.size() == 0
+        or (old state).fingerprint == fingerprint
+        or (allows_new_edition and (old state).editions.has((old state).fingerprint)))
+    claim if succeeds { state.fingerprint == fingerprint } else { identical(state, old state) }
 
-    if state.selections.size() > 0 and state.fingerprint != fingerprint {
-      fail config.exit_error(
-        2,
-        "the files or the piece size have changed: restore them, or use a new --data folder",
-      )
-    }
+    // Nobody's download changes.
+    claim identical(state.selections, (old state).selections)
+    claim identical(state.holdings, (old state).holdings)
 
-    state.fingerprint = fingerprint
+    state.check_start(fingerprint, allows_new_edition)
+    if state.fingerprint != fingerprint { state.publish(fingerprint) }
     if unsaved is some(edition) { state.editions.add(fingerprint, edition) }
   })
 }
+
+fn State.check_start(self, fingerprint: Str, allows_new_edition: Bool) {
+  if @selections.size() == 0 or @fingerprint == fingerprint { return }
+  if not @editions.has(@fingerprint) {
+    fail config.exit_error(
+      2,
+      "the files or the piece size have changed, and this data needs one start on its own files before a new edition: restore them, and start once",
+    )
+  }
+
+  if not allows_new_edition {
+    fail config.exit_error(
+      2,
+      "the files or the piece size have changed: restore them, publish them with --new-edition, or use a new --data folder",
+    )
+  }
+}
+
+// Leaves everyone who has chosen a file on their edition, and forgets those that nobody is on.
+fn State.publish(edit self, fingerprint: Str) {
+  for member in @selections.all().keys() { @pinned.put(member, @edition_of(member)) }
+
+  @fingerprint = fingerprint
+  @editions.keep_only(@pinned.all().values() + [@fingerprint])
+}
+
+// ## Downloads
 
 fn State.rows_of(self, member: Str) -> Download {
   // Nothing that's saved for anyone else goes into it.
@@ -67,16 +108,19 @@ fn State.rows_of(self, member: Str) -> Download {
 }
 
 // Old rows are migrated each time that they're read, until the member's next change is saved.
-fn State.download_of(self, collection: Collection, member: Str) -> Download {
+fn State.download_of(self, collection: Collection, member: Str) -> Download fails Rejection {
   // The migration brings in nobody else's rows either.
-  claim identical(result, @rows_of(member).migrated(collection.layout))
+  claim if succeeds {
+    identical(result, @rows_of(member).migrated(collection.layout))
+  }
 
+  if @is_behind(member) { fail Rejection.wrong_edition }
   @rows_of(member).migrated(collection.layout)
 }
 
-pub fn download_of(collection: Collection, member: Str) -> Download {
-  claim any State.download_of(_, _, owner) returned own {
-    owner == member and identical(own, result)
+pub fn download_of(collection: Collection, member: Str) -> Download fails Rejection {
+  claim if succeeds {
+    any State.download_of(_, _, owner) returned own { owner == member and identical(own, result) }
   }
 
   database.state().download_of(collection, member)

@@ -1,15 +1,31 @@
+import ./edition { Edition }
+
 // No request breaks the store's rule, so only this would notice if it were weakened.
-fn may_change_collection(before: State) -> Bool {
-  var after = copy before, tx = saved_state.fake_tx("", Moment.epoch())
-  after.fingerprint = "another"
+fn is_allowed(before: State, after: State) -> Bool {
+  var tx = saved_state.fake_tx("", Moment.epoch())
   saved_state.run_rules(before, after, edit tx)
   tx.broken_rule is none
 }
 
-test "the collection can change only until someone has chosen from it" {
+test "a new edition can't take along anyone who has chosen a file" {
   var state = State { fingerprint: "first" }
-  expect may_change_collection(state)
+  expect is_allowed(state, State { ..copy state, fingerprint: "second" })
 
   state.selections.put("ann", Selection())
-  expect not may_change_collection(state)
+  expect not is_allowed(state, State { ..copy state, fingerprint: "second" })
+
+  var published = copy state
+  published.publish("second")
+  expect is_allowed(state, published)
+}
+
+test "an edition is kept while anyone is on it" {
+  var state = State {}
+  for fingerprint in ["first", "second", "third"] {
+    state.publish(fingerprint)
+    state.editions.add(fingerprint, Edition { piece_size: 4, files: [] })
+    state.selections.put("ann", Selection())
+  }
+
+  expect ["first", "second", "third"].map(name => state.editions.has(name)) == [true, false, true]
 }

@@ -94,11 +94,11 @@ fn wait_for_memory(
   member: Str,
   request: Request,
 ) {
-  var needed = commands.memory_needed(collection, state.download_of(collection, member), request)
+  var needed = commands.memory_needed(collection, member, request)
   loop {
     reserved = needed
     connection.reserve_memory(reserved)
-    needed = commands.memory_needed(collection, state.download_of(collection, member), request)
+    needed = commands.memory_needed(collection, member, request)
     if needed <= reserved { return }
   }
 }
