@@ -4,6 +4,7 @@ import sha256
 import ./change { Change }
 import ./collection { Collection }
 import ./download { Download }
+import ./edition { Gap }
 import ./layout { Layout }
 import ./protocol { Request }
 import ./rejection { Rejection }
@@ -13,7 +14,8 @@ import ./state
 const memory_per_line = 256
 const memory_per_part = 96
 const memory_per_rank = 48  // A download is copied several times on its way to the disk.
-const copies_per_byte = 3   // This is for a piece's bytes, or a path's, on their way to the reply.
+const memory_per_compared_file = 64
+const copies_per_byte = 3  // This is for a piece's bytes, or a path's, on their way to the reply.
 
 // Roughly how many bytes a request takes, so that a crowd waits its turn for memory. A request is
 // refused if there's never this much to spare, so it mustn't be far too high either.
@@ -23,6 +25,7 @@ pub fn memory_needed(collection: Collection, member: Str, request: Request) -> I
   match request {
     :info | :quit => 0
     :files => collection.names.sum(name => memory_to_list(name))
+    :changes => state.gap_of(member).map(memory_for_changes) else 0
     :plan | :status | :get(_) | :change(_) =>
       memory_to_work_on(collection.layout, state.download_of(collection, member), request)
   }
@@ -47,6 +50,14 @@ fn memory_to_work_on(layout: Layout, download: Download, request: Request) -> In
 
 fn memory_to_list(path: Str) -> Int {
   memory_per_line + copies_per_byte * replies.encode_path(path).size
+}
+
+fn memory_for_changes(gap: Gap) -> Int {
+  memory_to_compare(gap) + gap.differences().sum(difference => memory_to_list(difference.path))
+}
+
+fn memory_to_compare(gap: Gap) -> Int {
+  memory_per_compared_file * (gap.from.files.size + gap.to.files.size)
 }
 
 // A byte for each piece and each file is room for eight copies of a set of pieces or parts.
@@ -88,6 +99,7 @@ fn run(collection: Collection, member: Str, request: Request) -> List<u8> {
     :get(piece) => return replies.piece(get(collection, member, piece))
     :status => replies.status(state.download_of(collection, member).status(layout))
     :change(change) => confirm(layout, change, state.update(collection, member, change))
+    :changes => replies.changes(state.gap_of(member))
     :quit => replies.ok
   }
 

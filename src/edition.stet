@@ -8,3 +8,35 @@ pub type Digest = [u8; 32]
 pub data File { path: Text, size: Size, digest: Digest }
 
 pub data Edition { piece_size: PieceSize, files: List<Frozen<File>> }
+
+// For each of these files, the number of the one that has its path in the other edition.
+pub fn Edition.numbers_in(self, other: Edition) -> List<Size?> {
+  var numbers = Map<Str, Size>()
+  for number, file in other.files { numbers[file.path] = number }
+
+  @files.map(file => numbers.get(file.path))
+}
+
+// A member's own edition, and the current one. No edition in between matters.
+pub data Gap { from: Edition, to: Edition }
+
+pub type Kind = removed | added | changed
+pub data Difference { kind: Kind, path: Str }
+
+// Returns the files that are gone, in their old order, and then those that are new or different.
+pub fn Gap.differences(self) -> List<Difference> {
+  var differences = List<Difference>()
+  for file, number in @from.numbers_in(@to) {
+    if number is none {
+      differences.push(Difference { kind: :removed, path: @from.files[file].path })
+    }
+  }
+
+  for file, number in @to.numbers_in(@from) {
+    if number is some(earlier) and @from.files[earlier] == @to.files[file] { continue }
+    kind: Kind = if number is none { :added } else { :changed }
+    differences.push(Difference { kind, path: @to.files[file].path })
+  }
+
+  differences
+}

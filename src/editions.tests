@@ -1,6 +1,6 @@
 // Publishing new editions and upgrading to them, on the real main. Each test begins with
 // README.md's files, which lie as scene.tests shows.
-import server/scenarios { write_file }
+import server/scenarios { remove_file, write_file }
 import ./scene {
   arguments, expect_refusal, fingerprint, listing, publish, send, start_with, verify,
   verify_request, with_files,
@@ -108,5 +108,42 @@ test "a member is on the edition of their first choice, even if they've since ch
     write_file("set/e", "E")
     publish()
     expect send("bob", "PLAN") == "ERR wrong_edition"
+  })
+}
+
+test "CHANGES lists what's gone, and then what's new or different, with paths as in FILES" {
+  with_progress("0", [], () => {
+    expect send("ann", "CHANGES") == "OK 0"
+    for path in ["set/b", "set/d"] { remove_file(path) }
+
+    write_file("set/a b", "B")
+    write_file("set/c", each("cCCXCcc", "cCCCCccc", ""))
+    write_file("set/e", "")
+    publish()
+    expect send("ann", "CHANGES")
+      == listing(["removed b", "removed d", "added a%20b", "changed c", "added e"])
+    expect send("bob", "CHANGES") == "OK 0"
+  })
+}
+
+test "a file has changed if a byte of it has gone to its neighbor, though no piece has" {
+  with_progress("0", [], () => {
+    write_file("set/a", "AAAAa")
+    write_file("set/b", "aB")
+    publish()
+    expect send("ann", "CHANGES") == listing(["changed a", "changed b"])
+  })
+}
+
+test "a member whose edition is published again just carries on" {
+  with_progress("2", [1, 2, 3], () => {
+    write_file("set/c", "cCCXCcc")
+    publish()
+    expect send("ann", "CHANGES") == listing(["changed c"])
+
+    write_file("set/c", "cCCCCcc")
+    publish()
+    expect send("ann", "STATUS") == listing(["complete 2 3 3"])
+    expect send("ann", "CHANGES") == "OK 0"
   })
 }

@@ -68,6 +68,7 @@ test "data from before editions needs one start on its own files before a new ed
       write_file("set/e", "EE")
       publish()
       expect send("ann", "STATUS") == "ERR wrong_edition"
+      expect send("ann", "CHANGES") == listing(["added e"])
     })
   })
 }

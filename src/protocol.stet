@@ -4,7 +4,7 @@ import ./change { Change }
 import ./download { Move }
 import ./rejection { Rejection }
 
-pub type Request = info | files | plan | get(piece: Size) | status | change(Change) | quit
+pub type Request = info | files | plan | get(piece: Size) | status | changes | change(Change) | quit
 
 // Returns the token from the line that opens a connection.
 pub fn parse_login(line: [u8]) -> Str? {
@@ -25,6 +25,7 @@ pub fn parse(line: [u8]) -> Request fails Rejection {
     ["STATUS"] => :status
     ["DISCARD", ..] => :change(:discard(words[1..].map(parse_number)))
     ["MOVED", ..] => :change(:moved(words[1..].chunks(2).map(parse_move)))
+    ["CHANGES"] => :changes
     ["QUIT"] => :quit
     else => fail Rejection.bad_request
   }

@@ -2,6 +2,7 @@
 import system
 import ./collection { Collection }
 import ./download { Download, FileStatus }
+import ./edition { Gap }
 import ./layout { Layout }
 import ./rejection { Rejection }
 import ./schedule
@@ -33,6 +34,11 @@ pub fn files(collection: Collection) -> Text {
 // A file's name may not be UTF-8, or may have a space or a newline that would break up a reply.
 pub fn encode_path(path: Str) -> Text {
   path.split('/').map(name => system.raw_name_bytes(name).percent_encode()).join("/")
+}
+
+pub fn changes(gap: Gap?) -> Text {
+  differences = gap?.differences() else []
+  listing(differences.map(entry => "{entry.kind.name} {encode_path(entry.path)}"))
 }
 
 pub fn plan(layout: Layout, download: Download) -> Text {

@@ -7,6 +7,7 @@ import ./catalog { Catalog }
 import ./change { Change }
 import ./collection { Collection }
 import ./download { Download, Holdings, Selection }
+import ./edition { Gap }
 import ./rejection { Rejection }
 
 // A download takes two rows, so that verifying a piece doesn't write a long ranking again.
@@ -41,6 +42,17 @@ pub const database = saved_state.Database<State>.new()
 fn State.edition_of(self, member: Str) -> Text { @pinned.get(member) else @fingerprint }
 
 fn State.is_behind(self, member: Str) -> Bool { @edition_of(member) != @fingerprint }
+
+// Returns none for a member who is on the current edition.
+fn State.gap_of(self, member: Str) -> Gap? {
+  if not @is_behind(member) { return none }
+  Gap {
+    from: @editions.get(@edition_of(member)) else panic("a member's edition is always kept"),
+    to: @editions.get(@fingerprint) else panic("the current edition is saved at the start"),
+  }
+}
+
+pub fn gap_of(member: Str) -> Gap? { database.state().gap_of(member) }
 
 // Makes this collection the current edition. If that would leave the saved downloads with another,
 // where the same numbers mean other bytes, it fails unless `allows_new_edition`.

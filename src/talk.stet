@@ -28,8 +28,9 @@ pub fn handle_connection(
   members: config.Tokens,
 ) {
   // A connection reads and changes only the download of the member whose token it gave.
-  claim never uses saved_state.Store except [state.download_of, state.update]
+  claim never uses saved_state.Store except [state.download_of, state.gap_of, state.update]
   claim before state.download_of(_, member) { is_logged_in_as(member) }
+  claim before state.gap_of(member) { is_logged_in_as(member) }
   claim before state.update(_, member, _) { is_logged_in_as(member) }
 
   // No request is carried out until there's memory for it.
