@@ -1,8 +1,11 @@
 // One member's download: the files that they've chosen, the pieces that they've verified, the parts
 // that they have apart from their files, and the rules for changing these. Other modules can read
 // them, but can't write their fields.
+part upgrade
+
 import bitset { BitSet }
 import bytes { Bytes }
+import ./edition { Gap }
 import ./layout { Layout, Span }
 import ./part_set { PartSet }
 import ./rejection { Rejection }

@@ -1,3 +1,6 @@
+import sha256
+import ./edition { Edition, File }
+import ./layout { PieceSize }
 import ./samples { download_of, sample }
 
 fn Download.complete_files(self) -> List<Size> {
@@ -50,4 +53,56 @@ test "unknown, repeated and unwanted numbers are rejected" {
   expect download.record_check(sample, 5, true) fails :no_such_piece
   expect download.record_check(sample, 2, true) fails :not_wanted
   expect download.discard(sample, [1 << 56]) fails :no_such_piece
+}
+
+// ## Upgrading
+
+fn edition_of(piece_size: PieceSize, contents: [(Str, Str)]) -> Edition {
+  files = contents.map(((path, text)) => {
+    Frozen.of(File { path, size: text.size, digest: sha256.sha256(text) })
+  })
+
+  Edition { piece_size, files }
+}
+
+// These lie as `sample` has them.
+const first_files: [(Str, Str)] = [
+  ("a", "AAAAaa"),
+  ("b", "B"),
+  ("c", "cCCCCcc"),
+  ("d", "ddD"),
+  ("e", ""),
+]
+
+fn gap_to(piece_size: PieceSize, contents: [(Str, Str)]) -> Gap {
+  Gap { from: edition_of(4, first_files), to: edition_of(piece_size, contents) }
+}
+
+test "an upgrade keeps the chosen paths that are left, in their order" {
+  gap = gap_to(4, [("0", "new"), ("a", "changed"), ("d", "ddD"), ("e", ""), ("z", "B")])
+  expect download_of([3, 1, 4, 0], []).upgraded(gap).ranking() == [2, 3, 1]
+}
+
+test "a new piece is verified only if all the old ones that it's made from were" {
+  download = download_of([0, 1, 2, 3], [0, 1, 3, 4])
+  expect download.upgraded(gap_to(3, first_files)).holdings.verified.list() == [0, 1, 4, 5]
+  expect download.upgraded(gap_to(8, first_files)).holdings.verified.list() == [0, 2]
+  expect download.upgraded(gap_to(17, first_files)).holdings.verified.list() == []
+}
+
+test "no byte of a changed or renamed file carries over, and an empty file gets in no piece's way" {
+  gap = gap_to(1, [("a", "AAAAaX"), ("bb", "B"), ("d", "ddD"), ("e", "E")])
+  download = download_of([0, 1, 2, 3], [0, 1, 2, 3, 4])
+  expect download.upgraded(gap).holdings.verified.list() == [7, 8, 9]
+
+  with_empty_file = gap_to(4, [("b", "B"), ("c", ""), ("cc", ""), ("d", "ddD")])
+  expect download.upgraded(with_empty_file).holdings.verified.list() == [0]
+}
+
+test "a new part is apart if any of its bytes was, even in a piece that was never verified" {
+  var download = download_of([0], [])
+  download.select(sample, [2])
+  gap = gap_to(3, first_files)
+  set_apart = download.upgraded(gap).holdings.set_apart
+  expect [2, 3, 4].map(piece => set_apart.has(gap.to.layout(), piece, 2)) == [true, false, false]
 }

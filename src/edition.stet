@@ -1,6 +1,6 @@
 // An edition is the files and the piece size. This is what's saved about one, so that it can be
 // compared with later ones once its files are gone.
-import ./layout { PieceSize }
+import ./layout { Layout, PieceSize }
 
 pub type Digest = [u8; 32]
 
@@ -8,6 +8,12 @@ pub type Digest = [u8; 32]
 pub data File { path: Text, size: Size, digest: Digest }
 
 pub data Edition { piece_size: PieceSize, files: List<Frozen<File>> }
+
+pub fn Edition.layout(self) -> Layout {
+  Layout(@piece_size, @files.map(file => file.size)) catch _ {
+    panic("an edition is within the limits, or it wouldn't have been published")
+  }
+}
 
 // For each of these files, the number of the one that has its path in the other edition.
 pub fn Edition.numbers_in(self, other: Edition) -> List<Size?> {
@@ -19,6 +25,18 @@ pub fn Edition.numbers_in(self, other: Edition) -> List<Size?> {
 
 // A member's own edition, and the current one. No edition in between matters.
 pub data Gap { from: Edition, to: Edition }
+
+// For each file of the current edition, its old number if it's unchanged.
+pub fn Gap.origins(self) -> List<Size?> {
+  var origins = @to.numbers_in(@from)
+  for file in 0..origins.size {
+    if origins[file] is some(origin) and @from.files[origin] != @to.files[file] {
+      origins[file] = none
+    }
+  }
+
+  origins
+}
 
 pub type Kind = removed | added | changed
 pub data Difference { kind: Kind, path: Str }

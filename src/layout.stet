@@ -15,6 +15,14 @@ pub fn Span.size(self) -> Size { @end - @start }
 
 pub fn Span.has(self, number: Int) -> Bool { @start <= number < @end }
 
+pub fn Span.any(self, test: fn(Size) -> Bool) -> Bool {
+  for number in @start..@end {
+    if test(number) { return true }
+  }
+
+  false
+}
+
 pub type Layout { pub readonly piece_size: PieceSize, pub readonly files: List<Span> }
   claim are_end_to_end(@files)
   claim every later in 0..@files.size {

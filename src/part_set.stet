@@ -54,6 +54,15 @@ pub fn PartSet.has(self, layout: Layout, piece: Size, file: Size) -> Bool {
   @numbers.has(piece + file) and file < layout.files.size and layout.pieces_of(file).has(piece)
 }
 
+pub fn PartSet.add(edit self, layout: Layout, piece: Size, file: Size) {
+  proved require layout.touches(piece, file)
+  claim every p: Size, f: Size {
+    @has(layout, p, f) == (old @has(layout, p, f) or (p == piece and f == file))
+  }
+
+  @numbers.add(piece + file)
+}
+
 pub fn PartSet.remove(edit self, layout: Layout, piece: Size, file: Size) {
   claim every p: Size, f: Size {
     @has(layout, p, f) == (old @has(layout, p, f) and not (p == piece and f == file))
