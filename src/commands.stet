@@ -26,6 +26,8 @@ pub fn memory_needed(collection: Collection, member: Str, request: Request) -> I
     :info | :quit => 0
     :files => collection.names.sum(name => memory_to_list(name))
     :changes => state.gap_of(member).map(memory_for_changes) else 0
+    :upgrade(fingerprint) if fingerprint != collection.fingerprint => 0
+    :upgrade(_) => memory_for_upgrade(collection, member)
     :plan | :status | :get(_) | :change(_) =>
       memory_to_work_on(collection.layout, state.download_of(collection, member), request)
   }
@@ -54,6 +56,13 @@ fn memory_to_list(path: Str) -> Int {
 
 fn memory_for_changes(gap: Gap) -> Int {
   memory_to_compare(gap) + gap.differences().sum(difference => memory_to_list(difference.path))
+}
+
+fn memory_for_upgrade(collection: Collection, member: Str) -> Int {
+  upgraded = state.download_if_upgraded(collection, member)
+  for_plan = memory_to_work_on(collection.layout, upgraded, :plan)
+  gap = state.gap_of(member) else return for_plan
+  for_plan + memory_to_compare(gap) + gap.from.layout().piece_count()
 }
 
 fn memory_to_compare(gap: Gap) -> Int {
@@ -100,6 +109,7 @@ fn run(collection: Collection, member: Str, request: Request) -> List<u8> {
     :status => replies.status(state.download_of(collection, member).status(layout))
     :change(change) => confirm(layout, change, state.update(collection, member, change))
     :changes => replies.changes(state.gap_of(member))
+    :upgrade(fingerprint) => replies.plan(layout, state.upgrade(collection, member, fingerprint))
     :quit => replies.ok
   }
 

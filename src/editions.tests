@@ -2,8 +2,8 @@
 // README.md's files, which lie as scene.tests shows.
 import server/scenarios { remove_file, write_file }
 import ./scene {
-  arguments, expect_refusal, fingerprint, listing, publish, send, start_with, verify,
-  verify_request, with_files,
+  arguments, expect_refusal, fingerprint, listing, log_in, publish, send, start_with, upgrade,
+  verify, verify_bytes, verify_request, with_files,
 }
 
 with scenarios
@@ -135,15 +135,130 @@ test "a file has changed if a byte of it has gone to its neighbor, though no pie
   })
 }
 
-test "a member whose edition is published again just carries on" {
-  with_progress("2", [1, 2, 3], () => {
+// ## Upgrading
+
+test "case 1: a file is added at the end" {
+  with_progress("0", [0, 1], () => {
+    first = fingerprint()
+    write_file("set/e", "EE")
+    expect_refusal(arguments(), "--new-edition")
+    publish()
+    for request in ["PLAN", "SELECT 1", "GET 99", "UPGRADE {first}"[..]] {
+      expect send("ann", request) == "ERR wrong_edition"
+    }
+
+    expect send("ann", "CHANGES") == listing(["added e"])
+    plan = listing(["keep 1 1 0 1", "keep 1 2 0 1"])
+    expect upgrade("ann") == plan
+    expect send("ann", "STATUS") == listing(["complete 0 2 2"])
+
+    start_with(arguments())
+    expect upgrade("ann") == plan
+    expect send("ann", "CHANGES") == "OK 0"
+    expect send("bob", "SELECT 4") == listing(["fetch 4", "await 4 3 2 1"])
+  })
+}
+
+test "case 2: a file in the middle shifts the pieces" {
+  with_progress("2 0", [0, 1, 2, 3], () => {
+    write_file("set/aa", "XX")
+    publish()
+    expect upgrade("ann") == listing(["fetch 1", "await 1 1 0 2", "keep 2 2 0 1"])
+    expect send("ann", "STATUS") == listing(["complete 3 2 2", "incomplete 0 1 2"])
+    expect verify_bytes("ann", 1, "aaXX") == listing(["complete 0"])
+  })
+}
+
+test "case 3: a changed file stays chosen, and none of its bytes carries over" {
+  with_progress("3 2 0", [0, 1, 2, 3, 4], () => {
     write_file("set/c", "cCCXCcc")
     publish()
     expect send("ann", "CHANGES") == listing(["changed c"])
+    expect upgrade("ann") == listing(["fetch 3", "fetch 1", "fetch 2", "await 1 1 0 1"])
+    expect send("ann", "STATUS")
+      == listing(["incomplete 3 1 2", "incomplete 2 0 3", "incomplete 0 1 2"])
+  })
+}
+
+test "case 4: a rename is a removal and an addition" {
+  with_progress("3 1 2", [1, 2, 3, 4], () => {
+    remove_file("set/b")
+    write_file("set/z", "B")
+    publish()
+    expect send("ann", "CHANGES") == listing(["removed b", "added z"])
+    expect upgrade("ann") == listing(["keep 1 0 4 2"])
+    expect send("ann", "STATUS") == listing(["complete 2 1 1", "complete 1 3 3"])
+  })
+}
+
+test "case 5: scraps and parts to move carry over to another piece size" {
+  with_progress("0", [0, 1], () => {
+    make_progress("ann", "2", [2, 3])
+    publish(3)
+    expect send("ann", "STATUS") == "ERR wrong_edition"
+    expect send("ann", "CHANGES") == "OK 0"
+    expect upgrade("ann") == listing([
+      "discard 0 0 0 3", "discard 1 0 3 3", "keep 2 1 0 1", "reuse 2 2 0 2", "keep 4 3 0 1",
+    ])
+    expect send("ann", "STATUS") == listing(["incomplete 2 3 3"])
+    expect send("ann", "MOVED 2 2") == listing(["complete 2"])
+  })
+}
+
+test "case 6: a member whose edition is published again just carries on" {
+  with_progress("2", [1, 2, 3], () => {
+    log_in("bob", "bob")
+    make_progress("bob", "2", [1, 2, 3])
+    write_file("set/c", "cCCXCcc")
+    publish()
+    expect upgrade("bob").starts_with("OK")
 
     write_file("set/c", "cCCCCcc")
     publish()
     expect send("ann", "STATUS") == listing(["complete 2 3 3"])
     expect send("ann", "CHANGES") == "OK 0"
+    expect send("bob", "STATUS") == "ERR wrong_edition"
+    expect send("bob", "CHANGES") == listing(["changed c"])
+  })
+}
+
+test "case 7: an edition that a member missed makes no difference" {
+  with_progress("2", [1, 2, 3], () => {
+    write_file("set/c", "cCCXCcc")
+    publish()
+    write_file("set/c", "cCCCCcc")
+    remove_file("set/a")
+    publish()
+    expect send("ann", "CHANGES") == listing(["removed a"])
+    expect upgrade("ann") == listing(["keep 0 0 0 1"])
+    expect send("ann", "STATUS") == listing(["complete 1 2 2"])
+  })
+}
+
+test "UPGRADE takes one word, which has to be the current fingerprint" {
+  with_progress("0", [0, 1], () => {
+    is_behind = each(true, false)
+    if is_behind { publish(3) }
+    current = fingerprint()
+    for word in ["x", "0", "é", current.upper_ascii(), current[..63], "{current}0"] {
+      expect send("ann", "UPGRADE {word}") == "ERR wrong_edition"
+    }
+
+    expect (send("ann", "STATUS") == "ERR wrong_edition") == is_behind
+    expect send("ann", each("UPGRADE", "UPGRADE {current} 0"[..])) == "ERR bad_request"
+  })
+}
+
+test "an upgrade puts a member on an edition only if they've ever chosen a file" {
+  with_progress("1", [], () => {
+    remove_file("set/b")
+    publish()
+    for member in ["ann", "bob"] { expect upgrade(member) == "OK 0" }
+
+    write_file("set/b", "B")
+    publish()
+    expect send("bob", "STATUS") == "OK 0"
+    expect send("ann", "STATUS") == "ERR wrong_edition"
+    expect upgrade("ann") == "OK 0"
   })
 }

@@ -14,12 +14,20 @@ import ./protocol
 import ./state { database }
 import ./talk
 
-// Nothing is saved but by these two, so their claims cover every request, and any that's added.
-claim never uses saved_state.Database.change except [state.update, state.bind_to_collection]
+// Nothing is saved but by these three, so their claims cover every request, and any that's added.
+claim never uses saved_state.Database.change except [
+  state.update,
+  state.upgrade,
+  state.bind_to_collection,
+]
 
 // A connection changes only what its latest line asked to.
 claim before state.update(_, _, change) inside talk.handle_connection {
   last protocol.parse returned :change(asked) and asked == change
+}
+
+claim before state.upgrade(_, _, fingerprint) inside talk.handle_connection {
+  last protocol.parse returned :upgrade(asked) and asked == fingerprint
 }
 
 // No member is served until this collection has been saved as the current edition.

@@ -2,7 +2,8 @@
 import server/scenarios { remove_file, send_sigterm, start, write_file }
 import ./main
 import ./scene {
-  arguments, expect_refusal, listing, members, publish, restart, send, verify_request, with_files,
+  arguments, expect_refusal, listing, members, publish, restart, send, upgrade, verify_request,
+  with_files,
 }
 
 with scenarios
@@ -54,7 +55,18 @@ test "an old reuse line outlasts other changes, and doesn't come back once it's 
   })
 }
 
-test "data from before editions needs one start on its own files before a new edition" {
+test "an old reuse line is read by the edition that it was saved in" {
+  with_old_data(() => {
+    write_file("set/0", "XXXX")
+    publish()
+    expect upgrade("ann") == listing(["fetch 1", "reuse 2 2 0 1", "keep 2 3 0 1"])
+    expect send("ann", "MOVED 2 2") == listing(["complete 2"])
+    restart()
+    expect send("ann", "PLAN") == listing(["fetch 1", "keep 2 3 0 1"])
+  })
+}
+
+test "case 8: data from before editions needs one start on its own files before a new edition" {
   with_disk(before_editions, files => {
     scenarios.run(main.main, autostart: false, settings: [members()], files: files, () => {
       write_file("set/e", "EE")
@@ -69,6 +81,7 @@ test "data from before editions needs one start on its own files before a new ed
       publish()
       expect send("ann", "STATUS") == "ERR wrong_edition"
       expect send("ann", "CHANGES") == listing(["added e"])
+      expect upgrade("ann") == listing(["keep 1 1 0 1", "keep 1 2 0 1"])
     })
   })
 }

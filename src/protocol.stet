@@ -4,7 +4,16 @@ import ./change { Change }
 import ./download { Move }
 import ./rejection { Rejection }
 
-pub type Request = info | files | plan | get(piece: Size) | status | changes | change(Change) | quit
+pub type Request =
+  | info
+  | files
+  | plan
+  | get(piece: Size)
+  | status
+  | changes
+  | upgrade(fingerprint: Text)
+  | change(Change)
+  | quit
 
 // Returns the token from the line that opens a connection.
 pub fn parse_login(line: [u8]) -> Str? {
@@ -26,6 +35,7 @@ pub fn parse(line: [u8]) -> Request fails Rejection {
     ["DISCARD", ..] => :change(:discard(words[1..].map(parse_number)))
     ["MOVED", ..] => :change(:moved(words[1..].chunks(2).map(parse_move)))
     ["CHANGES"] => :changes
+    ["UPGRADE", fingerprint] => :upgrade(fingerprint)
     ["QUIT"] => :quit
     else => fail Rejection.bad_request
   }

@@ -90,6 +90,8 @@ pub fn fingerprint() -> Text {
   send("ann", "INFO").words().last() else panic("INFO got no reply")
 }
 
+pub fn upgrade(connection: Str) -> Text { send(connection, "UPGRADE {fingerprint()}") }
+
 pub const pieces: List<Text> = ["AAAA", "aaBc", "CCCC", "ccdd", "D"]
 
 pub fn verify_request(piece: Int, bytes: [u8]) -> Text {

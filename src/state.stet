@@ -199,3 +199,29 @@ fn State.save(edit self, member: Str, download: Download) {
   if download.selection != before.selection { @selections.put(member, download.selection) }
   if not download.holdings.is_same_as(before.holdings) { @holdings.put(member, download.holdings) }
 }
+
+// ## Upgrading
+
+// What `upgrade` would leave a member with. This saves nothing.
+pub fn download_if_upgraded(collection: Collection, member: Str) -> Download {
+  database.state().download_if_upgraded(collection, member)
+}
+
+fn State.download_if_upgraded(self, collection: Collection, member: Str) -> Download {
+  rows = @rows_of(member)
+  if @gap_of(member) is some(gap) { rows.upgraded(gap) } else { rows.migrated(collection.layout) }
+}
+
+// Moves a member to the current edition, and returns their download once that's on disk.
+pub fn upgrade(collection: Collection, member: Str, fingerprint: Str) -> Download {
+  database.change(rules.no_caller(), (state, _) => {
+    if fingerprint != state.fingerprint { fail Rejection.wrong_edition }
+    download = state.download_if_upgraded(collection, member)
+    if state.is_behind(member) {
+      state.save(member, download)
+      state.pinned.remove(member)
+    }
+
+    download
+  })
+}

@@ -28,10 +28,18 @@ pub fn handle_connection(
   members: config.Tokens,
 ) {
   // A connection reads and changes only the download of the member whose token it gave.
-  claim never uses saved_state.Store except [state.download_of, state.gap_of, state.update]
+  claim never uses saved_state.Store except [
+    state.download_of,
+    state.gap_of,
+    state.download_if_upgraded,
+    state.update,
+    state.upgrade,
+  ]
   claim before state.download_of(_, member) { is_logged_in_as(member) }
   claim before state.gap_of(member) { is_logged_in_as(member) }
+  claim before state.download_if_upgraded(_, member) { is_logged_in_as(member) }
   claim before state.update(_, member, _) { is_logged_in_as(member) }
+  claim before state.upgrade(_, member, _) { is_logged_in_as(member) }
 
   // No request is carried out until there's memory for it.
   claim before commands.respond(_, _, request) {
