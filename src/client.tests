@@ -1,7 +1,7 @@
 // A client that does as its plans tell it, over two connections, whatever goes wrong on the way.
 import tasks
 import server/scenarios { close, kill, power_loss, start, write_bytes }
-import ./model { Pick, World, sample_world, with_numbers }
+import ./model { Pick, Shape, World, sample_world, with_numbers }
 import ./scene { log_in, send, verify_request }
 
 with scenarios
@@ -116,7 +116,7 @@ fn Client.wants(self, piece: Int) -> Bool {
 }
 
 fn Client.choose(edit self, picks: [Pick], route: Route) -> Text {
-  @chosen = Set.of(picks).keys().map(file => Int(file)).filter(file => file < @world.sizes.size)
+  @chosen = Set.of(picks).keys().map(file => Int(file)).filter(file => file < @world.files.size)
   route.send(with_numbers("SELECT", @chosen))
 }
 
@@ -252,11 +252,11 @@ test "a client that follows its plans ends up with its files, their scraps and n
 type Steps = List<(Step, Route)> where it.size <= 16
 
 test "so does one on any collection, that repeats each request whose reply it missed" (
-  world: World,
+  shape: Shape,
   steps: Steps,
 ) {
   check_client(
-    world,
+    shape.world(),
     [(Step.choose([0, 2, 4]), Route {}), (Step.fetch_on_both_lines, Route {})] + steps,
   )
 }
@@ -268,7 +268,7 @@ test "so does one that keeps changing its mind, misses plans and checks pieces l
   rounds: [Round; 4],
 ) {
   steps = rounds.flat_map(round => {
-    picks = round.picks.map(pick => Pick(pick % sample_world.sizes.size))
+    picks = round.picks.map(pick => Pick(pick % sample_world.files.size))
     choice: Step = if round.is_heard { :choose(picks) } else { :choose_unheard(picks) }
     [choice, if round.is_checked { :fetch_on_both_lines } else { :receive_next }]
   })

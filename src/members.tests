@@ -1,8 +1,8 @@
 // Several members and connections use the real server, which has to agree with model.tests.
 import tasks
 import server/scenarios { close, kill, power_loss, start }
-import ./model { Ask, Model, World, sample_world, with_numbers }
-import ./scene { listing, log_in, send, verify, verify_bytes, verify_request, with_server }
+import ./model { Ask, Model, Revision, Shape, World, sample_world, with_numbers }
+import ./scene { listing, log_in, send, upgrade, verify, verify_bytes, verify_request, with_server }
 
 with scenarios
 
@@ -27,7 +27,7 @@ fn begin(world: World, has_moves: Bool) -> Models {
   for caller in [Caller.laptop, :bob] { log_in(caller.name, caller.member) }
 
   var models = Models { ann: Model { world }, bob: Model { world } }
-  files = List.filled_by(world.sizes.size, file => Int(file))
+  files = List.filled_by(world.files.size, file => Int(file))
   for caller in [Caller.ann, :bob] {
     edit own = models.of(caller)
     expect send(caller.name, with_numbers("SELECT", files)) == own.select(files)
@@ -52,6 +52,7 @@ fn Models.is_current(self) -> Bool {
     var own = copy @of(caller)
     send(caller.name, "PLAN") == own.answer(:plan)
       and send(caller.name, "STATUS") == own.answer(:status)
+      and send(caller.name, "CHANGES") == own.changes()
   })
 }
 
@@ -59,10 +60,11 @@ type Event = request(Caller, Ask) | power_loss
 type Events = List<Event> where it.size <= 20
 
 test "each member's replies are the model's, whatever the other one does" (
-  world: World,
+  shape: Shape,
   has_moves: Bool,
   events: Events,
 ) {
+  world = shape.world()
   world.serve(() => {
     var models = begin(world, has_moves)
     for event in events {
@@ -80,6 +82,49 @@ test "each member's replies are the model's, whatever the other one does" (
       }
 
       expect models.is_current()
+    }
+  })
+}
+
+// Members make some requests, an edition is published, and each of them may upgrade.
+data Season { asks: [(Caller, Ask); 3], revision: Revision?, upgraders: [Caller?; 2] }
+
+test "so are they through new editions, whoever upgrades to them" (
+  shape: Shape?,
+  first: Revision,
+  has_moves: Bool,
+  seasons: [Season; 3],
+) {
+  // Each edition is a revision of the same files, so they come back too.
+  base = shape?.world() else sample_world
+  var world = base.revised(first)
+  base.revised(first).serve(() => {
+    var models = begin(world, has_moves)
+    for season in seasons {
+      for (caller, ask) in season.asks {
+        expect send(caller.name, world.request(ask)) == models.of(caller).answer(ask)
+      }
+
+      served = replace(edit world, base.revised(season.revision else first))
+      world.replace(served)
+      close("laptop")
+      log_in("laptop", "ann")
+      for caller in [Caller.ann, :bob] { models.of(caller).publish(world) }
+
+      expect models.is_current()
+      for caller in season.upgraders.filter_map(it => it) {
+        expect upgrade(caller.name) == models.of(caller).upgrade()
+        expect models.is_current()
+      }
+    }
+
+    // This shows the parts that are apart in pieces that no plan has listed since.
+    files = List.filled_by(world.files.size, file => Int(file))
+    edit own = models.ann
+    expect upgrade("ann") == own.upgrade()
+    expect send("ann", with_numbers("SELECT", files)) == own.select(files)
+    for piece in 0..world.piece_count() {
+      expect send("ann", verify_request(piece, world.bytes_in(piece))) == own.verify(piece, true)
     }
   })
 }

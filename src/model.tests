@@ -1,19 +1,59 @@
 // Small generated collections, and a slow model of what the server says about them. It goes byte by
 // byte, from README.md and NOTES.md, and must share no code with the server.
-import ./scene { listing, verify_request, with_files }
+import server/scenarios { remove_file, write_file }
+import ./scene { listing, publish, verify_request, with_files }
 
 type SmallPieceSize = Int where 1 <= it <= 5
 type SmallFileSize = Int where 0 <= it <= 9
 type SmallFiles = List<SmallFileSize> where it.size <= 6
 
-pub data World { piece_size: SmallPieceSize, sizes: SmallFiles }
+pub data Shape { piece_size: SmallPieceSize, sizes: SmallFiles }
 
-pub const sample_world: World = World { piece_size: 4, sizes: [6, 1, 7, 3] }
+pub data Entry { path: Text, contents: List<u8> }
+
+// One edition. No two of its bytes are the same.
+pub data World { piece_size: Int, files: List<Entry> }
+
+pub fn Shape.world(self) -> World {
+  files = List.filled_by(@sizes.size, file => {
+    start = @sizes[..file].sum()
+    Entry { path: "{file}", contents: List.filled_by(@sizes[file], i => u8('0' + start + i)) }
+  })
+
+  World { piece_size: @piece_size, files }
+}
+
+pub const sample_world: World = Shape { piece_size: 4, sizes: [6, 1, 7, 3] }.world()
+
+type Fate = removed | renamed | mended | grown
+
+// An edition that's made from another, by changing a few files and perhaps the piece size.
+pub data Revision { piece_size: SmallPieceSize?, edits: [(Pick, Fate)?; 2] }
+
+pub fn World.revised(self, revision: Revision) -> World {
+  var files = List<Entry>()
+  for file, entry in @files {
+    var revised = copy entry
+    match revision.edits.filter_map(it => it).first_where(it => @file_for(it.0) == file)?.1 {
+      none => {}
+      some(:removed) => continue
+      some(:renamed) => revised.path.add("x")
+      some(:mended) => if revised.contents.pop() is not none {
+        revised.contents.push(u8('!' + file))
+      }
+      some(:grown) => revised.contents.push(u8('!' + file))
+    }
+
+    files.push(revised)
+  }
+
+  World { piece_size: revision.piece_size else @piece_size, files }
+}
 
 // The file that each byte of the collection belongs to.
 pub fn World.owners(self) -> List<Int> {
   var owners = List<Int>()
-  for file, size in @sizes { owners.grow_by(size, file) }
+  for file, entry in @files { owners.grow_by(entry.contents.size, file) }
 
   owners
 }
@@ -27,10 +67,18 @@ pub fn World.places_in(self, piece: Int) -> List<Int> {
   List.filled_by(@owners().size, at => Int(at)).filter(at => at / @piece_size == piece)
 }
 
-// No two bytes of the collection are the same.
-pub fn byte_at(at: Int) -> u8 { u8('0' + at) }
+pub fn World.bytes_in(self, piece: Int) -> List<u8> {
+  bytes = @files.flat_map(entry => entry.contents)
+  @places_in(piece).map(at => bytes[at])
+}
 
-pub fn World.bytes_in(self, piece: Int) -> List<u8> { @places_in(piece).map(byte_at) }
+// Where a byte was in an earlier edition, if its file is unchanged.
+pub fn World.place_before(self, earlier: World, at: Int) -> Int? {
+  file = @owners()[at]
+  earlier.start_of(try earlier.files.find(@files[file])) + at - @start_of(file)
+}
+
+pub fn World.find_path(self, path: Str) -> Int? { @files.find_where(entry => entry.path == path) }
 
 fn World.files_in(self, piece: Int) -> List<Int> {
   owners = @owners()
@@ -43,12 +91,17 @@ fn World.pieces_of(self, file: Int) -> List<Int> {
 
 // Starts the server on this collection, and logs Ann in on the connection "ann".
 pub fn World.serve(self, scenario: fn()) {
-  var files = List<(Text, List<u8>)>()
-  for file, size in @sizes {
-    files.push(("set/{file}", List.filled_by(size, i => byte_at(@start_of(file) + i))))
-  }
-
+  files = @files.map(entry => ("set/{entry.path}", entry.contents))
   with_files(files.map(file => (file.0[..], file.1[..])), @piece_size, scenario)
+}
+
+// Restarts the server on this edition, in place of the one that it has.
+pub fn World.replace(self, served: World) {
+  for entry in served.files { remove_file("set/{entry.path}") }
+
+  for entry in @files { write_file("set/{entry.path}", entry.contents) }
+
+  publish(@piece_size)
 }
 
 // This stands for a file or a piece, or for the first number after them.
@@ -67,7 +120,7 @@ pub type Ask =
   | plan
   | status
 
-fn World.file_for(self, pick: Pick) -> Int { pick % (@sizes.size + 1) }
+fn World.file_for(self, pick: Pick) -> Int { pick % (@files.size + 1) }
 
 // Counts from the end too, so that a long collection's last pieces are picked.
 fn World.piece_for(self, pick: Pick) -> Int {
@@ -79,7 +132,7 @@ fn World.pairs_for(self, pairs: Pairs) -> List<(Int, Int)> {
 }
 
 fn World.pairs_in(self, pick: Pick) -> List<(Int, Int)> {
-  List.filled_by(@sizes.size, file => (@piece_for(pick), Int(file)))
+  List.filled_by(@files.size, file => (@piece_for(pick), Int(file)))
 }
 
 fn moved_request(pairs: [(Int, Int)]) -> Text {
@@ -111,9 +164,12 @@ pub data Model {
   chosen: List<Int> = [],
   held: Set<Int> = Set(),
   apart: Set<(Int, Int)> = Set(),
+  has_ever_chosen: Bool = false,
+  newer: World? = none,  // This is the current edition, if the member is behind.
 }
 
 pub fn Model.answer(edit self, ask: Ask) -> Text {
+  if @newer is not none { return "ERR wrong_edition" }
   match ask {
     :select(picks) => @select(picks.map(pick => @world.file_for(pick)))
     :get(pick) => @get(@world.piece_for(pick))
@@ -148,9 +204,10 @@ fn Model.set_scraps_apart(edit self) {
 }
 
 pub fn Model.select(edit self, files: [Int]) -> Text {
-  if files.any(file => file >= @world.sizes.size) { return "ERR no_such_file" }
+  if files.any(file => file >= @world.files.size) { return "ERR no_such_file" }
   if files.any(file => files.count(other => other == file) > 1) { return "ERR repeated_file" }
   @chosen = files
+  if not files.is_empty() { @has_ever_chosen = true }
   @set_scraps_apart()
   @plan()
 }
@@ -182,7 +239,7 @@ fn Model.discard(edit self, pieces: [Int]) -> Text {
 
 fn Model.moved(edit self, pairs: [(Int, Int)]) -> Text {
   if pairs.any(pair => pair.0 >= @world.piece_count()) { return "ERR no_such_piece" }
-  if pairs.any(pair => pair.1 >= @world.sizes.size) { return "ERR no_such_file" }
+  if pairs.any(pair => pair.1 >= @world.files.size) { return "ERR no_such_file" }
   for (piece, file) in pairs {
     if @advice(piece, file) is some("reuse") { @apart.swap_remove((piece, file)) }
   }
@@ -227,6 +284,48 @@ fn Model.status(self) -> Text {
     progress = if @is_complete(file) { "complete" } else { "incomplete" }
     "{progress} {file} {pieces.count(piece => @held.has(piece))} {pieces.size}"
   }))
+}
+
+pub fn Model.publish(edit self, world: World) {
+  if not @has_ever_chosen { @world = world }
+  @newer = if world == @world { none } else { world }
+}
+
+pub fn Model.changes(self) -> Text {
+  newer = @newer else return "OK 0"
+  gone = @world.files.filter(entry => newer.find_path(entry.path) is none)
+  different = newer.files.filter(entry => not @world.files.has(entry))
+  listing_of(
+    gone.map(entry => "removed {entry.path}") + different.map(entry => {
+      "{if @world.find_path(entry.path) is none { "added" } else { "changed" }} {entry.path}"
+    })
+  )
+}
+
+pub fn Model.upgrade(edit self) -> Text {
+  newer = @newer.take() else return @plan()
+  earlier = replace(edit @world, newer)
+  was_held = replace(edit @held, Set())
+  was_apart = replace(edit @apart, Set())
+  @chosen = @chosen.filter_map(file => newer.find_path(earlier.files[file].path))
+
+  for piece in 0..newer.piece_count() {
+    @held.add(piece)
+    for at in newer.places_in(piece) {
+      before = newer.place_before(earlier, at)
+      if not (before is some(place) and was_held.has(place / earlier.piece_size)) {
+        @held.swap_remove(piece)
+      }
+
+      if before is some(place)
+          and was_apart.has((place / earlier.piece_size, earlier.owners()[place])) {
+        @apart.add((piece, newer.owners()[at]))
+      }
+    }
+  }
+
+  @set_scraps_apart()
+  @plan()
 }
 
 fn listing_of(lines: [Text]) -> Text { listing(lines.map(line => line[..])) }
