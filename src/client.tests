@@ -1,8 +1,8 @@
 // A client that does as its plans tell it, over two connections, whatever goes wrong on the way.
 import tasks
 import server/scenarios { close, kill, power_loss, start, write_bytes }
-import ./model { Pick, Shape, World, sample_world, with_numbers }
-import ./scene { log_in, send, verify_request }
+import ./model { Pick, Revision, Shape, World, sample_world, with_numbers }
+import ./scene { fingerprint, log_in, send, verify_request }
 
 with scenarios
 
@@ -200,6 +200,31 @@ fn Client.follow(edit self, step: Step, route: Route) {
   }
 }
 
+// Publishes an edition, and upgrades to it as README.md says to.
+fn Client.upgrade(edit self, world: World, route: Route) {
+  world.replace(@world)
+  reconnect(:laptop)
+  for piece in @unchecked.keys() { @delete(piece) }
+
+  earlier = replace(edit @world, world)
+  @chosen = @chosen.filter_map(file => world.find_path(earlier.files[file].path))
+  @places = List.filled_by(world.owners().size, at => {
+    if world.place_before(earlier, at) is some(place) { @places[place] } else { Place.nowhere }
+  })
+
+  // The client is told to fetch only what it lacks a byte of, and that it has only what it has.
+  plan = route.send("UPGRADE {fingerprint()}")
+  fetched = lines_of(plan, "fetch").map(line => line[0])
+  listed = (lines_of(plan, "keep") + lines_of(plan, "discard")).map(part => part[0])
+  for piece in 0..world.piece_count() {
+    is_verified = listed.has(piece) or (@wants(piece) and not fetched.has(piece))
+    expect is_verified == world.places_in(piece).all(at => @places[at] is not :nowhere)
+    if not is_verified { @delete(piece) }
+  }
+
+  @read_plan(plan, route)
+}
+
 // Whether the client has all of a file in place and checked, and all that's needed to check it
 // again.
 fn Client.can_check(self, file: Int) -> Bool {
@@ -214,25 +239,31 @@ fn Client.can_check(self, file: Int) -> Bool {
   true
 }
 
-// Takes these steps, and then fetches and discards whatever is left.
-fn check_client(world: World, steps: [(Step, Route)]) {
+// Takes these steps, and checks after each that just the files that are whole are called complete.
+fn Client.follow_all(edit self, steps: [(Step, Route)]) {
+  for (step, route) in steps {
+    @follow(step, route)
+    complete = lines_of(send("ann", "STATUS"), "complete").map(line => line[0])
+    whole = @chosen.filter(file => @can_check(file))
+    expect complete.all(file => whole.has(file))
+    if not @has_missed_plan { expect complete == whole }
+  }
+}
+
+// Runs a new client's session, and then has it fetch and discard whatever is left.
+fn with_client(world: World, session: fn(edit Client)) {
   world.serve(() => {
     log_in("laptop", "ann")
-    owners = world.owners()
-    var client = Client { world, places: List.filled(owners.size, Place.nowhere) }
-    last_steps = List.filled(world.piece_count(), Step.fetch_next) + [Step.read_plan, :tidy_up]
-    for (step, route) in steps + last_steps.map(step => (step, Route {})) {
-      client.follow(step, route)
-      complete = lines_of(send("ann", "STATUS"), "complete").map(line => line[0])
-      whole = client.chosen.filter(file => client.can_check(file))
-      expect complete.all(file => whole.has(file))
-      if not client.has_missed_plan { expect complete == whole }
-    }
+    var client = Client { world, places: List.filled(world.owners().size, Place.nowhere) }
+    session(edit client)
+    last_steps =
+      List.filled(client.world.piece_count(), Step.fetch_next) + [Step.read_plan, :tidy_up]
+    client.follow_all(last_steps.map(step => (step, Route {})))
 
-    for at, owner in owners {
+    for at, owner in client.world.owners() {
       expected: Place = if client.chosen.has(owner) {
         :in_file
-      } else if client.wants(at / world.piece_size) {
+      } else if client.wants(at / client.world.piece_size) {
         :in_scraps
       } else {
         :nowhere
@@ -241,6 +272,10 @@ fn check_client(world: World, steps: [(Step, Route)]) {
       expect client.places[at] == expected
     }
   })
+}
+
+fn check_client(world: World, steps: [(Step, Route)]) {
+  with_client(world, client => client.follow_all(steps))
 }
 
 test "a client that follows its plans ends up with its files, their scraps and nothing else" (
@@ -274,4 +309,17 @@ test "so does one that keeps changing its mind, misses plans and checks pieces l
   })
 
   check_client(sample_world, steps.map(step => (step, Route {})))
+}
+
+data Season { steps: [(Step, Route); 3], revision: Revision, route: Route }
+
+test "so does one that upgrades to new editions on its way" (seasons: [Season; 2]) {
+  with_client(sample_world, client => {
+    first_steps: List<Step> = [:choose([0, 3]), :fetch_on_both_lines, :choose([2, 0]), :fetch_next]
+    client.follow_all(first_steps.map(step => (step, Route {})))
+    for season in seasons {
+      client.follow_all(season.steps)
+      client.upgrade(sample_world.revised(season.revision), season.route)
+    }
+  })
 }

@@ -1,9 +1,10 @@
 // Publishing new editions and upgrading to them, on the real main. Each test begins with
 // README.md's files, which lie as scene.tests shows.
-import server/scenarios { remove_file, write_file }
+import tasks
+import server/scenarios { power_loss, remove_file, set_disk_fault, start, write_file }
 import ./scene {
-  arguments, expect_refusal, fingerprint, listing, log_in, publish, send, start_with, upgrade,
-  verify, verify_bytes, verify_request, with_files,
+  arguments, expect_refusal, fingerprint, listing, log_in, publish, restart, send, start_with,
+  upgrade, verify, verify_bytes, verify_request, with_files,
 }
 
 with scenarios
@@ -260,5 +261,95 @@ test "an upgrade puts a member on an edition only if they've ever chosen a file"
     expect send("bob", "STATUS") == "OK 0"
     expect send("ann", "STATUS") == "ERR wrong_edition"
     expect upgrade("ann") == "OK 0"
+  })
+}
+
+// ## Races and failures
+
+// This is case 2, where an upgrade changes both of a member's rows.
+fn with_shifted_files(scenario: fn()) {
+  with_progress("2 0", [0, 1, 2, 3], () => {
+    log_in("bob", "bob")
+    make_progress("bob", "2 0", [0, 1, 2, 3])
+    write_file("set/aa", "XX")
+    scenario()
+  })
+}
+
+const shifted_plan = listing(["fetch 1", "await 1 1 0 2", "keep 2 2 0 1"])
+
+test "upgrades at the same time are each made once" {
+  with_shifted_files(() => {
+    publish()
+    log_in("laptop", "ann")
+    request = "UPGRADE {fingerprint()}"
+    connections = ["ann", "laptop", "bob"]
+    answers = simulate(only: [], () => tasks.map(connections, name => send(name, request)))
+    expect answers.all(answer => answer == shifted_plan)
+    expect connections.all(name => send(name, "PLAN") == shifted_plan)
+  })
+}
+
+// README.md tells a client to stop its other connections first.
+test "a change that races with an upgrade is refused, or else made to the upgraded download" {
+  with_shifted_files(() => {
+    publish()
+    log_in("laptop", "ann")
+    request = "UPGRADE {fingerprint()}"
+    (plan, answer) = simulate(
+      only: [],
+      () => tasks.all(() => send("ann", request), () => verify_bytes("laptop", 1, "aaXX")),
+    )
+    expect plan == shifted_plan
+    if answer == "ERR wrong_edition" {
+      expect send("ann", "PLAN") == shifted_plan
+    } else {
+      expect answer == listing(["complete 0"])
+      expect send("ann", "PLAN") == listing(["keep 1 1 0 2", "keep 2 2 0 1"])
+    }
+  })
+}
+
+test "an upgrade that can't be saved leaves the member behind" {
+  with_shifted_files(() => {
+    publish()
+    set_disk_fault(:full)
+    expect upgrade("ann") == "ERR down"
+    log_in("again", "ann")
+    expect send("again", "PLAN") == "ERR wrong_edition"
+
+    set_disk_fault(:ok)
+    expect upgrade("again") == shifted_plan
+  })
+}
+
+test "whatever fails, an upgrade is saved whole or not at all, and is safe to repeat" {
+  with_shifted_files(() => {
+    publish()
+    request = "UPGRADE {fingerprint()}"
+    answer = simulate(() => send("ann", request))
+    expect answer == shifted_plan or answer is "" | "ERR down"
+
+    restart()
+    plan = send("ann", "PLAN")
+    expect plan == shifted_plan or (plan == "ERR wrong_edition" and answer != shifted_plan)
+    expect send("ann", request) == shifted_plan
+  })
+}
+
+test "whatever fails as an edition is published, it or the last one can be served" {
+  with_shifted_files(() => {
+    plan = send("ann", "PLAN")
+    simulate(() => start(arguments() + ["--new-edition"]))
+    power_loss()
+    if each(true, false) {
+      publish()
+      expect send("ann", "CHANGES") == listing(["added aa"])
+      expect upgrade("ann") == shifted_plan
+    } else {
+      remove_file("set/aa")
+      publish()
+      expect send("ann", "PLAN") == plan
+    }
   })
 }

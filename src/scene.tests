@@ -86,11 +86,11 @@ pub fn expect_refusal(arguments: [Text], reason: Str) {
   expect since.was_logged(reason)
 }
 
-pub fn fingerprint() -> Text {
-  send("ann", "INFO").words().last() else panic("INFO got no reply")
+pub fn fingerprint(connection: Str = "ann") -> Text {
+  send(connection, "INFO").words().last() else panic("INFO got no reply")
 }
 
-pub fn upgrade(connection: Str) -> Text { send(connection, "UPGRADE {fingerprint()}") }
+pub fn upgrade(connection: Str) -> Text { send(connection, "UPGRADE {fingerprint(connection)}") }
 
 pub const pieces: List<Text> = ["AAAA", "aaBc", "CCCC", "ccdd", "D"]
 
