@@ -2,7 +2,7 @@
 import codec
 import io
 import sha256
-import ./edition { Digest, Edition, File }
+import ./edition { Digest, Edition, File, Gap }
 import ./layout { Layout, Part, PieceSize }
 
 pub type Collection {
@@ -11,6 +11,8 @@ pub type Collection {
   digests: List<Digest> = [],  // Private, so that no reply can give one out.
   // This changes if the piece size does, or any file's name, size or contents.
   pub readonly fingerprint: Text = "",
+  // How the editions that members are still on compare with this one, by their fingerprints.
+  pub gaps: Map<Text, Frozen<Gap>> = Map(),
   folder: io.Folder,
 }
 

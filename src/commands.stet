@@ -4,7 +4,6 @@ import sha256
 import ./change { Change }
 import ./collection { Collection }
 import ./download { Download }
-import ./edition { Gap }
 import ./layout { Layout }
 import ./protocol { Request }
 import ./rejection { Rejection }
@@ -14,8 +13,7 @@ import ./state
 const memory_per_line = 256
 const memory_per_part = 96
 const memory_per_rank = 48  // A download is copied several times on its way to the disk.
-const memory_per_compared_file = 64
-const copies_per_byte = 3  // This is for a piece's bytes, or a path's, on their way to the reply.
+const copies_per_byte = 3   // This is for a piece's bytes, or a path's, on their way to the reply.
 
 // Roughly how many bytes a request takes, so that a crowd waits its turn for memory. A request is
 // refused if there's never this much to spare, so it mustn't be far too high either.
@@ -25,7 +23,7 @@ pub fn memory_needed(collection: Collection, member: Str, request: Request) -> I
   match request {
     :info | :quit => 0
     :files => collection.names.sum(name => memory_to_list(name))
-    :changes => state.gap_of(member).map(memory_for_changes) else 0
+    :changes => memory_for_changes(collection, member)
     :upgrade(fingerprint) if fingerprint != collection.fingerprint => 0
     :upgrade(_) => memory_for_upgrade(collection, member)
     :plan | :status | :get(_) | :change(_) =>
@@ -54,19 +52,18 @@ fn memory_to_list(path: Str) -> Int {
   memory_per_line + copies_per_byte * replies.encode_path(path).size
 }
 
-fn memory_for_changes(gap: Gap) -> Int {
-  memory_to_compare(gap) + gap.differences().sum(difference => memory_to_list(difference.path))
+fn memory_for_changes(collection: Collection, member: Str) -> Int {
+  gap = state.gap_of(collection, member) else return 0
+  gap.differences.sum(difference => memory_to_list(difference.file.path))
 }
 
 fn memory_for_upgrade(collection: Collection, member: Str) -> Int {
   upgraded = state.download_if_upgraded(collection, member)
   for_plan = memory_to_work_on(collection.layout, upgraded, :plan)
-  gap = state.gap_of(member) else return for_plan
-  for_plan + memory_to_compare(gap) + gap.from.layout().piece_count()
-}
+  gap = state.gap_of(collection, member) else return for_plan
 
-fn memory_to_compare(gap: Gap) -> Int {
-  memory_per_compared_file * (gap.from.files.size + gap.to.files.size)
+  // The old download is copied too, and may have ranked every file.
+  for_plan + memory_per_rank * gap.old_layout.files.size + gap.old_layout.piece_count()
 }
 
 // A byte for each piece and each file is room for eight copies of a set of pieces or parts.
@@ -108,7 +105,11 @@ fn run(collection: Collection, member: Str, request: Request) -> List<u8> {
     :get(piece) => return replies.piece(get(collection, member, piece))
     :status => replies.status(state.download_of(collection, member).status(layout))
     :change(change) => confirm(layout, change, state.update(collection, member, change))
-    :changes => replies.changes(state.gap_of(member))
+    :changes => if state.gap_of(collection, member) is some(gap) {
+      replies.changes(gap.differences)
+    } else {
+      replies.changes([])
+    }
     :upgrade(fingerprint) => replies.plan(layout, state.upgrade(collection, member, fingerprint))
     :quit => replies.ok
   }

@@ -1,4 +1,5 @@
 // test/run.stet shows that a crowd is answered. These check the memory that each request asks for.
+import io
 import system { FakeDisk }
 import tasks
 import server/saved_state
@@ -124,6 +125,47 @@ test "a request asks for memory in proportion to its reply and the files that it
 
         expect needed <= unreserved + 4 * reply.size + 400 * (lines + files)
       })
+    }
+  }
+}
+
+fn publish(folder: Path, piece_size: PieceSize) -> Collection {
+  var published = collection.open(folder, piece_size)
+  state.bind_to_collection(published, true)
+  published.gaps = state.compare_editions()
+  published
+}
+
+// Has the member list their changes, upgrade, and repeat that.
+fn check_memory_for_upgrade(published: Collection, member: Str) {
+  upgrade = Request.upgrade(published.fingerprint)
+  for request in [Request.changes, upgrade, upgrade] {
+    needed = memory_needed(published, member, request)
+    limits = tasks.Limits { memory: unreserved + needed }
+    reply = tasks.isolated(limits: limits, () => respond(published, member, request))
+    lines = reply.count(byte => byte == '\n')
+    chosen = state.download_if_upgraded(published, member).ranking().size
+    expect needed <= unreserved + 4 * reply.size + 400 * (lines + chosen) + 64 * file_count
+  }
+}
+
+test "CHANGES and UPGRADE fit in the memory that they ask for, and ask in proportion" {
+  set_time_limit(120s)
+  shape = each(Shape.all)
+  with Fs, Disk, FileInfo, FileControl = shape.disk() {
+    io.make_folders("tiny")
+    io.save("tiny/new", "x")
+    with saved_state.Store = state.database.open_in("data") {
+      var published = publish("set", shape.piece_size)
+
+      // Every file is kept, then every file is removed, and then they're all added.
+      for is_tiny in [false, true, false] {
+        every_file: List<Size> = List.filled_by(published.names.size, file => file)
+        _ = respond(published, "ann", :change(:select([0])))
+        _ = respond(published, "bob", :change(:select(every_file)))
+        published = publish(if is_tiny { "tiny" } else { "set" }, shape.piece_size + 1)
+        for member in ["ann", "bob"] { check_memory_for_upgrade(published, member) }
+      }
     }
   }
 }

@@ -74,35 +74,40 @@ const first_files: [(Str, Str)] = [
   ("e", ""),
 ]
 
-fn gap_to(piece_size: PieceSize, contents: [(Str, Str)]) -> Gap {
-  Gap { from: edition_of(4, first_files), to: edition_of(piece_size, contents) }
+fn layout_of(piece_size: PieceSize, contents: [(Str, Str)]) -> Layout {
+  Layout(piece_size, contents.map(file => file.1.size))
+}
+
+fn Download.upgraded_to(self, piece_size: PieceSize, contents: [(Str, Str)]) -> Download {
+  gap = Gap(edition_of(4, first_files), edition_of(piece_size, contents))
+  @upgraded(gap, layout_of(piece_size, contents))
 }
 
 test "an upgrade keeps the chosen paths that are left, in their order" {
-  gap = gap_to(4, [("0", "new"), ("a", "changed"), ("d", "ddD"), ("e", ""), ("z", "B")])
-  expect download_of([3, 1, 4, 0], []).upgraded(gap).ranking() == [2, 3, 1]
+  files = [("0", "new"), ("a", "changed"), ("d", "ddD"), ("e", ""), ("z", "B")]
+  expect download_of([3, 1, 4, 0], []).upgraded_to(4, files).ranking() == [2, 3, 1]
 }
 
 test "a new piece is verified only if all the old ones that it's made from were" {
   download = download_of([0, 1, 2, 3], [0, 1, 3, 4])
-  expect download.upgraded(gap_to(3, first_files)).holdings.verified.list() == [0, 1, 4, 5]
-  expect download.upgraded(gap_to(8, first_files)).holdings.verified.list() == [0, 2]
-  expect download.upgraded(gap_to(17, first_files)).holdings.verified.list() == []
+  expect download.upgraded_to(3, first_files).holdings.verified.list() == [0, 1, 4, 5]
+  expect download.upgraded_to(8, first_files).holdings.verified.list() == [0, 2]
+  expect download.upgraded_to(17, first_files).holdings.verified.list() == []
 }
 
 test "no byte of a changed or renamed file carries over, and an empty file gets in no piece's way" {
-  gap = gap_to(1, [("a", "AAAAaX"), ("bb", "B"), ("d", "ddD"), ("e", "E")])
+  files = [("a", "AAAAaX"), ("bb", "B"), ("d", "ddD"), ("e", "E")]
   download = download_of([0, 1, 2, 3], [0, 1, 2, 3, 4])
-  expect download.upgraded(gap).holdings.verified.list() == [7, 8, 9]
+  expect download.upgraded_to(1, files).holdings.verified.list() == [7, 8, 9]
 
-  with_empty_file = gap_to(4, [("b", "B"), ("c", ""), ("cc", ""), ("d", "ddD")])
-  expect download.upgraded(with_empty_file).holdings.verified.list() == [0]
+  with_empty_files = [("b", "B"), ("c", ""), ("cc", ""), ("d", "ddD")]
+  expect download.upgraded_to(4, with_empty_files).holdings.verified.list() == [0]
 }
 
 test "a new part is apart if any of its bytes was, even in a piece that was never verified" {
   var download = download_of([0], [])
   download.select(sample, [2])
-  gap = gap_to(3, first_files)
-  set_apart = download.upgraded(gap).holdings.set_apart
-  expect [2, 3, 4].map(piece => set_apart.has(gap.to.layout(), piece, 2)) == [true, false, false]
+  layout = layout_of(3, first_files)
+  set_apart = download.upgraded_to(3, first_files).holdings.set_apart
+  expect [2, 3, 4].map(piece => set_apart.has(layout, piece, 2)) == [true, false, false]
 }

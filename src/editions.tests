@@ -296,10 +296,17 @@ test "a change that races with an upgrade is refused, or else made to the upgrad
     publish()
     log_in("laptop", "ann")
     request = "UPGRADE {fingerprint()}"
-    (plan, answer) = simulate(
-      only: [],
-      () => tasks.all(() => send("ann", request), () => verify_bytes("laptop", 1, "aaXX")),
-    )
+    delay = each(0ms, 1ms, 50ms)
+    (plan, answer) = simulate(only: [], () => {
+      tasks.all(
+        () => send("ann", request),
+        () => {
+          _ = tasks.sleep(delay)
+          verify_bytes("laptop", 1, "aaXX")
+        },
+      )
+    })
+
     expect plan == shifted_plan
     if answer == "ERR wrong_edition" {
       expect send("ann", "PLAN") == shifted_plan

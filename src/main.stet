@@ -67,8 +67,9 @@ fn main() {
   // An edition is saved in one change, whatever the length of its paths.
   store_options = saved_state.Options { max_change_bytes: system.no_limit }
   with saved_state.Store = database.open_in(data, store_options) {
-    published = collection.open(options.collection.path(), options.piece_size)
+    var published = collection.open(options.collection.path(), options.piece_size)
     state.bind_to_collection(published, options.new_edition)
+    published.gaps = state.compare_editions()
     database.upkeep().run(() => serve(options.listen, published, members))
   }
 }

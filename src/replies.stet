@@ -2,7 +2,7 @@
 import system
 import ./collection { Collection }
 import ./download { Download, FileStatus }
-import ./edition { Gap }
+import ./edition { Difference }
 import ./layout { Layout }
 import ./rejection { Rejection }
 import ./schedule
@@ -36,9 +36,8 @@ pub fn encode_path(path: Str) -> Text {
   path.split('/').map(name => system.raw_name_bytes(name).percent_encode()).join("/")
 }
 
-pub fn changes(gap: Gap?) -> Text {
-  differences = gap?.differences() else []
-  listing(differences.map(entry => "{entry.kind.name} {encode_path(entry.path)}"))
+pub fn changes(differences: [Difference]) -> Text {
+  listing(differences.map(entry => "{entry.kind.name} {encode_path(entry.file.path)}"))
 }
 
 pub fn plan(layout: Layout, download: Download) -> Text {

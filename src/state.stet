@@ -43,16 +43,33 @@ fn State.edition_of(self, member: Str) -> Text { @pinned.get(member) else @finge
 
 fn State.is_behind(self, member: Str) -> Bool { @edition_of(member) != @fingerprint }
 
-// Returns none for a member who is on the current edition.
-fn State.gap_of(self, member: Str) -> Gap? {
-  if not @is_behind(member) { return none }
-  Gap {
-    from: @editions.get(@edition_of(member)) else panic("a member's edition is always kept"),
-    to: @editions.get(@fingerprint) else panic("the current edition is saved at the start"),
+// Compares the current edition with each one that a member is behind on. That takes megabytes, so
+// it's done once, at the start, and not by requests.
+pub fn compare_editions() -> Map<Text, Frozen<Gap>> {
+  state = database.state()
+  var gaps = Map<Text, Frozen<Gap>>()
+  for fingerprint in state.pinned.all().values() {
+    if fingerprint == state.fingerprint or gaps.has(fingerprint) { continue }
+    gaps[fingerprint] = Frozen.of(
+      Gap(
+        state.editions.get(fingerprint) else panic("a member's edition is always kept"),
+        state.editions.get(state.fingerprint) else panic("the current edition has been saved"),
+      )
+    )
   }
+
+  gaps
 }
 
-pub fn gap_of(member: Str) -> Gap? { database.state().gap_of(member) }
+// Returns none for a member who is on the current edition.
+fn State.gap_of(self, collection: Collection, member: Str) -> Frozen<Gap>? {
+  if not @is_behind(member) { return none }
+  collection.gaps.get(@edition_of(member)) else panic("nobody falls behind after the start")
+}
+
+pub fn gap_of(collection: Collection, member: Str) -> Frozen<Gap>? {
+  database.state().gap_of(collection, member)
+}
 
 // Makes this collection the current edition. If that would leave the saved downloads with another,
 // where the same numbers mean other bytes, it fails unless `allows_new_edition`.
@@ -209,7 +226,8 @@ pub fn download_if_upgraded(collection: Collection, member: Str) -> Download {
 
 fn State.download_if_upgraded(self, collection: Collection, member: Str) -> Download {
   rows = @rows_of(member)
-  if @gap_of(member) is some(gap) { rows.upgraded(gap) } else { rows.migrated(collection.layout) }
+  gap = @gap_of(collection, member) else return rows.migrated(collection.layout)
+  rows.upgraded(gap.value, collection.layout)
 }
 
 // Moves a member to the current edition, and returns their download once that's on disk.

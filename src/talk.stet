@@ -36,7 +36,7 @@ pub fn handle_connection(
     state.upgrade,
   ]
   claim before state.download_of(_, member) { is_logged_in_as(member) }
-  claim before state.gap_of(member) { is_logged_in_as(member) }
+  claim before state.gap_of(_, member) { is_logged_in_as(member) }
   claim before state.download_if_upgraded(_, member) { is_logged_in_as(member) }
   claim before state.update(_, member, _) { is_logged_in_as(member) }
   claim before state.upgrade(_, member, _) { is_logged_in_as(member) }
