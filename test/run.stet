@@ -2,16 +2,12 @@
 // at the largest piece size. Then crowds ask for the largest replies, with too little memory for
 // all of them at once.
 import codec
-import exec
 import io
-import net
-import settings
 import sha256
-import tasks
-import server/listener { Connection }
-
-const member_count = 200
-const max_line_size = 4_000
+import ./driver {
+  ask, ask_for_lines, check, fetch, in_crowd, make_most_files, member_count, read_line, select_all,
+  select_all_in_reverse, skip_listing, with_server,
+}
 
 fn main() {
   try_most_files_and_pieces()
@@ -25,12 +21,8 @@ fn main() {
   try_requests_that_fit_a_small_server()
 }
 
-// There are 99,999 files of 3 bytes, and then one that brings the count of 4-byte pieces to 2^18.
 fn try_most_files_and_pieces() {
-  io.make_folders("many")
-  for file in 0..99_999 { io.save("many/{file.zero_pad(5)}", "abc", durable: false) }
-
-  io.save("many/last", "z".repeat((4 << 18) - 3 * 99_999), durable: false)
+  make_most_files()
   with_server("many", 4, session: client => {
     check(ask_for_lines(edit client, "FILES").size == 100_000, "every file is listed")
 
@@ -191,114 +183,4 @@ fn try_requests_that_fit_a_small_server() {
   with_server("plain", 4, memory: "64M", session: client => {
     check(ask_for_lines(edit client, "FILES").size == 5_000, "long paths are listed")
   })
-}
-
-fn select_all() -> Text {
-  "SELECT {List.filled_by(100_000, file => "{file}").join(" ")}"
-}
-
-fn select_all_in_reverse() -> Text {
-  "SELECT {List.filled_by(100_000, rank => "{99_999 - rank}").join(" ")}"
-}
-
-// Has many connections each send a request at once, and be slow to read the reply.
-fn in_crowd(
-  size: Size,
-  request_of: concurrent fn(Int) -> Text,
-  are_different_members: Bool = false,
-  read_reply: concurrent fn(edit Connection) fails listener.EndReason,
-) {
-  send_at = Clock.monotonic() + 500ms  // They all log in meanwhile.
-  _ = tasks.map_index(size, i => {
-    request = request_of(i)
-    with_client(if are_different_members { i } else { 0 }, member => {
-      _ = tasks.sleep(send_at - Clock.monotonic())
-      member.send("{request}\n")
-      member.flush()
-      _ = tasks.sleep(500ms)
-      read_reply(edit member)
-    }) catch reason {
-      panic(
-        "expected that all of a crowd are answered, but {request.first_bytes(8)} ended with {reason}"
-      )
-    }
-  })
-}
-
-fn skip_listing(edit client: Connection, size: Int) {
-  check(read_line(edit client) == "OK {size}", "a listing has {size} lines")
-  for _ in 0..size { _ = client.read_line(max_line_size) }
-}
-
-fn with_server(
-  folder: Str,
-  piece_size: Int,
-  memory: Str? = none,
-  session: fn(edit Connection) fails listener.EndReason,
-) {
-  program = Env.get("PROGRAM") else panic("PROGRAM isn't set")
-  command = exec.any_program(program, [
-    "--listen",
-    "127.0.0.1:{port()}",
-    "--collection",
-    folder,
-    "--piece-size",
-    "{piece_size}",
-    "--data",
-    "{folder}-{piece_size}-data",
-  ])
-  members = List.filled_by(member_count, member => "member-{member}:{token_of(member)}").join(",")
-  var env: List<exec.Variable> = [exec.Variable { name: "MEMBERS", value: members }]
-  if memory is some(limit) {
-    env.push(exec.Variable { name: "STET_MEMORY", value: limit })
-  }
-
-  start = exec.Start { output: :pipe, error: :inherit, env }
-  :started(server) = exec.start(command, start) else panic("the server didn't start")
-  if Exec.stream(server, :output)?.next() is none { panic("the server didn't start") }
-
-  with_client(0, session)
-  check(exec.stop(server, :term, 10s) is :exited(0), "the server stops cleanly")
-}
-
-fn token_of(member: Int) -> Text { "a-token-that-only-this-test-uses-{member}" }
-
-fn port() -> net.Port { settings.port("PORT") else panic("PORT isn't set") }
-
-fn with_client(member: Int, session: fn(edit Connection) fails listener.EndReason) {
-  socket = net.connect("127.0.0.1", port())
-  var client = listener.wrap_outgoing(socket.id(), 30s)
-  check(ask(edit client, "LOGIN {token_of(member)}") == "OK member-{member}", "a member can log in")
-  session(edit client)
-}
-
-fn check(holds: Bool, expectation: Str) {
-  if not holds { panic("expected that {expectation}") }
-}
-
-fn read_line(edit client: Connection) -> Text { client.read_line(max_line_size).utf8_lossy() }
-
-fn ask(edit client: Connection, request: Str) -> Text {
-  client.send("{request}\n")
-  read_line(edit client)
-}
-
-fn ask_for_count(edit client: Connection, request: Str) -> Int {
-  reply = ask(edit client, request)
-  reply.strip_prefix("OK ")?.to_int() else panic("the server said {reply}")
-}
-
-fn ask_for_lines(edit client: Connection, request: Str) -> List<Text> {
-  var lines = List<Text>()
-  for _ in 0..ask_for_count(edit client, request) { lines.push(read_line(edit client)) }
-
-  lines
-}
-
-// Gets a piece and verifies it.
-fn fetch(edit client: Connection, piece: Int) -> List<u8> {
-  size = ask_for_count(edit client, "GET {piece}")
-  bytes = client.read_exact(size)
-  _ = ask_for_lines(edit client, "VERIFY {piece} {codec.hex(sha256.sha256(bytes))}")
-  bytes
 }
