@@ -60,10 +60,11 @@ pub fn with_server(
   folder: Str,
   piece_size: Int,
   memory: Str? = none,
+  data: Str? = none,  // Servers that name the same one publish new editions to it.
   session: fn(edit Connection) fails listener.EndReason,
 ) {
   program = Env.get("PROGRAM") else panic("PROGRAM isn't set")
-  command = exec.any_program(program, [
+  var arguments: List<Text> = [
     "--listen",
     "127.0.0.1:{port()}",
     "--collection",
@@ -71,8 +72,10 @@ pub fn with_server(
     "--piece-size",
     "{piece_size}",
     "--data",
-    "{folder}-{piece_size}-data",
-  ])
+    "{data else "{folder}-{piece_size}"}-data",
+  ]
+  if data is not none { arguments.push("--new-edition") }
+  command = exec.any_program(program, arguments)
   members = List.filled_by(member_count, member => "member-{member}:{token_of(member)}").join(",")
   var env: List<exec.Variable> = [exec.Variable { name: "MEMBERS", value: members }]
   if memory is some(limit) {
@@ -110,7 +113,12 @@ pub fn ask(edit client: Connection, request: Str) -> Text {
 }
 
 fn ask_for_count(edit client: Connection, request: Str) -> Int {
-  reply = ask(edit client, request)
+  client.send("{request}\n")
+  read_count(edit client)
+}
+
+pub fn read_count(edit client: Connection) -> Int {
+  reply = read_line(edit client)
   reply.strip_prefix("OK ")?.to_int() else panic("the server said {reply}")
 }
 
