@@ -23,11 +23,15 @@ pub fn Catalog.get(self, fingerprint: Str) -> Edition? {
 }
 
 pub fn Catalog.add(edit self, fingerprint: Str, edition: Edition) {
+  claim every other: Text { @has(other) == (other == fingerprint or old @has(other)) }
+
   @piece_sizes.put(fingerprint, edition.piece_size)
   for row, files in edition.files.chunks(files_per_row) { @files.put((fingerprint, row), files) }
 }
 
 pub fn Catalog.keep_only(edit self, fingerprints: [Text]) {
+  claim every kept in fingerprints { @has(kept) == old @has(kept) }
+
   for fingerprint in @piece_sizes.all().keys() {
     if fingerprints.has(fingerprint) { continue }
     @piece_sizes.remove(fingerprint)

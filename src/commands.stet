@@ -90,6 +90,8 @@ pub fn respond(collection: Collection, member: Str, request: Request) -> List<u8
     }
   }
 
+  claim if succeeds and request is :upgrade(_) { state.upgrade returned _ }
+
   run(collection, member, request) catch error.Error(failure) {
     Log.line("can't save a change: {failure}")
     fail Rejection.down

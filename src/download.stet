@@ -6,7 +6,7 @@ part upgrade
 import bitset { BitSet }
 import bytes { Bytes }
 import ./edition { Gap }
-import ./layout { Layout, Part, Span }
+import ./layout { Layout, Span }
 import ./part_set { PartSet }
 import ./rejection { Rejection }
 

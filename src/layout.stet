@@ -92,6 +92,15 @@ pub spec fn Layout.touches(self, piece: Int, file: Int) -> Bool {
       < min(@files[file].end, (piece + 1) * @piece_size)
 }
 
+// Whether a piece has the byte at this offset of a file.
+pub spec fn Layout.has_byte(self, piece: Int, file: Int, offset: Int) -> Bool {
+  0 <= file < @files.size and 0 <= offset < @files[file].size() and @piece_at(file, offset) == piece
+}
+
+pub spec fn Layout.piece_at(self, file: Int, offset: Int) -> Int {
+  ((@files.get(file)?.start else 0) + offset) / @piece_size
+}
+
 // Returns the pieces that cover a file. An empty file has none.
 pub fn Layout.pieces_of(self, file: Size) -> Span {
   require file < @files.size

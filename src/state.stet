@@ -63,11 +63,18 @@ pub fn compare_editions() -> Map<Text, Frozen<Gap>> {
 
 // Returns none for a member who is on the current edition.
 fn State.gap_of(self, collection: Collection, member: Str) -> Frozen<Gap>? {
+  claim identical(
+    result,
+    if @is_behind(member) { collection.gaps.get(@edition_of(member)) } else { none },
+  )
+
   if not @is_behind(member) { return none }
   collection.gaps.get(@edition_of(member)) else panic("nobody falls behind after the start")
 }
 
 pub fn gap_of(collection: Collection, member: Str) -> Frozen<Gap>? {
+  claim any State.gap_of(_, _, owner) returned own { owner == member and identical(own, result) }
+
   database.state().gap_of(collection, member)
 }
 
@@ -91,6 +98,9 @@ pub fn bind_to_collection(collection: Collection, allows_new_edition: Bool) {
     // Nobody's download changes.
     claim identical(state.selections, (old state).selections)
     claim identical(state.holdings, (old state).holdings)
+
+    // Whoever has chosen a file stays on their edition, which isn't forgotten.
+    claim state.keeps_editions_of(old state)
 
     state.check_start(fingerprint, allows_new_edition)
     if state.fingerprint != fingerprint { state.publish(fingerprint) }
@@ -117,10 +127,35 @@ fn State.check_start(self, fingerprint: Str, allows_new_edition: Bool) {
 
 // Leaves everyone who has chosen a file on their edition, and forgets those that nobody is on.
 fn State.publish(edit self, fingerprint: Str) {
-  for member in @selections.all().keys() { @pinned.put(member, @edition_of(member)) }
+  claim @keeps_editions_of(old self)
+
+  members = @selections.all().keys()
+  for done, member in members {
+    invariant every other: Text {
+      @pinned.row(other)
+        == if members[..done].has(other) {
+          some((old self).edition_of(other))
+        } else {
+          (old self).pinned.row(other)
+        }
+    }
+
+    @pinned.put(member, @edition_of(member))
+  }
 
   @fingerprint = fingerprint
   @editions.keep_only(@pinned.all().values() + [@fingerprint])
+}
+
+spec fn State.keeps_editions_of(self, before: State) -> Bool {
+  every member: Text {
+    own = before.edition_of(member)
+    if before.selections.has(member) {
+      @edition_of(member) == own and if before.editions.has(own) { @editions.has(own) }
+    } else {
+      @pinned.row(member) == before.pinned.row(member)
+    }
+  }
 }
 
 // ## Downloads
@@ -138,6 +173,10 @@ fn State.rows_of(self, member: Str) -> Download {
 
 // Old rows are migrated each time that they're read, until the member's next change is saved.
 fn State.download_of(self, collection: Collection, member: Str) -> Download fails Rejection {
+  // A member's numbers are never taken for those of another edition.
+  claim succeeds == ((@pinned.row(member) else @fingerprint) == @fingerprint)
+  claim if fails { fails Rejection.wrong_edition }
+
   // The migration brings in nobody else's rows either.
   claim if succeeds {
     identical(result, @rows_of(member).migrated(collection.layout))
@@ -163,8 +202,11 @@ pub fn update(collection: Collection, member: Str, change: Change) -> Download {
   database.change(rules.no_caller(), (state, _) => {
     // A change is refused only if the rules say so, and then nothing is saved.
     claim if fails { identical(state, old state) }
-    claim succeeds
-      == change.is_allowed(collection.layout, (old state).download_of(collection, member))
+    claim if (old state).is_behind(member) {
+      fails Rejection.wrong_edition
+    } else {
+      succeeds == change.is_allowed(collection.layout, (old state).download_of(collection, member))
+    }
 
     // What's saved is what was asked for, and what the member is told.
     claim if succeeds {
@@ -174,24 +216,26 @@ pub fn update(collection: Collection, member: Str, change: Change) -> Download {
         and change.does_no_harm(collection, (old state).download_of(collection, member), saved)
     }
 
-    // Nobody else's download changes.
+    // Nobody else's download changes, and nobody's edition does.
     claim every other: Text {
       other == member or identical(state.rows_of(other), (old state).rows_of(other))
     }
 
+    claim identical(state, State {
+      ..old state,
+      selections: state.selections,
+      holdings: state.holdings,
+    })
+
     // The answer, or the refusal, depends on nobody else's download.
-    claim if change.applied_to(
-      (old state).download_of(collection, member),
-      collection,
-    ) returns after {
-      succeeds and identical(result, after)
+    claim if (old state).download_of(collection, member) returns before {
+      if change.applied_to(before, collection) returns after {
+        succeeds and identical(result, after)
+      }
     }
 
-    claim if change.applied_to(
-      (old state).download_of(collection, member),
-      collection,
-    ) fails reason {
-      fails reason
+    claim if (old state).download_of(collection, member) returns before {
+      if change.applied_to(before, collection) fails reason { fails reason }
     }
 
     state.apply(collection, member, change)
@@ -221,10 +265,26 @@ fn State.save(edit self, member: Str, download: Download) {
 
 // What `upgrade` would leave a member with. This saves nothing.
 pub fn download_if_upgraded(collection: Collection, member: Str) -> Download {
+  claim any State.download_if_upgraded(_, _, owner) returned own {
+    owner == member and identical(own, result)
+  }
+
   database.state().download_if_upgraded(collection, member)
 }
 
 fn State.download_if_upgraded(self, collection: Collection, member: Str) -> Download {
+  // It's made from the member's own rows, read by the edition that they were saved in.
+  claim if @is_behind(member) {
+    collection.gaps.get(@edition_of(member)) is some(gap)
+      and result.is_upgrade_of(
+        @rows_of(member).migrated(gap.old_layout),
+        gap.value,
+        collection.layout,
+      )
+  } else {
+    identical(result, @download_of(collection, member))
+  }
+
   rows = @rows_of(member)
   gap = @gap_of(collection, member) else return rows.migrated(collection.layout)
   rows.upgraded(gap.value, collection.layout)
@@ -232,7 +292,31 @@ fn State.download_if_upgraded(self, collection: Collection, member: Str) -> Down
 
 // Moves a member to the current edition, and returns their download once that's on disk.
 pub fn upgrade(collection: Collection, member: Str, fingerprint: Str) -> Download {
+  claim never uses saved_state.Store except [saved_state.Database.change]
+  claim saved_state.Database.change.calls.size == 1
+
   database.change(rules.no_caller(), (state, _) => {
+    claim succeeds == (fingerprint == (old state).fingerprint)
+
+    // A refusal changes nothing, and nor does a repeat.
+    claim if fails or not (old state).is_behind(member) { identical(state, old state) }
+
+    // The member is now on the current edition, and what's saved is what they're told.
+    claim if succeeds {
+      not state.is_behind(member)
+        and identical(result, (old state).download_if_upgraded(collection, member))
+        and state.download_of(collection, member).is_equivalent_to(collection.layout, result)
+    }
+
+    // Nobody else's download or edition changes.
+    claim state.fingerprint == (old state).fingerprint
+      and identical(state.editions, (old state).editions)
+    claim every other: Text {
+      other == member
+        or (identical(state.rows_of(other), (old state).rows_of(other))
+          and state.edition_of(other) == (old state).edition_of(other))
+    }
+
     if fingerprint != state.fingerprint { fail Rejection.wrong_edition }
     download = state.download_if_upgraded(collection, member)
     if state.is_behind(member) {
