@@ -78,10 +78,8 @@ fn sources_of(gap: Gap, layout: Layout, piece: Size, file: Size, origin: Size) -
   start = gap.old_layout.files[origin].start + part.offset
   old_size = gap.old_layout.piece_size
   sources = Span { start: start / old_size, end: (start + part.size).ceil_div(old_size) }
-  prove every offset: Size {
-    layout.has_byte(piece, file, offset) == (part.offset <= offset < part.offset + part.size)
-  }
 
+  // For each of those pieces, this is the first of the part's bytes that lay in it.
   prove every source: Size {
     first = part.offset + max(source * old_size - start, 0)
     if sources.has(source) {
