@@ -42,7 +42,8 @@ fn memory_to_work_on(layout: Layout, download: Download, request: Request) -> In
     :change(:verify(piece, _)) if piece < layout.piece_count() =>
       memory_per_line * min(layout.parts_of(piece).size, download.ranking().size)
     :change(:moved(moves)) => memory_per_line * min(moves.size, download.ranking().size)
-    else => 0
+    :get(_) | :change(:verify(_, _) | :discard(_)) => 0
+    :info | :files | :changes | :upgrade(_) | :quit => panic("this request works on no download")
   }
 
   for_request + memory_for_download(layout, download)
