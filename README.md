@@ -1,6 +1,6 @@
 # Some Files From the Set
 
-A TCP server that delivers chosen files from a collection. The files are laid end to end, and checked in equal pieces that ignore their boundaries. A member ranks the files that they want, and the server says which pieces to fetch and in what order, and what to do with the *scraps*: the bytes of unchosen files that lie in those pieces. It keeps each member's progress on disk.
+A TCP server that delivers chosen files from a collection. The files are laid end to end, and checked in equal pieces that ignore their boundaries. A member ranks the files that they want, and the server says which pieces to fetch and in what order, and what to do with the *scraps*: the bytes of unchosen files that lie in those pieces. It keeps each member's progress on disk, and carries it over to new editions.
 
 ## Run it
 
@@ -31,10 +31,29 @@ The reply to `SELECT 2` is:
     await 3 3 0 2
 
 - `MEMBERS` is a list of `name:token` pairs, with commas between them. Tokens travel in the clear, so put a TLS proxy or a tunnel in front of a public server.
-- `--collection` publishes every regular file in and below a folder, in the order of their paths. They're all hashed at each start. Once anyone has chosen a file, the server won't start with other files or another piece size, so give a new edition a new `--data` folder.
+- `--collection` publishes every regular file in and below a folder, in the order of their paths. They're all hashed at each start. Once anyone has chosen a file, the server exits with 2 if the files or the piece size have changed, unless you publish them as a new edition.
 - `--piece-size` is 1 MiB by default, and 16 MiB at most. A collection may have 100,000 files and 262,144 pieces.
 - Members are trusted, and have no limit on connections. Four who stall in long lines can get everyone's long lines refused, and thousands of large requests at once can run a small server out of memory, which resets some connections.
-- A `--data` folder from before `MOVED` opens with the same plans, and each part that they give advice for is apart. Once this server has saved to it, the older one refuses it.
+- A `--data` folder from before `MOVED` opens with the same plans, and each part that they give advice for is apart. Once this server has started on a folder, older ones refuse it, so back it up first.
+
+## Publish a new edition
+
+An *edition* is the files and the piece size. Stop the server, change either, and start it with `--new-edition`:
+
+    printf EE > tmp/set/e
+    MEMBERS=ann:replace-with-a-random-token tmp/main --listen 127.0.0.1:7700 \
+      --collection tmp/set --piece-size 4 --data tmp/data --new-edition
+
+It then serves only that edition. Later starts on it need no flag, and the flag does no harm when nothing has changed.
+
+A file is *unchanged* between two editions if it has the same path and contents in both, and only those files' bytes carry over. That sets two limits:
+
+- **A rename is a removal and an addition.** The new path isn't chosen, and has to be fetched again.
+- **No byte of a changed file carries over,** however small the change.
+
+A `--data` folder from before editions needs one start on its own files first. Until then, a change is refused with exit code 2, even with the flag, and no progress is lost.
+
+The first start on an edition reads its files twice, to hash each one as well as each piece. The server keeps a list of each edition's files in memory and in `--data`, which takes about 120 bytes and the path for each file, and some 50 more while a member is behind on it. Publishing forgets the editions that nobody is on.
 
 ## The protocol
 
@@ -52,6 +71,8 @@ A request is one line of words, and the first has to be `LOGIN`. Files and piece
 | `MOVED piece file…` | Confirms that you've moved these parts into their files, and lists `complete file` for each named file that's now complete, once and in rank order. A pair with no `reuse` line changes nothing. If any piece or file doesn't exist, it confirms none. A line may have 2 MiB, so send very many pairs in several requests. |
 | `STATUS` | A listing of `complete` or `incomplete`, then `file verified-pieces all-pieces`, for each chosen file. |
 | `DISCARD piece…` | `OK`, and the server forgets that you have these pieces. If any is wanted, it forgets none. |
+| `CHANGES` | A listing of `removed path` for each file that's gone, in your edition's order, and then `added path` or `changed path` for each that's new or different, in the current order. Paths are as in `FILES`. On the current edition, it's `OK 0`. |
+| `UPGRADE fingerprint` | Moves you to the current edition, and lists the plan. Any word but `INFO`'s fingerprint gets `ERR wrong_edition`. If you're already on it, nothing changes. |
 | `QUIT` | `OK` |
 
 A plan begins with a `fetch piece` line for each piece to fetch, in order. Then comes `advice piece file offset size` for each scrap, where the offset counts from the start of the file:
@@ -71,6 +92,25 @@ A refusal is `ERR word`, and src/rejection.stet explains each word. After `ERR d
 
 A member's connections share one download, so a repeat that comes after another connection's change counts as a new change. It can undo that one, or confirm the move of a part that has gone back among your scraps. So have one connection at a time choose, move and discard, and have only one check any given piece.
 
+### Upgrading
+
+You're on the edition in which you first chose a file, until you upgrade. If you've never chosen one, you're always on the current edition. While yours isn't the current one, `SELECT`, `PLAN`, `GET`, `VERIFY`, `MOVED`, `STATUS` and `DISCARD` get `ERR wrong_edition`, which changes nothing and leaves the connection open. `INFO` and `FILES` always describe the current edition. You may miss any number of editions, since yours is compared straight with the current one, and if yours is published again you just carry on.
+
+Files and pieces have other numbers in each edition, so **know your scraps by path and offset,** and not by number. To upgrade:
+
+1. Stop your other connections. Once you've upgraded, the server takes every number for one of the new edition.
+2. Read `INFO`, `FILES` and `CHANGES`. None of your bytes of a removed or changed file counts any more.
+3. Send `UPGRADE` with `INFO`'s fingerprint. It's saved whole before its reply, and is safe to repeat.
+4. Repeat no request from the old edition, even one whose reply you missed.
+5. Delete the scrap bytes that the new plan doesn't list under `keep`, `reuse` or `discard`.
+6. Follow the plan as usual. A part to `reuse` may now be partly in its file already, so move the rest, and then confirm it.
+
+After an upgrade:
+
+- Your selection has the same paths in the same order, less those that were removed. A changed file stays chosen, and an added one isn't chosen.
+- A piece is verified exactly when each of its bytes is in an unchanged file, and lay in a piece that you had verified. So a complete, unchanged file may need a piece at its edge fetched again.
+- A part is apart exactly when the new plan has `await`, `keep` or `discard` for it, or its file is unchanged and any of its bytes was apart.
+
 ## What's proved
 
 `stet prove` shows these for every collection, selection and request.
@@ -89,13 +129,21 @@ A member's connections share one download, so a repeat that comes after another 
 
 These are about the values that a reply is made from. Turning them into lines is only tested, and so is that `complete` lines come once each and in rank order after `VERIFY` and `MOVED`.
 
+**Editions** (edition.stet, upgrade.stet and state.stet)
+- Given two editions' lists of files, each with no path twice, a file counts as unchanged exactly when both have its path, size and digest. The differences name just the files that are removed, added or changed. Their order is only tested, and so is that each comes once.
+- An upgrade's selection, verified pieces and parts apart are exactly those of the three rules above, byte by byte. So it never counts a changed or unchecked byte as verified, and never schedules a piece whose bytes are all unchanged and verified.
+- A member who is behind can't read or change their download, except by upgrading it. No new edition, and no other member's request, changes their download or which edition they're on.
+- `UPGRADE` is let through exactly when it names the current edition. It's saved in one change, which leaves the member on that edition, and changes nothing if they already were.
+
+Hashing each file, saving those lists, and reading back the right two to compare are only tested.
+
 **What's saved** (change.stet, state.stet, commands.stet and main.stet)
 - A download is changed only by the request that a connection has just parsed, and that's confirmed only once the store has accepted it.
-- A piece becomes verified only by a `VERIFY` with its published digest. It stops being verified only by a wrong digest, or by a `DISCARD` when no chosen file needs it. Only `SELECT` changes the selection.
-- A part comes to be apart only by being a scrap in the plan. It stops only by a `MOVED` that names it while it's listed to reuse, or by a `DISCARD` of its piece.
-- The rules let a change through exactly when it's valid: a selection of files that exist, each once; a check of a wanted piece; a discard of pieces that exist and aren't wanted; or moves whose pieces and files exist. It then does what was asked, and otherwise nothing.
+- Within an edition, a piece becomes verified only by a `VERIFY` with its published digest. It stops being verified only by a wrong digest, or by a `DISCARD` when no chosen file needs it. Only `SELECT` changes the selection.
+- Within an edition, a part comes to be apart only by being a scrap in the plan. It stops only by a `MOVED` that names it while it's listed to reuse, or by a `DISCARD` of its piece.
+- For a member on the current edition, the rules let a change through exactly when it's valid: a selection of files that exist, each once; a check of a wanted piece; a discard of pieces that exist and aren't wanted; or moves whose pieces and files exist. It then does what was asked, and otherwise nothing.
 - Making a change again straight away is allowed, and changes nothing more.
-- Nobody is served until the collection's fingerprint matches the saved one, which can't change once anyone has chosen a file. Working out the fingerprint is only tested.
+- Nobody is served until the collection's fingerprint is saved as the current one. Once anyone has chosen a file, that changes only if a new edition is allowed and the last one has been saved. Working out the fingerprint is only tested.
 
 These take the store's word that it keeps what it accepts. It can still turn a valid change down, as when the disk is full.
 
@@ -113,18 +161,20 @@ A piece's digest is checked each time it's read for a member, so one that has ch
 
 ## What's only tested
 
-Reading requests, logging in, and surviving races and crashes are only tested too. The first five of these run the real server on a simulated network and disk:
+Reading requests, logging in, and surviving races and crashes are only tested too. The first six of these run the real server on a simulated network and disk:
 
-- src/members.tests compares two members' replies with a plain model (model.tests), on generated collections, through power failures, and with three connections at once.
-- src/client.tests has a client follow its plans over two connections, through failed and late checks, lost replies, missed plans and restarts. It keeps track of where each byte is, and is never told that a file is complete before it's all in place.
+- src/members.tests compares two members' replies with a plain model (model.tests), on generated collections, through power failures and new editions, and with three connections at once.
+- src/client.tests has a client follow its plans over two connections, through failed and late checks, lost replies, missed plans, restarts and upgrades. It keeps track of where each byte is, and is never told that a file is complete before it's all in place.
 - src/main.tests has the protocol's examples, races, and crashes and disk faults in the middle of each kind of change.
 - src/moves.tests has examples of parts that are apart, and races between moves.
-- src/old_data.tests opens test/old-data, which a server from before `MOVED` wrote.
+- src/editions.tests has examples of publishing and upgrading, with races, crashes and disk faults in the middle of them.
+- src/old_data.tests opens test/old-data and test/data-before-editions, which older servers wrote.
 - src/commands.tests runs each kind of request in just the memory that it asks for.
 - test/run.stet runs the built server at its largest counts and piece size. It sends crowds of up to 200 connections to one that has 256 MB, and small requests to one that has 64 MB.
+- test/editions.stet has a crowd upgrade at the largest counts in 256 MB, and publishes an edition with over 64 MiB of paths.
 
 The server can't see a member's disk, so it relies on the client to keep what it has verified, and to make the moves that it confirms.
 
 ## The rest of the code
 
-src/main.stet starts the server, and talk.stet handles a connection. protocol.stet reads each request, commands.stet carries it out, and replies.stet words the answer. collection.stet reads the published files, change.stet has the rules for changing a download, and state.stet saves members' progress.
+src/main.stet starts the server, and talk.stet handles a connection. protocol.stet reads each request, commands.stet carries it out, and replies.stet words the answer. collection.stet reads the published files, change.stet has the rules for changing a download, and state.stet saves members' progress. edition.stet compares editions, catalog.stet saves them, and upgrade.stet carries a download from one to another.
