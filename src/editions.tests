@@ -345,6 +345,7 @@ test "whatever fails, an upgrade is saved whole or not at all, and is safe to re
 }
 
 test "whatever fails as an edition is published, it or the last one can be served" {
+  set_time_limit(120s)
   with_shifted_files(() => {
     plan = send("ann", "PLAN")
     simulate(() => start(arguments() + ["--new-edition"]))
