@@ -1,7 +1,9 @@
 # Notes
 
 ## Open questions
-None.
+**Is it enough that `HAVE` leaves up to two pieces to fetch?** The ticket has all of the file's pieces count as verified, "so it's complete without a fetch". But a file's digest says nothing about a neighbor's bytes in its first or last piece. Counting such a piece would break rule 6: a chosen neighbor could be called complete though it was never fetched, and the plan would list scraps to keep or reuse that the member doesn't have. So rule 6 wins for just those pieces. A shared piece that isn't verified yet stays in the plan, and the file is incomplete until it's verified (rule 1). None of the ticket's cases has such a piece, but most real files do.
+
+That's so even after a `HAVE` for each file in the piece, since the plan has had the member fetch over the earlier files' bytes meanwhile. A member who has them all can `VERIFY` the piece without fetching it.
 
 ## Rules that must always hold
 1. My file is called complete only when every piece that touches it has been verified, and never while a part of it is apart.
@@ -15,6 +17,8 @@ None.
 9. Confirming a move changes no other part, no selection and no verification.
 10. An upgrade never counts a changed or unchecked byte as verified, and never has me fetch a piece whose bytes are all unchanged and verified.
 11. Until I upgrade, no new edition or other member's upgrade changes my download, and my numbers are never applied to another edition.
+12. A `HAVE` that's refused changes nothing.
+13. An accepted `HAVE` is saved whole before its reply, and repeating it straight away changes nothing more.
 
 ## Other rules
 - No two files share a rank. A selection that names a file twice is rejected, and an empty one chooses nothing.
@@ -24,6 +28,7 @@ None.
 - A wanted piece still needs its scraps once it's verified, since it couldn't be checked again without them.
 - A piece that was never verified and is no longer wanted isn't in the plan. Its awaited parts stay apart all the same, until a `DISCARD` names it.
 - A wrong digest for a verified piece takes the verification back, and its files are incomplete again.
+- `HAVE` with the right digest verifies the pieces that hold only that file's bytes, and confirms the move of all the file's parts, even one in a shared piece that's still to be fetched. With a wrong digest, it takes no verification back.
 - The server never gives out a piece's digest.
 - A member has one download, which all their connections share.
 - A line may have 2 MiB. Those over 64 KiB take turns, 8 at a time and 2 for one member, and one that waits 20 s for either limit gets `ERR busy`. A turn ends before the reply is sent.
