@@ -240,6 +240,55 @@ pub fn Download.confirm_moves(edit self, layout: Layout, moves: [Move]) fails Re
   }
 }
 
+// ## Files that a member already has
+
+// Records that a chosen file is whole and in its place, if the member's copy matched its digest.
+// That digest says nothing of a neighbor's bytes, so a shared piece is left as it was.
+pub fn Download.record_whole_file(edit self, layout: Layout, file: Size, matches: Bool)
+    fails Rejection {
+  claim if file >= layout.files.size {
+    fails Rejection.no_such_file
+  } else if not (old @ranking()).has(file) {
+    fails Rejection.not_wanted
+  } else if not matches {
+    fails Rejection.mismatch
+  } else {
+    succeeds
+  }
+
+  claim if fails { identical(self, old self) }
+  claim if succeeds {
+    every piece: Int {
+      @has_verified(piece) == (old @has_verified(piece) or layout.lies_within(piece, file))
+    }
+  }
+
+  claim if succeeds {
+    every piece: Size, other: Size {
+      @is_apart(layout, piece, other) == (old @is_apart(layout, piece, other) and other != file)
+    }
+  }
+
+  claim identical(@selection, old @selection)
+  claim identical(@holdings.carried_over, old @holdings.carried_over)
+
+  // Having one file is never taken for having a byte of another, chosen or not.
+  claim every piece: Size, other: Size {
+    if other != file and layout.touches(piece, other) {
+      @has_verified(piece) == old @has_verified(piece)
+    }
+  }
+
+  if file >= layout.files.size { fail Rejection.no_such_file }
+  if not @ranking().has(file) { fail Rejection.not_wanted }
+  if not matches { fail Rejection.mismatch }
+
+  own = layout.pieces_within(file)
+  _ = @holdings.verified.add_range(own.start, own.end)
+  pieces = layout.pieces_of(file)
+  for piece in pieces.start..pieces.end { @holdings.set_apart.remove(layout, piece, file) }
+}
+
 // ## Old data
 
 // Before there was MOVED, a server saved the ranking before the latest change as `previous`, and

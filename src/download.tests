@@ -55,6 +55,32 @@ test "unknown, repeated and unwanted numbers are rejected" {
   expect download.discard(sample, [1 << 56]) fails :no_such_piece
 }
 
+// ## Files that a member already has
+
+test "a whole file verifies its own pieces, and none that it shares" {
+  (file, pieces): (Size, List<Size>) = each((0, [0]), (1, []), (2, [2]), (3, [4]), (4, []))
+  var download = download_of([0, 1, 2, 3, 4], [])
+  download.record_whole_file(sample, file, true)
+  expect download.holdings.verified.list() == pieces
+  expect download.complete_files() == [4]
+}
+
+test "a whole file's parts count as moved, and its neighbors' don't" {
+  var download = download_of([0], [1])
+  download.select(sample, [1, 2, 3])
+  download.record_check(sample, 3, true)
+  download.record_whole_file(sample, 2, true)
+  expect download.complete_files() == [2]
+}
+
+test "a file that's unknown, unchosen or different changes nothing" {
+  var download = download_of([0], [0])
+  expect download.record_whole_file(sample, 5, each(true, false)) fails :no_such_file
+  expect download.record_whole_file(sample, 2, each(true, false)) fails :not_wanted
+  expect download.record_whole_file(sample, 0, false) fails :mismatch
+  expect download == download_of([0], [0])
+}
+
 // ## Upgrading
 
 fn edition_of(piece_size: PieceSize, contents: [(Str, Str)]) -> Edition {

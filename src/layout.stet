@@ -111,6 +111,24 @@ pub fn Layout.pieces_of(self, file: Size) -> Span {
   Span { start, end: if bytes.size() == 0 { start } else { bytes.end.ceil_div(@piece_size) } }
 }
 
+// Whether all of a piece's bytes are this file's.
+pub spec fn Layout.lies_within(self, piece: Int, file: Int) -> Bool {
+  @touches(piece, file)
+    and @files[file].start <= piece * @piece_size
+    and min((piece + 1) * @piece_size, @total_size()) <= @files[file].end
+}
+
+// Returns a file's pieces, less those that it shares with a neighbor.
+pub fn Layout.pieces_within(self, file: Size) -> Span {
+  require file < @files.size
+  claim every piece: Int { result.has(piece) == @lies_within(piece, file) }
+
+  bytes = @files[file]
+  start = bytes.start.ceil_div(@piece_size)
+  end = if bytes.end == @total_size() { @piece_count() } else { bytes.end / @piece_size }
+  Span { start, end: max(start, end) }
+}
+
 // The bytes that a piece and a file have in common. `offset` counts from the start of the file.
 pub data Part { piece: Size, file: Size, offset: Size, size: Size }
 

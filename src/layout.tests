@@ -38,3 +38,16 @@ test "the pieces' parts are the files' bytes, in order, cut into equal lengths" 
     expect found == expected
   }
 }
+
+test "a piece lies within a file exactly when that file is its only part" (
+  piece_size: SmallPieceSize,
+  sizes: List<SmallFileSize>,
+) {
+  layout = Layout(piece_size, sizes.map(size => Size(size)))
+  for file in 0..sizes.size {
+    for piece in 0..=layout.piece_count() {
+      owners = layout.parts_of(piece).map(part => part.file)
+      expect layout.pieces_within(file).has(piece) == (owners == [file])
+    }
+  }
+}
