@@ -7,14 +7,15 @@ import ./rejection { Rejection }
 pub type Change =
   | select(ranking: List<Size>)
   | verify(piece: Size, digest: List<u8>)
+  | have(file: Size, digest: List<u8>)
   | discard(pieces: List<Size>)
   | moved(moves: List<Move>)
 
-// Returns the download as it is after the change. A wrong digest is a change like any other, since
-// it takes a verification back.
+// Returns the download as it is after the change. A wrong digest of a piece is a change like any
+// other, since it takes a verification back. One of a file is a refusal.
 pub fn Change.applied_to(self, take download: Download, collection: Collection) -> Download
     fails Rejection {
-  claim succeeds == @is_allowed(collection.layout, old download)
+  claim succeeds == @is_allowed(collection, old download)
   claim if succeeds {
     @is_done(collection, result) and @does_no_harm(collection, old download, result)
   }
@@ -26,6 +27,8 @@ pub fn Change.applied_to(self, take download: Download, collection: Collection) 
     :select(ranking) => download.select(layout, ranking)
     :verify(piece, digest) =>
       download.record_check(layout, piece, collection.matches(piece, digest))
+    :have(file, digest) =>
+      download.record_whole_file(layout, file, collection.matches_file(file, digest))
     :discard(pieces) => download.discard(layout, pieces)
     :moved(moves) => download.confirm_moves(layout, moves)
   }
@@ -33,10 +36,14 @@ pub fn Change.applied_to(self, take download: Download, collection: Collection) 
   download
 }
 
-pub spec fn Change.is_allowed(self, layout: Layout, before: Download) -> Bool {
+pub spec fn Change.is_allowed(self, collection: Collection, before: Download) -> Bool {
+  layout = collection.layout
   match self {
     :select(ranking) => is_valid_ranking(layout, ranking)
     :verify(piece, _) => before.wants(layout, piece)
+    :have(file, digest) => file < layout.files.size
+      and before.selection.ranking.has(file)
+      and collection.has_file_digest(file, digest)
     :discard(pieces) => every piece in pieces {
       piece < layout.piece_count() and not before.wants(layout, piece)
     }
@@ -51,6 +58,10 @@ pub spec fn Change.is_done(self, collection: Collection, after: Download) -> Boo
   match self {
     :select(ranking) => after.selection.ranking == ranking
     :verify(piece, digest) => after.has_verified(piece) == collection.has_digest(piece, digest)
+    :have(file, _) => every piece: Size {
+      not after.is_apart(collection.layout, piece, file)
+        and if collection.layout.lies_within(piece, file) { after.has_verified(piece) }
+    }
     :discard(pieces) => every piece in pieces {
       not after.has_verified(piece)
         and every file: Size { not after.is_apart(collection.layout, piece, file) }
@@ -70,10 +81,15 @@ pub spec fn Change.does_no_harm(
 ) -> Bool {
   layout = collection.layout
 
-  // A piece becomes verified only by its published digest.
+  // A piece becomes verified only by its published digest, or that of a file with all its bytes.
   gains_are_checked = every piece: Size {
     if after.has_verified(piece) and not before.has_verified(piece) {
-      self is :verify(checked, digest) and checked == piece and collection.has_digest(piece, digest)
+      (self is :verify(checked, digest)
+          and checked == piece
+          and collection.has_digest(piece, digest))
+        or (self is :have(file, digest)
+          and collection.has_file_digest(file, digest)
+          and layout.lies_within(piece, file))
     }
   }
 
@@ -93,12 +109,17 @@ pub spec fn Change.does_no_harm(
       and after.selection.ranking == ranking
       and is_valid_ranking(layout, ranking))
 
-  // A part stays apart until the member confirms a move that their plan asked for, or discards it.
+  // A part stays apart until the member confirms a move that their plan asked for, shows that they
+  // have its chosen file whole, or discards it.
   no_scrap_is_forgotten = every piece: Size, file: Size {
     if before.is_apart(layout, piece, file) and not after.is_apart(layout, piece, file) {
       (self is :moved(moves)
           and names_part(moves, piece, file)
           and before.is_to_move(layout, piece, file))
+        or (self is :have(whole, digest)
+          and whole == file
+          and before.selection.ranking.has(file)
+          and collection.has_file_digest(file, digest))
         or (self is :discard(pieces) and pieces.has(piece))
     }
   }
@@ -127,7 +148,7 @@ spec fn is_valid_ranking(layout: Layout, ranking: [Size]) -> Bool {
 // Making a change again straight away succeeds, and changes nothing more.
 pub proof fn is_safe_to_repeat(change: Change, download: Download, collection: Collection) {
   claim if change.applied_to(download, collection) returns once {
-    change.is_allowed(collection.layout, once)
+    change.is_allowed(collection, once)
       and if change.applied_to(once, collection) returns twice {
         twice.is_equivalent_to(collection.layout, once)
       }

@@ -8,7 +8,8 @@ import ./layout { Layout, Part, PieceSize }
 pub type Collection {
   pub readonly layout: Layout,
   pub readonly names: List<Text>,
-  digests: List<Digest> = [],  // Private, so that no reply can give one out.
+  digests: List<Digest> = [],      // Private, so that no reply can give one out.
+  files: List<Frozen<File>> = [],  // Private too, as a file may be a whole piece.
   // This changes if the piece size does, or any file's name, size or contents.
   pub readonly fingerprint: Text = "",
   // How the editions that members are still on compare with this one, by their fingerprints.
@@ -102,6 +103,20 @@ pub fn Collection.matches(self, piece: Size, digest: [u8]) -> Bool {
   claim result == @has_digest(piece, digest)
 
   @digests.get(piece) is some(published) and digest == published
+}
+
+// Takes the files' digests from this collection's saved edition, so that a start needn't hash them.
+pub fn Collection.use_file_digests(edit self, take saved: Edition) { @files = saved.files }
+
+pub spec fn Collection.has_file_digest(self, file: Int, digest: [u8]) -> Bool {
+  0 <= file < @files.size and digest == @files[file].digest
+}
+
+// Whether a member's digest of a whole file is the published one.
+pub fn Collection.matches_file(self, file: Size, digest: [u8]) -> Bool {
+  claim result == @has_file_digest(file, digest)
+
+  @files.get(file) is some(published) and digest == published.digest
 }
 
 // Fails if the piece on disk is no longer the one that was published.

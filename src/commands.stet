@@ -27,13 +27,16 @@ pub fn memory_needed(collection: Collection, member: Str, request: Request) -> I
     :upgrade(fingerprint) if fingerprint != collection.fingerprint => 0
     :upgrade(_) => memory_for_upgrade(collection, member)
     :plan | :status | :get(_) | :change(_) =>
-      memory_to_work_on(collection.layout, state.download_of(collection, member), request)
+      memory_to_work_on(collection, state.download_of(collection, member), request)
   }
 }
 
-fn memory_to_work_on(layout: Layout, download: Download, request: Request) -> Int {
+fn memory_to_work_on(collection: Collection, download: Download, request: Request) -> Int {
+  layout = collection.layout
   for_request = match request {
     :change(:select(ranking)) => memory_for_select(layout, download, ranking)
+    :change(:have(file, digest)) =>
+      memory_for_have(layout, download, file, collection.matches_file(file, digest))
     :plan => memory_for_plan(layout, download)
     :status => memory_per_line * download.ranking().size
     :get(piece) if piece < layout.piece_count() =>
@@ -60,7 +63,7 @@ fn memory_for_changes(collection: Collection, member: Str) -> Int {
 
 fn memory_for_upgrade(collection: Collection, member: Str) -> Int {
   upgraded = state.download_if_upgraded(collection, member)
-  for_plan = memory_to_work_on(collection.layout, upgraded, :plan)
+  for_plan = memory_to_work_on(collection, upgraded, :plan)
   gap = state.gap_of(collection, member) else return for_plan
 
   // The old download is copied too, and may have ranked every file.
@@ -76,6 +79,11 @@ fn memory_for_download(layout: Layout, download: Download) -> Int {
 fn memory_for_select(layout: Layout, take download: Download, ranking: [Size]) -> Int {
   download.select(layout, ranking) catch _ { return 0 }  // A refusal has no plan.
   memory_per_rank * ranking.size + memory_for_plan(layout, download)
+}
+
+fn memory_for_have(layout: Layout, take download: Download, file: Size, matches: Bool) -> Int {
+  download.record_whole_file(layout, file, matches) catch _ { return 0 }  // A refusal has no plan.
+  memory_for_plan(layout, download)
 }
 
 // Each part has a line at most, as a piece's `fetch` stands in for a part that gets no advice.
@@ -135,7 +143,7 @@ fn confirm(layout: Layout, change: Change, download: Download) -> Text fails Rej
   claim fails == (change is :verify(piece, _) and not download.has_verified(piece))
 
   match change {
-    :select(_) => replies.plan(layout, download)
+    :select(_) | :have(_, _) => replies.plan(layout, download)
     :verify(piece, _) => {
       if not download.has_verified(piece) { fail Rejection.mismatch }
       replies.verified(layout, download, piece)

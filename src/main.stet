@@ -70,6 +70,7 @@ fn main() {
     var published = collection.open(options.collection.path(), options.piece_size)
     state.bind_to_collection(published, options.new_edition)
     published.gaps = state.compare_editions()
+    published.use_file_digests(state.current_edition())
     database.upkeep().run(() => serve(options.listen, published, members))
   }
 }

@@ -31,6 +31,7 @@ pub fn parse(line: [u8]) -> Request fails Rejection {
     ["PLAN"] => :plan
     ["GET", piece] => :get(parse_number(piece))
     ["VERIFY", piece, digest] => :change(:verify(parse_number(piece), parse_digest(digest)))
+    ["HAVE", file, digest] => :change(:have(parse_number(file), parse_digest(digest)))
     ["STATUS"] => :status
     ["DISCARD", ..] => :change(:discard(words[1..].map(parse_number)))
     ["MOVED", ..] => :change(:moved(words[1..].chunks(2).map(parse_move)))

@@ -10,8 +10,8 @@ pub table Rejection | closes: Bool {
   no_such_file      | false
   no_such_piece     | false
   repeated_file     | false  // A file can have only one rank.
-  not_wanted        | false  // The piece touches none of the chosen files.
-  mismatch          | false  // The digest isn't the piece's, so the piece has to be fetched again.
+  not_wanted        | false  // The piece touches none of the chosen files, or the file isn't one.
+  mismatch          | false  // The digest is wrong. After VERIFY, the piece has to be fetched again.
   unreadable        | false  // The server's own copy of the piece is missing or damaged.
   still_needed      | false  // A piece can't be discarded, because it touches a chosen file.
 }

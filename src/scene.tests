@@ -106,6 +106,10 @@ pub fn verify(connection: Str, piece: Int) -> Text {
   verify_bytes(connection, piece, pieces[piece])
 }
 
+pub fn have_request(file: Int, bytes: [u8]) -> Text {
+  "HAVE {file} {codec.hex(sha256.sha256(bytes))}"
+}
+
 pub fn listing(lines: [Str]) -> Text {
   var text = "OK {lines.size}"
   for line in lines { text.add("\n{line}") }

@@ -7,7 +7,7 @@ import ./catalog { Catalog }
 import ./change { Change }
 import ./collection { Collection }
 import ./download { Download, Holdings, Selection }
-import ./edition { Gap }
+import ./edition { Edition, Gap }
 import ./rejection { Rejection }
 
 // A download takes two rows, so that verifying a piece doesn't write a long ranking again.
@@ -43,6 +43,11 @@ fn State.edition_of(self, member: Str) -> Text { @pinned.get(member) else @finge
 
 fn State.is_behind(self, member: Str) -> Bool { @edition_of(member) != @fingerprint }
 
+pub fn current_edition() -> Edition {
+  state = database.state()
+  state.editions.get(state.fingerprint) else panic("the current edition has been saved")
+}
+
 // Compares the current edition with each one that a member is behind on. That takes megabytes, so
 // it's done once, at the start, and not by requests.
 pub fn compare_editions() -> Map<Text, Frozen<Gap>> {
@@ -53,7 +58,7 @@ pub fn compare_editions() -> Map<Text, Frozen<Gap>> {
     gaps[fingerprint] = Frozen.of(
       Gap(
         state.editions.get(fingerprint) else panic("a member's edition is always kept"),
-        state.editions.get(state.fingerprint) else panic("the current edition has been saved"),
+        current_edition(),
       )
     )
   }
@@ -205,7 +210,7 @@ pub fn update(collection: Collection, member: Str, change: Change) -> Download {
     claim if (old state).is_behind(member) {
       fails Rejection.wrong_edition
     } else {
-      succeeds == change.is_allowed(collection.layout, (old state).download_of(collection, member))
+      succeeds == change.is_allowed(collection, (old state).download_of(collection, member))
     }
 
     // What's saved is what was asked for, and what the member is told.

@@ -1,0 +1,125 @@
+// Members say that they already have a file, on the real main.
+import server/scenarios { kill, remove_file, write_file }
+import ./scene {
+  arguments, have_request, listing, publish, send, start_with, upgrade, verify_bytes, with_files,
+}
+
+with scenarios
+
+//     piece  0    1    2    3    4    5
+//     bytes  AAAA aaaa BBbc CCCC DDDD dd
+//     file   0000 0000 1112 2222 3333 33    File 4 is empty.
+const files: [(Str, [u8])] = [
+  ("set/a", "AAAAaaaa"),
+  ("set/b", "BBb"),
+  ("set/c", "cCCCC"),
+  ("set/d", "DDDDdd"),
+  ("set/e", ""),
+]
+
+fn with_chosen(ranking: Str, scenario: fn()) {
+  with_files(files, () => {
+    expect send("ann", "SELECT {ranking}").starts_with("OK")
+    scenario()
+  })
+}
+
+fn have(file: Int, connection: Str = "ann") -> Text {
+  send(connection, have_request(file, files[file].1))
+}
+
+fn have_bytes(file: Int, bytes: Str) -> Text { send("ann", have_request(file, bytes)) }
+
+test "case 1: a file is complete without a fetch, after a kill too, and for that member alone" {
+  with_chosen("0 3", () => {
+    expect have(0) == listing(["fetch 4", "fetch 5"])
+    kill()
+    start_with(arguments())
+    expect send("ann", "STATUS") == listing(["complete 0 2 2", "incomplete 3 0 2"])
+    expect have(0) == listing(["fetch 4", "fetch 5"])
+    expect send("bob", "SELECT 0") == listing(["fetch 0", "fetch 1"])
+  })
+}
+
+test "case 2: a wrong digest takes no verification back" {
+  with_chosen("0", () => {
+    expect verify_bytes("ann", 0, "AAAA") == "OK 0"
+    for bytes in ["AAAA", "DDDDdd"] { expect have_bytes(0, bytes) == "ERR mismatch" }
+
+    expect send("ann", "PLAN") == listing(["fetch 1"])
+    expect have(0) == "OK 0"
+    expect have_bytes(0, "DDDDdd") == "ERR mismatch"
+    expect send("ann", "STATUS") == listing(["complete 0 2 2"])
+  })
+}
+
+test "case 3: the refusals come in order, and leave the connection open" {
+  with_chosen("0", () => {
+    expect have(3) == "ERR not_wanted"
+    expect have_bytes(3, "AAAAaaaa") == "ERR not_wanted"
+    expect have_bytes(5, "AAAAaaaa") == "ERR no_such_file"
+    expect send("ann", "PLAN") == listing(["fetch 0", "fetch 1"])
+    expect send("ann", "HAVE 0 ab") == "ERR bad_request"
+  })
+}
+
+test "case 4: a part in a shared piece that's verified counts as moved" {
+  with_chosen("1", () => {
+    expect verify_bytes("ann", 2, "BBbc") == listing(["complete 1"])
+    expect send("ann", "SELECT 1 2") == listing(["fetch 3", "reuse 2 2 0 1"])
+    expect have(2) == "OK 0"
+    expect send("ann", "STATUS") == listing(["complete 1 1 1", "complete 2 2 2"])
+  })
+}
+
+test "case 5: an empty file has a digest, and a wrong VERIFY takes back only its piece" {
+  with_chosen("3 4", () => {
+    expect have(4) == listing(["fetch 4", "fetch 5"])
+    expect have(3) == "OK 0"
+    expect verify_bytes("ann", 5, "xx") == "ERR mismatch"
+    expect send("ann", "PLAN") == listing(["fetch 5"])
+  })
+}
+
+test "case 6: the file's pieces become scraps like any others" {
+  with_chosen("0", () => {
+    expect have(0) == "OK 0"
+    expect send("ann", "SELECT 3")
+      == listing(["fetch 4", "fetch 5", "discard 0 0 0 4", "discard 1 0 4 4"])
+    expect send("ann", "SELECT 0") == listing(["reuse 0 0 0 4", "reuse 1 0 4 4"])
+    expect have(0) == "OK 0"
+  })
+}
+
+test "case 7: a renamed file needn't be fetched again" {
+  with_chosen("0 3", () => {
+    expect have(0) == listing(["fetch 4", "fetch 5"])
+    expect have(3) == "OK 0"
+    remove_file("set/a")
+    write_file("set/a2", "AAAAaaaa")
+    publish()
+    expect have(0) == "ERR wrong_edition"
+    expect upgrade("ann") == "OK 0"
+    expect send("ann", "STATUS") == listing(["complete 3 2 2"])
+    expect send("ann", "SELECT 0 3") == listing(["fetch 0", "fetch 1"])
+    expect have(0) == "OK 0"
+    expect send("ann", "STATUS") == listing(["complete 0 2 2", "complete 3 2 2"])
+  })
+}
+
+// ## Shared pieces
+
+test "having a file doesn't finish a neighbor that was never fetched" {
+  with_chosen("1 2", () => {
+    expect have(2) == listing(["fetch 2"])
+    expect send("ann", "STATUS") == listing(["incomplete 1 0 1", "incomplete 2 1 2"])
+    expect verify_bytes("ann", 2, "BBbc") == listing(["complete 1", "complete 2"])
+  })
+}
+
+test "nor does it leave a scrap to keep or reuse that never came" {
+  with_chosen("2", () => {
+    expect have(2) == listing(["fetch 2", "await 2 1 0 3"])
+    expect send("ann", "SELECT 1") == listing(["fetch 2", "await 2 2 0 1", "discard 3 2 1 4"])
+  })
+}
