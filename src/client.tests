@@ -2,7 +2,7 @@
 import tasks
 import server/scenarios { close, kill, power_loss, start, write_bytes }
 import ./model { Pick, Revision, Shape, World, sample_world, with_numbers }
-import ./scene { fingerprint, log_in, send, verify_request }
+import ./scene { fingerprint, have_request, log_in, send, verify_request }
 
 with scenarios
 
@@ -70,6 +70,7 @@ type Step =
   | fetch_on_both_lines
   | fetch_damaged      // The next piece is damaged on its way.
   | find_damage(Pick)  // A byte of a chosen file turns out to be damaged, and its piece is checked.
+  | copy_in(Pick)      // A chosen file comes from somewhere else, without its neighbors' bytes.
   | tidy_up
 
 // Where the client has a byte. It moves bytes only when a plan tells it to.
@@ -155,6 +156,22 @@ fn Client.fetch(edit self, plan: Str, routes: [Route]) {
   }
 }
 
+// Puts a whole file in its place, and says so. A piece that still lacks a byte has to be fetched.
+fn Client.copy_in(edit self, file: Int, route: Route) {
+  owners = @world.owners()
+  for at, owner in owners {
+    if owner == file { @places[at] = :in_file }
+  }
+
+  for piece in 0..@world.piece_count() {
+    places = @world.places_in(piece)
+    if places.all(at => owners[at] == file) { @unchecked.swap_remove(piece) }
+    if places.any(at => @places[at] is :nowhere) { @delete(piece) }
+  }
+
+  @read_plan(route.send(have_request(file, @world.files[file].contents)), route)
+}
+
 fn Client.follow(edit self, step: Step, route: Route) {
   match step {
     :choose(picks) => {
@@ -188,6 +205,7 @@ fn Client.follow(edit self, step: Step, route: Route) {
       expect route.send(verify_request(piece, damaged(@world.bytes_in(piece)))) == "ERR mismatch"
       @delete(piece)
     }
+    :copy_in(pick) => if not @chosen.is_empty() { @copy_in(@chosen[pick % @chosen.size], route) }
     :tidy_up => {
       for part in lines_of(route.send("PLAN"), "discard") {
         expect route.send("DISCARD {part[0]}") == "OK"

@@ -1,7 +1,9 @@
 // Members say that they already have a file, on the real main.
-import server/scenarios { kill, remove_file, write_file }
+import tasks
+import server/scenarios { kill, remove_file, set_disk_fault, write_bytes, write_file }
 import ./scene {
-  arguments, have_request, listing, publish, send, start_with, upgrade, verify_bytes, with_files,
+  arguments, have_request, listing, log_in, publish, restart, send, start_with, upgrade,
+  verify_bytes, with_files,
 }
 
 with scenarios
@@ -107,6 +109,31 @@ test "case 7: a renamed file needn't be fetched again" {
   })
 }
 
+test "a malformed HAVE closes the connection, even for a member who is behind" {
+  with_chosen("0", () => {
+    if each(true, false) { publish(3) }
+    digest = have_request(0, "AAAAaaaa").trim_prefix("HAVE 0 ")
+    words = each("0", "{digest}", "-1 {digest}", "0 {digest} 0", "0 {"z".repeat(64)}")
+    reply = write_bytes("ann", "HAVE {words}\nINFO\n", 1s)
+    expect reply.bytes() == "ERR bad_request\n"
+    expect reply.is_closed()
+  })
+}
+
+test "a file is checked against the current edition, also when that's published again" {
+  with_chosen("0", () => {
+    for (current, earlier) in [("AAAAXXXX", "AAAAaaaa"), ("AAAAaaaa", "AAAAXXXX")] {
+      write_file("set/a", current)
+      publish()
+      for file in [0, 3, 5] { expect have_bytes(file, earlier) == "ERR wrong_edition" }
+
+      expect upgrade("ann") == listing(["fetch 0", "fetch 1"])
+      expect have_bytes(0, earlier) == "ERR mismatch"
+      expect have_bytes(0, current) == "OK 0"
+    }
+  })
+}
+
 // ## Shared pieces
 
 test "having a file doesn't finish a neighbor that was never fetched" {
@@ -121,5 +148,59 @@ test "nor does it leave a scrap to keep or reuse that never came" {
   with_chosen("2", () => {
     expect have(2) == listing(["fetch 2", "await 2 1 0 3"])
     expect send("ann", "SELECT 1") == listing(["fetch 2", "await 2 2 0 1", "discard 3 2 1 4"])
+  })
+}
+
+test "a shared piece needs its own check even from a member who has all of its files" {
+  with_chosen("1 2", () => {
+    expect have(1) == listing(["fetch 2", "fetch 3"])
+    expect have(2) == listing(["fetch 2"])
+    expect verify_bytes("ann", 2, "BBbc") == listing(["complete 1", "complete 2"])
+  })
+}
+
+test "a part that was awaited counts as moved, though its piece is still to be fetched" {
+  with_chosen("1", () => {
+    expect send("ann", "SELECT 2") == listing(["fetch 2", "fetch 3", "await 2 1 0 3"])
+    expect have(2) == listing(["fetch 2", "await 2 1 0 3"])
+    expect verify_bytes("ann", 2, "BBbc") == listing(["complete 2"])
+  })
+}
+
+// ## Races and failures
+
+test "files that are had at the same time are all kept" {
+  with_chosen("0 3", () => {
+    log_in("laptop", "ann")
+    answers = simulate(only: [], () => tasks.all(() => have(0), () => have(3, "laptop")))
+    expect answers == (listing(["fetch 4", "fetch 5"]), "OK 0")
+      or answers == ("OK 0", listing(["fetch 0", "fetch 1"]))
+    expect send("ann", "STATUS") == listing(["complete 0 2 2", "complete 3 2 2"])
+  })
+}
+
+test "a HAVE that can't be saved finishes nothing" {
+  with_chosen("0", () => {
+    set_disk_fault(:full)
+    expect have(0) == "ERR down"
+    log_in("again", "ann")
+    expect send("again", "STATUS") == listing(["incomplete 0 0 2"])
+
+    set_disk_fault(:ok)
+    expect have(0, "again") == "OK 0"
+  })
+}
+
+test "whatever fails, a HAVE is saved whole or not at all, and is safe to repeat" {
+  with_chosen("1", () => {
+    _ = verify_bytes("ann", 2, "BBbc")
+    before = send("ann", "SELECT 1 2")
+    answer = simulate(() => have(2))
+    expect answer is "OK 0" | "" | "ERR down"
+
+    restart()
+    plan = send("ann", "PLAN")
+    expect plan == "OK 0" or (plan == before and answer != "OK 0")
+    expect have(2) == "OK 0"
   })
 }

@@ -1,7 +1,7 @@
 // Small generated collections, and a slow model of what the server says about them. It goes byte by
 // byte, from README.md and NOTES.md, and must share no code with the server.
 import server/scenarios { remove_file, write_file }
-import ./scene { listing, publish, verify_request, with_files }
+import ./scene { have_request, listing, publish, verify_request, with_files }
 
 type SmallPieceSize = Int where 1 <= it <= 5
 type SmallFileSize = Int where 0 <= it <= 9
@@ -114,6 +114,8 @@ pub type Ask =
   | get(Pick)
   | verify(Pick)
   | verify_wrongly(Pick)
+  | have(Pick)
+  | have_wrongly(Pick)
   | discard(Picks)
   | moved(Pairs)
   | moved_all_in(Pick)  // This names the piece with every file, whether they touch or not.
@@ -121,6 +123,10 @@ pub type Ask =
   | status
 
 fn World.file_for(self, pick: Pick) -> Int { pick % (@files.size + 1) }
+
+fn World.contents_for(self, pick: Pick) -> List<u8> {
+  @files.get(@file_for(pick))?.contents else []
+}
 
 // Counts from the end too, so that a long collection's last pieces are picked.
 fn World.piece_for(self, pick: Pick) -> Int {
@@ -150,6 +156,8 @@ pub fn World.request(self, ask: Ask) -> Text {
     :verify(pick) => verify_request(@piece_for(pick), @bytes_in(@piece_for(pick)))
     // This digest is right for the next piece.
     :verify_wrongly(pick) => verify_request(@piece_for(pick), @bytes_in(@piece_for(pick) + 1))
+    :have(pick) => have_request(@file_for(pick), @contents_for(pick))
+    :have_wrongly(pick) => have_request(@file_for(pick), concat([@contents_for(pick), "?"]))
     :discard(picks) => with_numbers("DISCARD", picks.map(pick => @piece_for(pick)))
     :moved(pairs) => moved_request(@pairs_for(pairs))
     :moved_all_in(pick) => moved_request(@pairs_in(pick))
@@ -175,6 +183,8 @@ pub fn Model.answer(edit self, ask: Ask) -> Text {
     :get(pick) => @get(@world.piece_for(pick))
     :verify(pick) => @verify(@world.piece_for(pick), is_right: true)
     :verify_wrongly(pick) => @verify(@world.piece_for(pick), is_right: false)
+    :have(pick) => @have(@world.file_for(pick), is_right: true)
+    :have_wrongly(pick) => @have(@world.file_for(pick), is_right: false)
     :discard(picks) => @discard(picks.map(pick => @world.piece_for(pick)))
     :moved(pairs) => @moved(@world.pairs_for(pairs))
     :moved_all_in(pick) => @moved(@world.pairs_in(pick))
@@ -226,6 +236,19 @@ pub fn Model.verify(edit self, piece: Int, is_right: Bool) -> Text {
   finished = @chosen.filter(file => @world.files_in(piece).has(file) and @is_complete(file))
   to_reuse = @advice_lines(piece).filter(line => line.starts_with("reuse"))
   listing_of(to_reuse + finished.map(file => "complete {file}"))
+}
+
+fn Model.have(edit self, file: Int, is_right: Bool) -> Text {
+  if file >= @world.files.size { return "ERR no_such_file" }
+  if not @chosen.has(file) { return "ERR not_wanted" }
+  if not is_right { return "ERR mismatch" }
+  for piece in @world.pieces_of(file) {
+    if @world.files_in(piece) == [file] { @held.add(piece) }
+    @apart.swap_remove((piece, file))
+  }
+
+  @set_scraps_apart()
+  @plan()
 }
 
 fn Model.discard(edit self, pieces: [Int]) -> Text {
