@@ -56,7 +56,9 @@ table Shape       | file_size: Size | piece_size: PieceSize | name_size: Size {
 
 // Takes Ann through small and large selections, and every kind of request after each.
 fn for_each_request(shape: Shape, visit: fn(Collection, Request)) {
-  published = collection.open("set", shape.piece_size)
+  var published = collection.open("set", shape.piece_size)
+  published.use_file_digests(published.read_edition())
+  file_digest = sha256.sha256(List.filled(shape.file_size, u8(0)))
   digest = sha256.sha256(List.filled(min(shape.piece_size, published.layout.total_size()), u8(0)))
   every_file: List<Size> = List.filled_by(file_count, file => file)
   rankings: List<List<Size>> = [[0], every_file, every_file.reversed(), [], [1]]
@@ -70,6 +72,8 @@ fn for_each_request(shape: Shape, visit: fn(Collection, Request)) {
       :status,
       :change(:moved(moves)),
       :change(:verify(0, digest)),
+      :change(:have(0, file_digest)),
+      :change(:have(0, [])),
       :change(:discard([])),
       :files,
       :info,
@@ -91,6 +95,7 @@ fn Shape.disk(self) -> FakeDisk {
 fn reply_to(published: Collection, request: Request) -> List<u8> {
   respond(published, "ann", request) catch Rejection(reason) {
     expect reason is :not_wanted | :no_such_piece
+      or (reason is :mismatch and request is :change(:have(_, digest)) and digest.is_empty())
     []
   }
 }

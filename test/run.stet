@@ -14,6 +14,7 @@ fn main() {
   try_largest_pieces()
   try_crowds_on_most_files()
   try_crowd_of_checks()
+  try_having_file_with_most_pieces()
   try_crowd_on_largest_pieces()
   try_crowd_on_piece_with_most_files()
   try_crowd_on_most_moves()
@@ -110,6 +111,25 @@ fn try_crowd_of_checks() {
   })
 }
 
+// The last file has 187,145 pieces, and shares only the first of them.
+fn try_having_file_with_most_pieces() {
+  have = "HAVE 99999 {codec.hex(sha256.sha256(io.read("many/last")))}"
+  with_server("many", 4, memory: "256M", session: client => {
+    _ = ask_for_lines(edit client, select_all())
+    in_crowd(60, _ => have, read_reply: member => skip_listing(edit member, 75_000))
+    check(
+      ask_for_lines(edit client, "STATUS").last() == "incomplete 99999 187144 187145",
+      "only the shared piece is missing",
+    )
+
+    _ = fetch(edit client, 74_999)
+    check(
+      ask_for_lines(edit client, "STATUS").last() == "complete 99999 187145 187145",
+      "one piece finishes the file",
+    )
+  })
+}
+
 fn try_crowd_on_largest_pieces() {
   with_server("large", 16 << 20, memory: "256M", session: client => {
     _ = ask_for_lines(edit client, "SELECT 1")
@@ -172,6 +192,8 @@ fn try_requests_that_fit_a_small_server() {
     check(ask_for_lines(edit client, "SELECT 0") == plan, "a member can choose one file of many")
     check(ask_for_lines(edit client, "PLAN") == plan, "a member can read a short plan")
     check(ask_for_lines(edit client, "STATUS") == ["incomplete 0 0 1"], "STATUS has one line")
+    have = "HAVE 0 {codec.hex(sha256.sha256("abc"))}"
+    check(ask_for_lines(edit client, have) == plan, "a member can have one file of many")
   })
 
   // These paths take 5 MB in all, and encoding doesn't add to that.
