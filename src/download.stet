@@ -285,8 +285,7 @@ pub fn Download.record_whole_file(edit self, layout: Layout, file: Size, matches
 
   own = layout.pieces_within(file)
   _ = @holdings.verified.add_range(own.start, own.end)
-  pieces = layout.pieces_of(file)
-  for piece in pieces.start..pieces.end { @holdings.set_apart.remove(layout, piece, file) }
+  @holdings.set_apart.remove_file(layout, file)
 }
 
 // ## Old data

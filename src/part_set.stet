@@ -71,6 +71,20 @@ pub fn PartSet.remove(edit self, layout: Layout, piece: Size, file: Size) {
   if @has(layout, piece, file) { @numbers.remove(piece + file) }
 }
 
+pub fn PartSet.remove_file(edit self, layout: Layout, file: Size) {
+  require file < layout.files.size
+  claim every p: Size, f: Size { @has(layout, p, f) == (old @has(layout, p, f) and f != file) }
+
+  pieces = layout.pieces_of(file)
+  for piece in pieces.start..pieces.end {
+    invariant every p: Size, f: Size {
+      @has(layout, p, f) == (old @has(layout, p, f) and not (f == file and p < piece))
+    }
+
+    @remove(layout, piece, file)
+  }
+}
+
 pub fn PartSet.add_all(edit self, other: PartSet) { @numbers.add_all(other.numbers) }
 
 pub fn PartSet.remove_all(edit self, other: PartSet) { @numbers.remove_all(other.numbers) }
