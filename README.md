@@ -48,12 +48,12 @@ It then serves only that edition. Later starts on it need no flag, and the flag 
 
 A file is *unchanged* between two editions if it has the same path and contents in both, and only those files' bytes carry over. That sets two limits:
 
-- **A rename is a removal and an addition.** The new path isn't chosen, and has to be fetched again.
+- **A rename is a removal and an addition.** The new path isn't chosen, and none of its bytes carries over, but [`HAVE`](#files-that-you-already-have) saves fetching it again.
 - **No byte of a changed file carries over,** however small the change.
 
 A `--data` folder from before editions needs one start on its own files first. Until then, a change is refused with exit code 2, even with the flag, and no progress is lost.
 
-The first start on an edition reads its files twice, to hash each one as well as each piece. The server keeps a list of each edition's files in memory and in `--data`, which takes about 120 bytes and the path for each file, and some 50 more while a member is behind on it. Publishing forgets the editions that nobody is on.
+The first start on an edition reads its files twice, to hash each one as well as each piece. The server keeps a list of each edition's files in memory and in `--data`, which takes about 130 bytes and the path for each file, and some 50 more while a member is behind on it. Publishing forgets the editions that nobody is on.
 
 ## The protocol
 
@@ -68,6 +68,7 @@ A request is one line of words, and the first has to be `LOGIN`. Files and piece
 | `PLAN` | Lists the plan as it stands now. |
 | `GET piece` | `OK size`, and then that many bytes. The piece has to be *wanted*, which means that it touches a chosen file. |
 | `VERIFY piece sha256` | Checks your hex digest of a wanted piece, and lists the plan's `reuse` lines for it, and then `complete file` for each complete file that it touches. After `ERR mismatch`, the piece is scheduled again. |
+| `HAVE file sha256` | Says that you have this chosen file, whole and in its place, and lists the plan. If your hex digest of the file is right, its parts count as moved and its pieces as verified, except any that it shares with a neighbor. The refusals, in order, are `no_such_file`, `not_wanted` and `mismatch`, and they change nothing. |
 | `MOVED piece file…` | Confirms that you've moved these parts into their files, and lists `complete file` for each named file that's now complete, once and in rank order. A pair with no `reuse` line changes nothing. If any piece or file doesn't exist, it confirms none. A line may have 2 MiB, so send very many pairs in several requests. |
 | `STATUS` | A listing of `complete` or `incomplete`, then `file verified-pieces all-pieces`, for each chosen file. |
 | `DISCARD piece…` | `OK`, and the server forgets that you have these pieces. If any is wanted, it forgets none. |
@@ -84,7 +85,7 @@ A plan begins with a `fetch piece` line for each piece to fetch, in order. Then 
 | `reuse` | You have it apart, its piece is verified and its file is chosen. Move it there, and then send `MOVED`. |
 | `discard` | No wanted piece needs it. Send `DISCARD`, and delete it only after the `OK`. |
 
-A *part* is one file's bytes in one piece. It's *apart* from the moment that your plan has `await`, `keep` or `discard` for it, whether or not you read that plan or fetched the piece. It stays apart until you confirm its move, or an accepted `DISCARD` names its piece. A chosen file is *complete* when all its pieces are verified and none of its parts is apart, so `STATUS` may say `incomplete 1 1 1`.
+A *part* is one file's bytes in one piece. It's *apart* from the moment that your plan has `await`, `keep` or `discard` for it, whether or not you read that plan or fetched the piece. It stays apart until you confirm its move, an accepted `HAVE` names its file, or an accepted `DISCARD` names its piece. A chosen file is *complete* when all its pieces are verified and none of its parts is apart, so `STATUS` may say `incomplete 1 1 1`.
 
 The server can't see your disk, so `reuse` may name a part that's already in its file. Then just confirm it. When a piece fails its check, delete your scraps of it, so that a later `reuse` doesn't have you move a damaged one over good bytes.
 
@@ -92,9 +93,29 @@ A refusal is `ERR word`, and src/rejection.stet explains each word. After `ERR d
 
 A member's connections share one download, so a repeat that comes after another connection's change counts as a new change. It can undo that one, or confirm the move of a part that has gone back among your scraps. So have one connection at a time choose, move and discard, and have only one check any given piece.
 
+### Files that you already have
+
+Choose the file, put your copy in its place, and send `HAVE` with its `sha256sum`. An empty file's digest is that of no bytes. The pieces that it verifies are like any others from then on.
+
+This saves fetching a renamed file again. Say that `a` in the first example is renamed to `a2`, and published with `--new-edition`. Rename your copy too, [upgrade](#upgrading), and find its number in `FILES`, which is still 0 here. Then:
+
+    exec 3<>/dev/tcp/127.0.0.1/7700
+    printf '%s\n' 'LOGIN replace-with-a-random-token' 'SELECT 0' \
+      "HAVE 0 $(sum AAAAaa)" QUIT >&3
+    cat <&3
+
+`SELECT 0` lists `fetch 0` and `fetch 1`, and the reply to `HAVE` is:
+
+    OK 3
+    fetch 1
+    await 1 1 0 1
+    await 1 2 0 1
+
+**A piece that the file shares with a neighbor still needs a `VERIFY`,** unless it's verified already, since the file's digest says nothing about the neighbor's bytes. That's at most its first and last pieces, however long it is, and the file is incomplete until they're verified. If you have the neighbors too, you can verify those pieces from your own copies, without a `GET`.
+
 ### Upgrading
 
-You're on the edition in which you first chose a file, until you upgrade. If you've never chosen one, you're always on the current edition. While yours isn't the current one, `SELECT`, `PLAN`, `GET`, `VERIFY`, `MOVED`, `STATUS` and `DISCARD` get `ERR wrong_edition`, which changes nothing and leaves the connection open. `INFO` and `FILES` always describe the current edition. You may miss any number of editions, since yours is compared straight with the current one, and if yours is published again you just carry on.
+You're on the edition in which you first chose a file, until you upgrade. If you've never chosen one, you're always on the current edition. While yours isn't the current one, `SELECT`, `PLAN`, `GET`, `VERIFY`, `HAVE`, `MOVED`, `STATUS` and `DISCARD` get `ERR wrong_edition`, which changes nothing and leaves the connection open. `INFO` and `FILES` always describe the current edition. You may miss any number of editions, since yours is compared straight with the current one, and if yours is published again you just carry on.
 
 Files and pieces have other numbers in each edition, so **know your scraps by path and offset,** and not by number. To upgrade:
 
@@ -139,13 +160,14 @@ Hashing each file, saving those lists, and reading back the right two to compare
 
 **What's saved** (change.stet, state.stet, commands.stet and main.stet)
 - A download is changed only by the request that a connection has just parsed, and that's confirmed only once the store has accepted it.
-- Within an edition, a piece becomes verified only by a `VERIFY` with its published digest. It stops being verified only by a wrong digest, or by a `DISCARD` when no chosen file needs it. Only `SELECT` changes the selection.
-- Within an edition, a part comes to be apart only by being a scrap in the plan. It stops only by a `MOVED` that names it while it's listed to reuse, or by a `DISCARD` of its piece.
-- For a member on the current edition, the rules let a change through exactly when it's valid: a selection of files that exist, each once; a check of a wanted piece; a discard of pieces that exist and aren't wanted; or moves whose pieces and files exist. It then does what was asked, and otherwise nothing.
+- Within an edition, a piece becomes verified only by a `VERIFY` with its published digest, or by a `HAVE` with that of a file which has all of the piece's bytes. It stops being verified only by a `VERIFY` with a wrong digest, or by a `DISCARD` when no chosen file needs it. Only `SELECT` changes the selection.
+- Within an edition, a part comes to be apart only by being a scrap in the plan. It stops only by a `MOVED` that names it while it's listed to reuse, by an accepted `HAVE` of its file, or by a `DISCARD` of its piece.
+- An accepted `HAVE` verifies every piece that lies within its file, and leaves none of that file's parts apart. It changes nothing about any other file's pieces or parts.
+- For a member on the current edition, the rules let a change through exactly when it's valid: a selection of files that exist, each once; a check of a wanted piece; a `HAVE` of a chosen file with its published digest; a discard of pieces that exist and aren't wanted; or moves whose pieces and files exist. It then does what was asked, and otherwise nothing.
 - Making a change again straight away is allowed, and changes nothing more.
 - Nobody is served until the collection's fingerprint is saved as the current one. Once anyone has chosen a file, that changes only if a new edition is allowed and the last one has been saved. Working out the fingerprint is only tested.
 
-These take the store's word that it keeps what it accepts. It can still turn a valid change down, as when the disk is full.
+That the digests which `HAVE` is checked against are those of the current edition's files is only tested. These take the store's word that it keeps what it accepts. It can still turn a valid change down, as when the disk is full.
 
 **Keeping members apart** (talk.stet and state.stet)
 - A connection reads and changes only the download of the member that its token was found to belong to. Nobody else's download goes into what it reads, the outcome of its change or the reason for a refusal.
@@ -161,12 +183,13 @@ A piece's digest is checked each time it's read for a member, so one that has ch
 
 ## What's only tested
 
-Reading requests, logging in, and surviving races and crashes are only tested too. The first six of these run the real server on a simulated network and disk:
+Reading requests, logging in, and surviving races and crashes are only tested too. The first seven of these run the real server on a simulated network and disk:
 
 - src/members.tests compares two members' replies with a plain model (model.tests), on generated collections, through power failures and new editions, and with three connections at once.
-- src/client.tests has a client follow its plans over two connections, through failed and late checks, lost replies, missed plans, restarts and upgrades. It keeps track of where each byte is, and is never told that a file is complete before it's all in place.
+- src/client.tests has a client follow its plans over two connections, through failed and late checks, files copied in from elsewhere, lost replies, missed plans, restarts and upgrades. It keeps track of where each byte is, and is never told that a file is complete before it's all in place.
 - src/main.tests has the protocol's examples, races, and crashes and disk faults in the middle of each kind of change.
 - src/moves.tests has examples of parts that are apart, and races between moves.
+- src/have.tests has examples of `HAVE`, with shared pieces, races, crashes and disk faults.
 - src/editions.tests has examples of publishing and upgrading, with races, crashes and disk faults in the middle of them.
 - src/old_data.tests opens test/old-data and test/data-before-editions, which older servers wrote.
 - src/commands.tests runs each kind of request in just the memory that it asks for.
