@@ -134,40 +134,44 @@ After an upgrade:
 
 ## What's proved
 
-`stet prove` shows these for every collection, selection and request.
+`stet prove` shows these for every collection, selection and request. Two limits apply to them all:
+
+- The proofs are about what's saved, and what's worked out from it. That each reply reports the right one of those results, in the right lines, is only tested.
+- They assume that the store keeps what it accepts. It can still turn a valid change down, as when the disk is full.
 
 **Pieces** (src/layout.stet and collection.stet)
 - A list of file sizes is accepted exactly when it's within the limits above.
-- A piece's parts are exactly its bytes, in order. The bytes that are read for a piece, and its digest, are those of its place in the files, so long as the files don't change during the reading. Finding the files and their sizes is only tested.
+- A piece's parts are exactly its bytes, in order.
+- A piece is read and hashed from the right place in the files, so long as they don't change meanwhile. Finding the files and their sizes is only tested.
 
 **Plans and progress** (download.stet, part_set.stet, schedule.stet and scraps.stet)
-- A file is reported complete exactly when it's chosen, every piece that touches it is verified and none of its parts is apart. So a scrap never is, even if it's a whole file. Its counts of pieces are right too.
+- A file is reported complete exactly when it's chosen, every piece that touches it is verified and none of its parts is apart. So a scrap never is, even if it's a whole file. Its counts of pieces are right too. That `VERIFY` and `MOVED` list complete files once each and in rank order is only tested.
 - The schedule has every wanted piece that isn't verified, once, and no others.
 - For any n, the pieces that the best n files need come before all the rest. Those that each file adds are in ascending order.
 - Every scrap is listed once, in the collection's order, with the right bytes and the advice above. Nothing in a wanted piece is listed to discard.
-- A part is listed to reuse exactly when it's apart, its file is chosen and its piece is verified. `VERIFY` has just those of its piece, in the same order.
-- In data from before `MOVED`, the parts that are apart are its scraps and those that it had to reuse. Reading that data from disk is only tested.
+- A part is listed to reuse exactly when it's apart, its file is chosen and its piece is verified. `VERIFY` lists just those in its piece, in the plan's order.
+- When data from before `MOVED` is opened, a part is apart exactly when the old plan listed it as a scrap or to reuse. Reading that data from disk is only tested.
 
-These are about the values that a reply is made from. Turning them into lines is only tested, and so is that `complete` lines come once each and in rank order after `VERIFY` and `MOVED`.
-
-**Editions** (edition.stet, upgrade.stet and state.stet)
-- Given two editions' lists of files, each with no path twice, a file counts as unchanged exactly when both have its path, size and digest. The differences name just the files that are removed, added or changed. Their order is only tested, and so is that each comes once.
-- An upgrade's selection, verified pieces and parts apart are exactly those of the three rules above, byte by byte. So it never counts a changed or unchecked byte as verified, and never schedules a piece whose bytes are all unchanged and verified.
-- A member who is behind can't read or change their download, except by upgrading it. No new edition, and no other member's request, changes their download or which edition they're on.
+**Editions** (edition.stet, upgrade.stet, state.stet and main.stet)
+- A file counts as unchanged exactly when both editions have its path, size and digest. `CHANGES` names just the files that are removed, added or changed. That it names each once, and in order, is only tested.
+- An upgrade's selection, verified pieces and parts apart follow the three rules at the end of [Upgrading](#upgrading), byte by byte. So it never counts a changed or unchecked byte as verified, and never schedules a piece whose bytes are all unchanged and verified.
+- A member who is behind can't change their download, except by upgrading it. That their `PLAN`, `STATUS` and `GET` are refused too is only tested.
+- A new edition changes nobody's download, and leaves each member who has chosen a file on their own edition. One member's requests never change another's download or edition.
 - `UPGRADE` is let through exactly when it names the current edition. It's saved in one change, which leaves the member on that edition, and changes nothing if they already were.
+- Nobody is served until the collection's fingerprint is saved as the current one.
+- Once anyone has chosen a file, a new edition is published only if it's allowed and the last one's files are on record. That it takes `--new-edition` to allow it is only tested.
 
-Hashing each file, saving those lists, and reading back the right two to compare are only tested.
+These rely on jobs that are only tested: working out the fingerprint, listing each file once and hashing it, saving each edition's list, and reading back the right two to compare. It's also only tested that a member whose selection becomes empty still counts as having chosen a file.
 
 **What's saved** (change.stet, state.stet, commands.stet and main.stet)
-- A download is changed only by the request that a connection has just parsed, and that's confirmed only once the store has accepted it.
-- Within an edition, a piece becomes verified only by a `VERIFY` with its published digest, or by a `HAVE` with that of a file which has all of the piece's bytes. It stops being verified only by a `VERIFY` with a wrong digest, or by a `DISCARD` when no chosen file needs it. Only `SELECT` changes the selection.
-- Within an edition, a part comes to be apart only by being a scrap in the plan. It stops only by a `MOVED` that names it while it's listed to reuse, by an accepted `HAVE` of its file, or by a `DISCARD` of its piece.
+- A connection makes only the change that its latest request asked for, and confirms it only once it's saved.
+- Within an edition, a piece becomes verified only by a `VERIFY` with its published digest, or by a right `HAVE` of a file that the whole piece lies in. It stops being verified only by a `VERIFY` with a wrong digest, or by a `DISCARD` when no chosen file needs it. Only `SELECT` changes the selection.
+- Within an edition, a part comes to be apart only by being a scrap in the plan. It stops being apart only by a `MOVED` that names it while it's listed to reuse, by an accepted `HAVE` of its file, or by a `DISCARD` of its piece.
 - An accepted `HAVE` verifies every piece that lies within its file, and leaves none of that file's parts apart. It changes nothing about any other file's pieces or parts.
 - For a member on the current edition, the rules let a change through exactly when it's valid: a selection of files that exist, each once; a check of a wanted piece; a `HAVE` of a chosen file with its published digest; a discard of pieces that exist and aren't wanted; or moves whose pieces and files exist. It then does what was asked, and otherwise nothing.
 - Making a change again straight away is allowed, and changes nothing more.
-- Nobody is served until the collection's fingerprint is saved as the current one. Once anyone has chosen a file, that changes only if a new edition is allowed and the last one has been saved. Working out the fingerprint is only tested.
 
-That the digests which `HAVE` is checked against are those of the current edition's files is only tested. These take the store's word that it keeps what it accepts. It can still turn a valid change down, as when the disk is full.
+`HAVE` is checked against the server's list of each file's digest. That this list is right for the current edition is only tested.
 
 **Keeping members apart** (talk.stet and state.stet)
 - A connection reads and changes only the download of the member that its token was found to belong to. Nobody else's download goes into what it reads, the outcome of its change or the reason for a refusal.
@@ -175,7 +179,7 @@ That the digests which `HAVE` is checked against are those of the current editio
 
 **Memory** (talk.stet)
 - No request is carried out until the memory that's estimated for it has been reserved. That the estimate is enough, and not far too much, is only tested.
-- A long line's reply isn't sent during its turn, so a client that's slow to read it doesn't keep the turn.
+- A reply is never sent during one of the turns that lines over 64 KiB take, so a client that's slow to read it doesn't keep the turn.
 
 ## What's checked as it runs
 
