@@ -31,3 +31,21 @@ In a scratch copy, `stet prove` still passed with these four slips, so README.md
 - `PLAN` shows a member who is behind the plan that an upgrade would give them.
 - A new edition is published without `--new-edition`.
 - A member who empties their selection no longer counts as having chosen a file, so that their verified pieces could be taken for a new edition's.
+
+## 2027-01-09, a second look, at 8516792
+
+**No bug found.** I looked where the review above didn't, again on the built server:
+
+- **Data that older servers really wrote.** I built 593d4a8, c91b494, df634a6 and bf8c65c, and had them save 4,000 generated histories. This server gave the same plan for each. The three from before editions then refused a folder that it had started on, but still opened one that it had refused.
+- **A client that holds the bytes themselves** and follows README.md, through damaged pieces, `HAVE`, and missed, repeated and resized editions. Each of 9,500 `complete` lines was for a whole and right file, and it had every scrap that it was told to keep. Item 9 is the one way that I found to fool it. A whole download of 2.3 GB on one connection matched too.
+- **A slow or failing disk.** With a sync delayed, another connection neither saw a `HAVE` nor had its repeat confirmed until it was saved. A failed sync got `ERR down`, and the server recovered by itself. 24 signals and kills during or just after publishing 100,000 files lost nothing.
+- **Bursts and slow clients.** Up to 20,000 requests sent at once on 100,000 files held another member up for 0.01 s at most. I also tried readers at 20 KB/s, a client that closes its sending side, and 200 callers on 128 file descriptors.
+- **Names and settings.** Paths of 5,000 bytes, look-alike and non-UTF-8 names through an upgrade, a file that becomes a folder, two that swap contents, a collection reached by a link or inside `--data`, and odd lists in `MEMBERS`.
+
+### For the owner to decide
+
+These add to the eight above. The documents allow each, but I saw each one, and it could hurt a member. The worst is first.
+
+9. **A damaged scrap that was never checked can end up in a `complete` file.** On README.md's four files, send `SELECT 0` and `GET 1`, and store a damaged scrap of b, as after a crash before the `VERIFY`. Send `SELECT 1`, fetch piece 1 again into b, and verify it. That lists `reuse 1 1 0 1`, so a client that still has the old scrap moves it over the good byte, and `MOVED 1 1` gets `complete 1`. README.md says to delete scraps when their piece fails its check, but not when it's fetched again without one.
+10. **Members who never come back keep their editions in memory for good, until nobody can be served.** That's so even once they're out of `MEMBERS`, and nothing lets the owner drop them. I published 100,000 files again and again in 256 MB, and one member chose one file in each edition. With 10 of them behind, `FILES` got `ERR busy`. With 13, everyone's `SELECT` got `ERR down`, and `UPGRADE`, the way out, got `ERR busy`. It took more memory and those members' tokens to recover, and most of the memory came back only after another edition was published.
+11. **With the largest pieces, a few ordinary downloads fill a small server.** README.md warns of "thousands" of requests. But with 16 MiB pieces in 256 MB, eight members who each read one at 500 KB/s made a ninth wait 30 s, and 12 of 20 such members got `ERR busy`. In 64 MB the server starts without a warning, and even a lone `GET` waits 30 s and gets `ERR busy`.
