@@ -1,10 +1,5 @@
 # Notes
 
-## Open questions
-**Is it enough that `HAVE` leaves up to two pieces to fetch?** The ticket has all of the file's pieces count as verified, "so it's complete without a fetch". But a file's digest says nothing about a neighbor's bytes in its first or last piece. Counting such a piece would break rule 6: a chosen neighbor could be called complete though it was never fetched, and the plan would list scraps to keep or reuse that the member doesn't have. So rule 6 wins for just those pieces. A shared piece that isn't verified yet stays in the plan, and the file is incomplete until it's verified (rule 1). None of the ticket's cases has such a piece, but most real files do.
-
-That's so even after a `HAVE` for each file in the piece, since the plan has had the member fetch over the earlier files' bytes meanwhile. A member who has them all can `VERIFY` the piece without fetching it.
-
 ## Rules that must always hold
 1. My file is called complete only when every piece that touches it has been verified, and never while a part of it is apart.
 2. A scrap of a file that I didn't choose is never shown to me as a finished file.
