@@ -2,7 +2,7 @@
 import tasks
 import server/scenarios { close, kill, power_loss, start, write_bytes }
 import ./model { Pick, Revision, Shape, World, sample_world, with_numbers }
-import ./scene { fingerprint, have_request, log_in, send, verify_request }
+import ./scene { fingerprint, have_request, lines_of, log_in, send, verify_request }
 
 with scenarios
 
@@ -36,15 +36,6 @@ fn Route.send(self, request: Str) -> Text {
 
   expect send(@line.name, request) == lost
   lost
-}
-
-// Returns the numbers in each line of a listing that begins with this word.
-fn lines_of(listing: Str, word: Str) -> List<List<Int>> {
-  expect listing.starts_with("OK")
-  listing.lines().filter_map(line => {
-    numbers = try line.strip_prefix("{word} ")
-    numbers.words().map(number => number.to_int() else panic("not a number"))
-  })
 }
 
 // Returns a piece's bytes, which have to be the published ones.

@@ -116,3 +116,12 @@ pub fn listing(lines: [Str]) -> Text {
 
   text
 }
+
+// Returns the numbers in each line of a listing that begins with this word.
+pub fn lines_of(listing: Str, word: Str) -> List<List<Int>> {
+  expect listing.starts_with("OK")
+  listing.lines().filter_map(line => {
+    numbers = try line.strip_prefix("{word} ")
+    numbers.words().map(number => number.to_int() else panic("not a number"))
+  })
+}
