@@ -1,8 +1,8 @@
 // A client that holds the bytes themselves, and does with them just what README.md says. It keeps
 // nothing but its disk from one step to the next, as if it had crashed in between.
 import server/scenarios
-import ./model { World, sample_world, with_numbers }
-import ./scene { lines_of, listing, send, verify_request }
+import ./model { Pick, Revision, World, sample_world, with_numbers }
+import ./scene { have_request, lines_of, listing, send, upgrade, verify_request }
 
 with scenarios
 
@@ -59,6 +59,169 @@ fn Client.reuse(edit self, reply: Str) -> Text {
   }
 
   send("ann", with_numbers("MOVED", lines_of(reply, "reuse").flat_map(part => [part[0], part[1]])))
+}
+
+fn Client.places_of(self, file: Int) -> List<Place> {
+  entry = @world.files[file]
+  List.filled_by(entry.contents.size, offset => (entry.path, Int(offset)))
+}
+
+fn chosen() -> List<Int> {
+  status = send("ann", "STATUS")
+  (lines_of(status, "complete") + lines_of(status, "incomplete")).map(line => line[0])
+}
+
+// The pieces that the client may store.
+fn Client.fetchable(self) -> List<Int> {
+  List
+    .filled_by(@world.piece_count(), piece => Int(piece))
+    .filter(piece => send("ann", "GET {piece}").starts_with("OK"))
+}
+
+fn Client.choose(edit self, files: [Int]) {
+  expect send("ann", with_numbers("SELECT", files)).starts_with("OK")
+}
+
+fn Client.check(edit self, piece: Int, bytes: [u8]) {
+  reply = send("ann", verify_request(piece, bytes))
+  if reply == "ERR mismatch" { @delete_scraps(@places_in(piece)) } else { _ = @reuse(reply) }
+}
+
+type Source = server | damaged | own_files
+
+fn Client.fetch(edit self, piece: Int, source: Source, is_checked: Bool) {
+  bytes = match source {
+    :server => get(piece)
+    :damaged => get(piece).map(_ => u8('X'))
+    :own_files => @places_in(piece).map(place => @in_file(place))
+  }
+
+  if source is not :own_files { @store(piece, bytes) }
+  if is_checked { @check(piece, bytes) }
+}
+
+// Puts a copy from elsewhere in a chosen file's place, and sends HAVE.
+fn Client.copy_in(edit self, file: Int, is_right: Bool) {
+  entry = @world.files[file]
+  bytes = if is_right { copy entry.contents } else { List.filled(entry.contents.size + 1, u8('X')) }
+  @files[entry.path] = bytes
+  _ = send("ann", have_request(file, bytes))
+}
+
+fn Client.follow_plan(edit self) {
+  plan = send("ann", "PLAN")
+  _ = @reuse(plan)
+
+  // The verified bytes of a file that's no longer chosen go among the scraps.
+  for place in @listed(plan, "keep") + @listed(plan, "discard") {
+    if @scraps.has(place) { continue }
+    @scraps[place] = @in_file(place)
+    @write(place, '?')
+  }
+}
+
+fn Client.discard(edit self) {
+  plan = send("ann", "PLAN")
+  expect send("ann", with_numbers("DISCARD", lines_of(plan, "discard").map(part => part[0])))
+    == "OK"
+  @delete_scraps(@listed(plan, "discard"))
+}
+
+fn Client.upgrade(edit self, world: World) {
+  world.replace(@world)
+  @world = world
+  plan = upgrade("ann")
+  listed = @listed(plan, "keep") + @listed(plan, "reuse") + @listed(plan, "discard")
+  @scraps.retain((place, _) => listed.has(place))
+}
+
+// Returns the complete files, each of which has to hold exactly the published bytes.
+fn Client.complete_files(self) -> List<Int> {
+  complete = lines_of(send("ann", "STATUS"), "complete").map(line => line[0])
+  for file in complete {
+    expect @files.get(@world.files[file].path) == @world.files[file].contents
+  }
+
+  complete
+}
+
+type Step =
+  | choose(List<Pick>)
+  | fetch(Pick, Source, is_checked: Bool)
+  | copy_in(Pick, is_right: Bool)
+  | follow_plan
+  | discard
+  | upgrade(Revision)
+
+fn pick_from(numbers: [Int], pick: Pick) -> Int? {
+  if numbers.is_empty() { none } else { numbers[pick % numbers.size] }
+}
+
+fn Client.follow(edit self, step: Step) {
+  match step {
+    :choose(picks) => @choose(Set.of(picks.map(pick => pick % @world.files.size)).keys())
+    :fetch(pick, source, is_checked) => if pick_from(@fetchable(), pick) is some(piece) {
+      @fetch(piece, source, is_checked)
+    }
+    :copy_in(pick, is_right) => if pick_from(chosen(), pick) is some(file) {
+      @copy_in(file, is_right)
+    }
+    :follow_plan => @follow_plan()
+    :discard => @discard()
+    :upgrade(revision) => @upgrade(sample_world.revised(revision))
+  }
+}
+
+// Takes these steps, and then fetches every file. Dropping them all first has the plan list
+// whatever scraps are left to reuse.
+fn check_steps(first: Revision, steps: [Step]) {
+  sample_world.revised(first).serve(() => {
+    var client = Client { world: sample_world.revised(first) }
+    for step in steps {
+      client.follow(step)
+      _ = client.complete_files()
+    }
+
+    files = List.filled_by(client.world.files.size, file => Int(file))
+    client.choose([])
+    client.choose(files)
+    for line in lines_of(send("ann", "PLAN"), "fetch") { client.fetch(line[0], :server, true) }
+
+    client.follow_plan()
+    expect client.complete_files() == files
+  })
+}
+
+type Steps = List<Step> where it.size <= 12
+
+test "a file that's called complete holds exactly the published bytes" (
+  first: Revision,
+  steps: Steps,
+) {
+  check_steps(first, [Step.choose([0, 2]), Step.fetch(1, :server, true)] + steps)
+}
+
+// Each way to store a file's bytes, rightly or not, follows each other. Piece 1 has all of file 1.
+test "so does one whose bytes are stored twice, whether or not it was chosen the first time" {
+  ways: List<Step> = [
+    :fetch(0, :server, true),
+    :fetch(0, :damaged, true),
+    :fetch(0, :damaged, false),
+    :copy_in(0, true),
+    :copy_in(0, false),
+  ]
+  check_steps(Revision { piece_size: none, edits: [none, none] }, [
+    :choose([each(1, 2)]),
+    each(ways),
+    :choose([1]),
+    each(ways),
+  ])
+}
+
+test "so does one that a new edition has made shorter" {
+  longer = Revision { piece_size: none, edits: [(1, :grown), none] }
+  shorter = Revision { piece_size: none, edits: [none, none] }
+  check_steps(longer, [:choose([1]), :fetch(0, :server, true), :upgrade(shorter)])
 }
 
 test "a scrap that was damaged before its check doesn't end up in a complete file" {

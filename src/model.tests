@@ -25,7 +25,7 @@ pub fn Shape.world(self) -> World {
 
 pub const sample_world: World = Shape { piece_size: 4, sizes: [6, 1, 7, 3] }.world()
 
-type Fate = removed | renamed | mended | grown
+pub type Fate = removed | renamed | mended | grown
 
 // An edition that's made from another, by changing a few files and perhaps the piece size.
 pub data Revision { piece_size: SmallPieceSize?, edits: [(Pick, Fate)?; 2] }
