@@ -14,6 +14,7 @@
 11. Until I upgrade, no new edition or other member's upgrade changes my download, and my numbers are never applied to another edition.
 12. A `HAVE` that's refused changes nothing.
 13. An accepted `HAVE` is saved whole before its reply, and repeating it straight away changes nothing more.
+14. If I follow README.md, a file that's called complete holds exactly the published bytes.
 
 ## Other rules
 - No two files share a rank. A selection that names a file twice is rejected, and an empty one chooses nothing.

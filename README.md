@@ -87,17 +87,35 @@ A plan begins with a `fetch piece` line for each piece to fetch, in order. Then 
 
 A *part* is one file's bytes in one piece. It's *apart* from the moment that your plan has `await`, `keep` or `discard` for it, whether or not you read that plan or fetched the piece. It stays apart until you confirm its move, an accepted `HAVE` names its file, or an accepted `DISCARD` names its piece. A chosen file is *complete* when all its pieces are verified and none of its parts is apart, so `STATUS` may say `incomplete 1 1 1`.
 
-The server can't see your disk, so `reuse` may name a part that's already in its file. Then just confirm it. When a piece fails its check, delete your scraps of it, so that a later `reuse` doesn't have you move a damaged one over good bytes.
-
 A refusal is `ERR word`, and src/rejection.stet explains each word. After `ERR down`, `ERR busy` or a lost reply, connect again and repeat the request before you send any other change. If the first try was saved, the repeat changes nothing more, and gets the reply that you missed.
 
-A member's connections share one download, so a repeat that comes after another connection's change counts as a new change. It can undo that one, or confirm the move of a part that has gone back among your scraps. So have one connection at a time choose, move and discard, and have only one check any given piece.
+A member's connections share one download, so a repeat that comes after another connection's change counts as a new change. It can undo that one, or confirm the move of a part that has gone back among your scraps. So have one connection at a time choose, move and discard, and have only one store and check any given piece.
+
+### Storing pieces
+
+The server can't see your disk. A complete file holds exactly the published bytes if you get each piece this way:
+
+1. **Store only a piece that your plan still lists to `fetch`.** The server would go on counting a verified one, whatever you wrote over it. If you doubt one, `VERIFY` the bytes that you hold, and a mismatch puts it back in the plan.
+2. **Delete your scraps of the piece before you fetch it,** whether they failed a check or never had one. Otherwise a later `reuse` has you move an old, damaged scrap over the good bytes.
+3. Store its `await` parts as scraps, and the rest in their files.
+4. Send `VERIFY` with the digest of the bytes that you stored, read back from there. If its reply is lost, repeat it before you touch them. After a mismatch, or a crash before you sent it, start again from the plan.
+
+And keep to these:
+
+- Keep each chosen file at the size that `FILES` gives. Create it even if it's empty, and cut off whatever an earlier edition or copy left past its end.
+- Sync your writes and deletions before the `VERIFY`, `MOVED` or `HAVE` that reports them.
+- When you move a part, sync the new copy before you delete the old one. Save a scrap whole or not at all, as by a rename, so that a crash can't leave half of one to reuse.
+- `reuse` may name a part that's already in its file, so that you have no scrap of it. Then just confirm it.
 
 ### Files that you already have
 
-Choose the file, put your copy in its place, and send `HAVE` with its `sha256sum`. An empty file's digest is that of no bytes. The pieces that it verifies are like any others from then on.
+1. Choose the file, and make the moves that the plan lists. Then **delete any other scraps that you have of it.**
+2. Put your copy in its place, but **leave alone any of the file's bytes that are verified already,** which are those in pieces that the plan doesn't list to `fetch`. A refused `HAVE` takes no verification back, so a wrong copy of those would stay.
+3. Send `HAVE` with the `sha256sum` of the file as it now stands. An empty file's digest is that of no bytes.
 
-This saves fetching a renamed file again. Say that `a` in the first example is renamed to `a2`, and published with `--new-edition`. Rename your copy too, [upgrade](#upgrading), and find its number in `FILES`, which is still 0 here. Then:
+The pieces that it verifies are like any others from then on.
+
+This saves fetching a renamed file again. Say that `a` in the first example is renamed to `a2`, and published with `--new-edition`. [Upgrade](#upgrading), rename your copy too, and find its number in `FILES`, which is still 0 here. Then:
 
     exec 3<>/dev/tcp/127.0.0.1/7700
     printf '%s\n' 'LOGIN replace-with-a-random-token' 'SELECT 0' \
@@ -111,7 +129,7 @@ This saves fetching a renamed file again. Say that `a` in the first example is r
     await 1 1 0 1
     await 1 2 0 1
 
-**A piece that the file shares with a neighbor still needs a `VERIFY`,** unless it's verified already, since the file's digest says nothing about the neighbor's bytes. That's at most its first and last pieces, however long it is, and the file is incomplete until they're verified. If you have the neighbors too, you can verify those pieces from your own copies, without a `GET`.
+**A piece that the file shares with a neighbor still needs a `VERIFY`,** unless it's verified already, since the file's digest says nothing about the neighbor's bytes. That's at most its first and last pieces, however long it is, and the file is incomplete until they're verified. If you have the neighbors too, you can take those pieces' bytes from your own copies, without a `GET`. The [four steps](#storing-pieces) still apply, so delete your old scraps of them first.
 
 ### Upgrading
 
@@ -123,7 +141,7 @@ Files and pieces have other numbers in each edition, so **know your scraps by pa
 2. Read `INFO`, `FILES` and `CHANGES`. None of your bytes of a removed or changed file counts any more.
 3. Send `UPGRADE` with `INFO`'s fingerprint. It's saved whole before its reply, and is safe to repeat.
 4. Repeat no request from the old edition, even one whose reply you missed.
-5. Delete the scrap bytes that the new plan doesn't list under `keep`, `reuse` or `discard`.
+5. Delete the scrap bytes that the new plan doesn't list under `keep`, `reuse` or `discard`, and give each chosen file its new size.
 6. Follow the plan as usual. A part to `reuse` may now be partly in its file already, so move the rest, and then confirm it.
 
 After an upgrade:
@@ -187,10 +205,11 @@ A piece's digest is checked each time it's read for a member, so one that has ch
 
 ## What's only tested
 
-Reading requests, logging in, and surviving races and crashes are only tested too. The first seven of these run the real server on a simulated network and disk:
+Reading requests, logging in, and surviving races and crashes are only tested too. The first eight of these run the real server on a simulated network and disk:
 
 - src/members.tests compares two members' replies with a plain model (model.tests), on generated collections, through power failures and new editions, and with three connections at once.
 - src/client.tests has a client follow its plans over two connections, through failed and late checks, files copied in from elsewhere, lost replies, missed plans, restarts and upgrades. It keeps track of where each byte is, and is never told that a file is complete before it's all in place.
+- src/client_disk.tests has a client that holds the bytes themselves, and [stores them as above](#storing-pieces), through damaged and unchecked pieces, wrong copies, missed plans and upgrades. Each file that's called complete has to hold exactly the published bytes. Its own disk never loses or tears a write, so the advice on syncing isn't tested.
 - src/main.tests has the protocol's examples, races, and crashes and disk faults in the middle of each kind of change.
 - src/moves.tests has examples of parts that are apart, and races between moves.
 - src/have.tests has examples of `HAVE`, with shared pieces, races, crashes and disk faults.

@@ -44,8 +44,9 @@ fn get(piece: Int) -> List<u8> {
   copy (send("ann", "GET {piece}").cut('\n').1 else panic("GET was refused")).bytes
 }
 
-// Stores the parts that the plan awaits as scraps, and the rest in their files.
+// Deletes a piece's old scraps. Then it stores the awaited parts as scraps, and the rest in place.
 fn Client.store(edit self, piece: Int, bytes: [u8]) {
+  @delete_scraps(@places_in(piece))
   awaited = @listed(send("ann", "PLAN"), "await")
   for i, place in @places_in(piece) {
     if awaited.has(place) { @scraps[place] = bytes[i] } else { @write(place, bytes[i]) }
@@ -72,19 +73,25 @@ fn chosen() -> List<Int> {
 }
 
 // The pieces that the client may store.
-fn Client.fetchable(self) -> List<Int> {
-  List
-    .filled_by(@world.piece_count(), piece => Int(piece))
-    .filter(piece => send("ann", "GET {piece}").starts_with("OK"))
+fn to_fetch() -> List<Int> { lines_of(send("ann", "PLAN"), "fetch").map(line => line[0]) }
+
+fn Client.set_sizes(edit self) {
+  for file in chosen() {
+    entry = @world.files[file]
+    edit bytes = @files.get_or_insert(entry.path, [])
+    bytes.grow_to(entry.contents.size, '?')
+    bytes.truncate(entry.contents.size)
+  }
 }
 
 fn Client.choose(edit self, files: [Int]) {
   expect send("ann", with_numbers("SELECT", files)).starts_with("OK")
+  @set_sizes()
 }
 
 fn Client.check(edit self, piece: Int, bytes: [u8]) {
   reply = send("ann", verify_request(piece, bytes))
-  if reply == "ERR mismatch" { @delete_scraps(@places_in(piece)) } else { _ = @reuse(reply) }
+  if reply != "ERR mismatch" { _ = @reuse(reply) }
 }
 
 type Source = server | damaged | own_files
@@ -96,16 +103,21 @@ fn Client.fetch(edit self, piece: Int, source: Source, is_checked: Bool) {
     :own_files => @places_in(piece).map(place => @in_file(place))
   }
 
-  if source is not :own_files { @store(piece, bytes) }
+  @store(piece, bytes)
   if is_checked { @check(piece, bytes) }
 }
 
 // Puts a copy from elsewhere in a chosen file's place, and sends HAVE.
 fn Client.copy_in(edit self, file: Int, is_right: Bool) {
   entry = @world.files[file]
-  bytes = if is_right { copy entry.contents } else { List.filled(entry.contents.size + 1, u8('X')) }
-  @files[entry.path] = bytes
-  _ = send("ann", have_request(file, bytes))
+  _ = @reuse(send("ann", "PLAN"))
+  @delete_scraps(@places_of(file))
+  unverified = to_fetch().flat_map(piece => @places_in(piece))
+  for place in @places_of(file).filter(place => unverified.has(place)) {
+    @write(place, if is_right { entry.contents[place.1] } else { 'X' })
+  }
+
+  _ = send("ann", have_request(file, @files.get(entry.path) else panic("a chosen file exists")))
 }
 
 fn Client.follow_plan(edit self) {
@@ -133,6 +145,7 @@ fn Client.upgrade(edit self, world: World) {
   plan = upgrade("ann")
   listed = @listed(plan, "keep") + @listed(plan, "reuse") + @listed(plan, "discard")
   @scraps.retain((place, _) => listed.has(place))
+  @set_sizes()
 }
 
 // Returns the complete files, each of which has to hold exactly the published bytes.
@@ -160,7 +173,7 @@ fn pick_from(numbers: [Int], pick: Pick) -> Int? {
 fn Client.follow(edit self, step: Step) {
   match step {
     :choose(picks) => @choose(Set.of(picks.map(pick => pick % @world.files.size)).keys())
-    :fetch(pick, source, is_checked) => if pick_from(@fetchable(), pick) is some(piece) {
+    :fetch(pick, source, is_checked) => if pick_from(to_fetch(), pick) is some(piece) {
       @fetch(piece, source, is_checked)
     }
     :copy_in(pick, is_right) => if pick_from(chosen(), pick) is some(file) {
@@ -185,7 +198,7 @@ fn check_steps(first: Revision, steps: [Step]) {
     files = List.filled_by(client.world.files.size, file => Int(file))
     client.choose([])
     client.choose(files)
-    for line in lines_of(send("ann", "PLAN"), "fetch") { client.fetch(line[0], :server, true) }
+    for piece in to_fetch() { client.fetch(piece, :server, true) }
 
     client.follow_plan()
     expect client.complete_files() == files
@@ -207,6 +220,7 @@ test "so does one whose bytes are stored twice, whether or not it was chosen the
     :fetch(0, :server, true),
     :fetch(0, :damaged, true),
     :fetch(0, :damaged, false),
+    :fetch(0, :own_files, true),
     :copy_in(0, true),
     :copy_in(0, false),
   ]
@@ -224,7 +238,7 @@ test "so does one that a new edition has made shorter" {
   check_steps(longer, [:choose([1]), :fetch(0, :server, true), :upgrade(shorter)])
 }
 
-test "a scrap that was damaged before its check doesn't end up in a complete file" {
+test "case 1: a scrap that was damaged before its check doesn't end up in a complete file" {
   sample_world.serve(() => {
     var client = Client { world: sample_world }
     _ = send("ann", "SELECT 0")
