@@ -1,6 +1,6 @@
 // Starts on a folder that shouldn't be published, on the real main.
 import server/scenarios {
-  CommandResult, send_sigterm, set_disk_fault, start_command, wait, write_file,
+  CommandResult, remove_file, send_sigterm, set_disk_fault, start_command, wait, write_file,
 }
 import ./scene { arguments, listing, send, start_with, with_files }
 
@@ -44,5 +44,52 @@ test "case 2: a file that grows or appears while an earlier one is read stops th
 
     start_with(arguments(1 << 20))
     expect send("ann", "FILES").lines().has(line)
+  })
+}
+
+// Each of these changes the paths or the sizes, and leaves every byte that a start reads as it was.
+table Mishap   | path: Str | contents: Str? {
+  first_grows  | "a"       | "AAAAaa+"
+  empty_fills  | "e"       | "E"
+  nested_grows | "m/n"     | "N+"
+  last_grows   | "z"       | "0123456789+"
+  added_first  | "0"       | "0"
+  added_empty  | "f"       | ""
+  added_nested | "m/o/p"   | "P"
+  added_last   | "zz"      | "Z"
+  removed      | "e"       | none
+}
+
+// A start that meets this change has to be refused, and leave Ann on her edition.
+fn check_refusal(stop: Size, is_new_edition: Bool, path: Str, change: fn()) {
+  with_folder(() => {
+    plan = send("ann", "SELECT 0")
+    flags = if is_new_edition { arguments(3) + ["--new-edition"] } else { arguments() }
+    outcome = start_during(flags, stop, change)
+    expect outcome.exit_code == 2 and outcome.stderr.contains("file {path} ")
+
+    if not files.any(file => file.0 == "set/{path}") { remove_file("set/{path}") }
+    for (name, contents) in files { write_file(name, contents) }
+
+    start_with(arguments())
+    expect send("ann", "PLAN") == plan
+  })
+}
+
+test "whatever differs once the folder has been read, the start names it and publishes nothing" {
+  set_time_limit(120s)
+  mishap = each(Mishap.all)
+  (stop, is_new_edition) = each((1, false), (2, false), (1, true), (3, true), (4, true))
+  check_refusal(stop, is_new_edition, mishap.path, () => {
+    path = "set/{mishap.path}"
+    if mishap.contents is some(contents) { write_file(path, contents) } else { remove_file(path) }
+  })
+}
+
+test "so it does for a file that shrinks or goes after its last read" {
+  (stop, is_new_edition) = each((2, false), (4, true))
+  is_removed = each(true, false)
+  check_refusal(stop, is_new_edition, "a", () => {
+    if is_removed { remove_file("set/a") } else { write_file("set/a", "AAA") }
   })
 }
