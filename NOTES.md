@@ -30,6 +30,7 @@
 - A line may have 2 MiB. Those over 64 KiB take turns, 8 at a time and 2 for one member, and one that waits 20 s for either limit gets `ERR busy`. A turn ends before the reply is sent.
 - A request waits up to 30 s for memory, and then gets `ERR busy`. It gets that at once if its client closes the sending side meanwhile.
 - Hidden files are published too. Links are neither followed nor published.
+- Only regular files count as a change to the folder during a start, so a link or an empty folder may come or go. A file that shrinks or goes before it's read fails the start with 1.
 - Until someone has chosen a file, the files and the piece size may change without `--new-edition`, even with data from before editions.
 - Going back to an earlier edition is a change like any other, and needs `--new-edition`.
 - An empty `SELECT` doesn't put me on an edition. Once I've chosen a file, I stay on mine even if my selection becomes empty, by my choice or by an upgrade.

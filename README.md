@@ -32,6 +32,7 @@ The reply to `SELECT 2` is:
 
 - `MEMBERS` is a list of `name:token` pairs, with commas between them. Tokens travel in the clear, so put a TLS proxy or a tunnel in front of a public server.
 - `--collection` publishes every regular file in and below a folder, in the order of their paths. They're all hashed at each start. Once anyone has chosen a file, the server exits with 2 if the files or the piece size have changed, unless you publish them as a new edition.
+- **Let every copy into the folder finish before you start.** If the files' paths or sizes, once a start has read them, differ from those it began with, it exits with 2, names one of them, and publishes nothing. But a copy that's paused can't be told from a finished file, and nor can one that set the file's size first, so it's published as it stands.
 - `--piece-size` is 1 MiB by default, and 16 MiB at most. A collection may have 100,000 files and 262,144 pieces.
 - Members are trusted, and have no limit on connections. Four who stall in long lines can get everyone's long lines refused, and thousands of large requests at once can run a small server out of memory, which resets some connections.
 - A `--data` folder from before `MOVED` opens with the same plans, and each part that they give advice for is apart. Once this server has started on a folder, older ones refuse it, so back it up first.
@@ -205,7 +206,7 @@ A piece's digest is checked each time it's read for a member, so one that has ch
 
 ## What's only tested
 
-Reading requests, logging in, and surviving races and crashes are only tested too. The first eight of these run the real server on a simulated network and disk:
+Reading requests, logging in, and surviving races and crashes are only tested too. The first nine of these run the real server on a simulated network and disk:
 
 - src/members.tests compares two members' replies with a plain model (model.tests), on generated collections, through power failures and new editions, and with three connections at once.
 - src/client.tests has a client follow its plans over two connections, through failed and late checks, files copied in from elsewhere, lost replies, missed plans, restarts and upgrades. It keeps track of where each byte is, and is never told that a file is complete before it's all in place.
@@ -214,6 +215,7 @@ Reading requests, logging in, and surviving races and crashes are only tested to
 - src/moves.tests has examples of parts that are apart, and races between moves.
 - src/have.tests has examples of `HAVE`, with shared pieces, races, crashes and disk faults.
 - src/editions.tests has examples of publishing and upgrading, with races, crashes and disk faults in the middle of them.
+- src/starting.tests changes the folder at each stage of a start.
 - src/old_data.tests opens test/old-data and test/data-before-editions, which older servers wrote.
 - src/commands.tests runs each kind of request in just the memory that it asks for.
 - test/run.stet runs the built server at its largest counts and piece size. It sends crowds of up to 200 connections to one that has 256 MB, and small requests to one that has 64 MB.

@@ -41,7 +41,7 @@ pub fn open(path: Path, piece_size: PieceSize) -> Collection {
   }
 
   folder = io.Folder.open_to_read(path)
-  files = folder.walk(enter: _ => true).filter(entry => entry.stat.kind is :file)
+  files = list_files(folder)
   var collection = Collection {
     layout: Layout(piece_size, files.map(file => Size(file.stat.size))),
     names: files.map(file => file.name),
@@ -54,6 +54,26 @@ pub fn open(path: Path, piece_size: PieceSize) -> Collection {
 
   collection.fingerprint = collection.compute_fingerprint()
   collection
+}
+
+fn list_files(folder: io.Folder) -> List<io.Entry> {
+  var entries = folder.walk(enter: _ => true)
+  entries.retain(entry => entry.stat.kind is :file)
+  entries
+}
+
+// Lists the folder again, and returns a path that has been added, removed or resized since `open`.
+pub fn Collection.find_changed_path(self) -> Text? {
+  found = list_files(@folder)
+  for file, name in @names {
+    entry = found.get(file) else return name
+    if entry.name == name and entry.stat.size == @layout.files[file].size() { continue }
+
+    // Both lists are in the same order, so if this file comes later now, that one is new.
+    return if found.any(other => other.name == name) { entry.name } else { name }
+  }
+
+  found.get(@names.size)?.name
 }
 
 fn Collection.compute_fingerprint(self) -> Text {

@@ -92,6 +92,12 @@ pub fn bind_to_collection(collection: Collection, allows_new_edition: Bool) {
   database.state().check_start(fingerprint, allows_new_edition)
   is_saved = database.state().editions.has(fingerprint)
   unsaved = if is_saved { none } else { collection.read_edition() }
+  if collection.find_changed_path() is some(path) {
+    fail config.exit_error(
+      2,
+      "the file {path} was added, removed or resized while the collection was being read: let any copy finish, and start again",
+    )
+  }
 
   database.change(rules.no_caller(), (state, _) => {
     claim succeeds
