@@ -264,6 +264,28 @@ test "an upgrade puts a member on an edition only if they've ever chosen a file"
   })
 }
 
+// ## Connections that logged in while their member was behind
+
+test "a connection is refused until it has itself upgraded, whatever the others have done" {
+  with_progress("3", [3, 4], () => {
+    write_file("set/0", "0000")
+    publish()
+    log_in("laptop", "ann")
+    plan = listing(["keep 4 3 5 2"])
+    expect upgrade("ann") == plan
+    for request in ["SELECT 3", "DISCARD 0", "GET 4", "STATUS", "UPGRADE 0", "PLAN"] {
+      expect send("laptop", request) == "ERR wrong_edition"
+    }
+
+    log_in("later", "ann")
+    expect send("later", "STATUS") == listing(["complete 4 2 2"])
+
+    expect send("laptop", "CHANGES") == "OK 0"
+    expect upgrade("laptop") == plan
+    expect send("laptop", "STATUS") == listing(["complete 4 2 2"])
+  })
+}
+
 // ## Races and failures
 
 // This is case 2, where an upgrade changes both of a member's rows.
