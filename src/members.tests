@@ -14,10 +14,29 @@ table Caller | member: Str {
 }
 
 // What the model says that each member has. Neither's can depend on the other's.
-data Models { ann: Model, bob: Model }
+data Models {
+  ann: Model,
+  bob: Model,
+  stale: Set<Caller> = Set(),  // These logged in while behind, and haven't upgraded since.
+}
 
 fn Models.of(self, caller: Caller) -> edit Model {
   if caller is :bob { @bob } else { @ann }
+}
+
+fn Models.answer(edit self, caller: Caller, ask: Ask) -> Text {
+  if @stale.has(caller) { "ERR wrong_edition" } else { @of(caller).answer(ask) }
+}
+
+fn Models.upgrade(edit self, caller: Caller) -> Text {
+  @stale.swap_remove(caller)
+  @of(caller).upgrade()
+}
+
+fn Models.reconnect(edit self, caller: Caller) {
+  close(caller.name)
+  log_in(caller.name, caller.member)
+  if @of(caller).newer is none { @stale.swap_remove(caller) } else { @stale.add(caller) }
 }
 
 // Has Ann and Bob choose every file, and verify all but every third piece, so that a few generated
@@ -48,11 +67,11 @@ fn begin(world: World, has_moves: Bool) -> Models {
 
 // Whether the server says what the models do about each member's download.
 fn Models.is_current(self) -> Bool {
-  [Caller.ann, :bob].all(caller => {
-    var own = copy @of(caller)
-    send(caller.name, "PLAN") == own.answer(:plan)
-      and send(caller.name, "STATUS") == own.answer(:status)
-      and send(caller.name, "CHANGES") == own.changes()
+  var models = copy self
+  Caller.all.all(caller => {
+    send(caller.name, "PLAN") == models.answer(caller, :plan)
+      and send(caller.name, "STATUS") == models.answer(caller, :status)
+      and send(caller.name, "CHANGES") == models.of(caller).changes()
   })
 }
 
@@ -70,14 +89,11 @@ test "each member's replies are the model's, whatever the other one does" (
     for event in events {
       match event {
         :request(caller, ask) =>
-          expect send(caller.name, world.request(ask)) == models.of(caller).answer(ask)
+          expect send(caller.name, world.request(ask)) == models.answer(caller, ask)
         :power_loss => {
           power_loss()
           start([])
-          for caller in Caller.all {
-            close(caller.name)
-            log_in(caller.name, caller.member)
-          }
+          for caller in Caller.all { models.reconnect(caller) }
         }
       }
 
@@ -86,8 +102,14 @@ test "each member's replies are the model's, whatever the other one does" (
   })
 }
 
-// Members make some requests, an edition is published, and each of them may upgrade.
-data Season { asks: [(Caller, Ask); 3], revision: Revision?, upgraders: [Caller?; 2] }
+// Members make some requests, and an edition is published. Then some connections upgrade, and one
+// may log in again.
+data Season {
+  asks: [(Caller, Ask); 3],
+  revision: Revision?,
+  upgraders: [Caller?; 2],
+  reconnects: Caller?,
+}
 
 test "so are they through new editions, whoever upgrades to them" (
   shape: Shape?,
@@ -102,20 +124,22 @@ test "so are they through new editions, whoever upgrades to them" (
     var models = begin(world, has_moves)
     for season in seasons {
       for (caller, ask) in season.asks {
-        expect send(caller.name, world.request(ask)) == models.of(caller).answer(ask)
+        expect send(caller.name, world.request(ask)) == models.answer(caller, ask)
       }
 
       served = replace(edit world, base.revised(season.revision else first))
       world.replace(served)
-      close("laptop")
-      log_in("laptop", "ann")
       for caller in [Caller.ann, :bob] { models.of(caller).publish(world) }
+
+      for caller in Caller.all { models.reconnect(caller) }
 
       expect models.is_current()
       for caller in season.upgraders.filter_map(it => it) {
-        expect upgrade(caller.name) == models.of(caller).upgrade()
+        expect upgrade(caller.name) == models.upgrade(caller)
         expect models.is_current()
       }
+
+      if season.reconnects is some(caller) { models.reconnect(caller) }
     }
 
     // This shows the parts that are apart in pieces that no plan has listed since.
@@ -126,6 +150,28 @@ test "so are they through new editions, whoever upgrades to them" (
     for piece in 0..world.piece_count() {
       expect send("ann", verify_request(piece, world.bytes_in(piece))) == own.verify(piece, true)
     }
+  })
+}
+
+test "whatever a connection from before an upgrade asks, it's refused and changes nothing" (
+  has_moves: Bool,
+  asks: [Ask; 4],
+) {
+  sample_world.serve(() => {
+    var models = begin(sample_world, has_moves)
+    world = sample_world.revised(Revision { piece_size: 3, edits: [(0, :removed), none] })
+    world.replace(sample_world)
+    for caller in [Caller.ann, :bob] { models.of(caller).publish(world) }
+
+    for caller in Caller.all { models.reconnect(caller) }
+
+    expect upgrade("ann") == models.upgrade(:ann)
+    for ask in asks {
+      expect send("laptop", sample_world.request(ask)) == "ERR wrong_edition"
+    }
+
+    expect upgrade("laptop") == models.upgrade(:laptop)
+    expect models.is_current()
   })
 }
 
