@@ -11,10 +11,11 @@
 8. Whatever replies I miss, my plan tells me to move each verified scrap of a chosen file until I confirm it.
 9. Confirming a move changes no other part, no selection and no verification.
 10. An upgrade never counts a changed or unchecked byte as verified, and never has me fetch a piece whose bytes are all unchanged and verified.
-11. Until I upgrade, no new edition or other member's upgrade changes my download, and my numbers are never applied to another edition.
+11. Until I upgrade, no new edition or other member's upgrade changes my download, and my numbers are never applied to another edition. That has a limit: the server can't know where a connection that logs in after my upgrade got its numbers, or where someone who has never chosen a file did. So a client compares `INFO`'s fingerprint on each connection.
 12. A `HAVE` that's refused changes nothing.
 13. An accepted `HAVE` is saved whole before its reply, and repeating it straight away changes nothing more.
 14. If I follow README.md, a file that's called complete holds exactly the published bytes.
+15. A connection that logged in while I was behind changes nothing until it has sent an accepted `UPGRADE`.
 
 ## Other rules
 - No two files share a rank. A selection that names a file twice is rejected, and an empty one chooses nothing.
@@ -34,4 +35,4 @@
 - Until someone has chosen a file, the files and the piece size may change without `--new-edition`, even with data from before editions.
 - Going back to an earlier edition is a change like any other, and needs `--new-edition`.
 - An empty `SELECT` doesn't put me on an edition. Once I've chosen a file, I stay on mine even if my selection becomes empty, by my choice or by an upgrade.
-- A line that isn't a request, such as one with a malformed number, gets `ERR bad_request` even while I'm behind.
+- A line that isn't a request, such as one with a malformed number, gets `ERR bad_request` even while I'm behind, or its connection has yet to upgrade.

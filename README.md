@@ -74,7 +74,7 @@ A request is one line of words, and the first has to be `LOGIN`. Files and piece
 | `STATUS` | A listing of `complete` or `incomplete`, then `file verified-pieces all-pieces`, for each chosen file. |
 | `DISCARD piece…` | `OK`, and the server forgets that you have these pieces. If any is wanted, it forgets none. |
 | `CHANGES` | A listing of `removed path` for each file that's gone, in your edition's order, and then `added path` or `changed path` for each that's new or different, in the current order. Paths are as in `FILES`. On the current edition, it's `OK 0`. |
-| `UPGRADE fingerprint` | Moves you to the current edition, and lists the plan. Any word but `INFO`'s fingerprint gets `ERR wrong_edition`. If you're already on it, nothing changes. |
+| `UPGRADE fingerprint` | Moves you to the current edition, and lists the plan. Any word but `INFO`'s fingerprint gets `ERR wrong_edition`. If you're already on it, your download doesn't change. |
 | `QUIT` | `OK` |
 
 A plan begins with a `fetch piece` line for each piece to fetch, in order. Then comes `advice piece file offset size` for each scrap, where the offset counts from the start of the file:
@@ -88,7 +88,7 @@ A plan begins with a `fetch piece` line for each piece to fetch, in order. Then 
 
 A *part* is one file's bytes in one piece. It's *apart* from the moment that your plan has `await`, `keep` or `discard` for it, whether or not you read that plan or fetched the piece. It stays apart until you confirm its move, an accepted `HAVE` names its file, or an accepted `DISCARD` names its piece. A chosen file is *complete* when all its pieces are verified and none of its parts is apart, so `STATUS` may say `incomplete 1 1 1`.
 
-A refusal is `ERR word`, and src/rejection.stet explains each word. After `ERR down`, `ERR busy` or a lost reply, connect again and repeat the request before you send any other change. If the first try was saved, the repeat changes nothing more, and gets the reply that you missed.
+A refusal is `ERR word`, and src/rejection.stet explains each word. After `ERR down`, `ERR busy` or a lost reply, connect again, [compare the fingerprint](#upgrading), and repeat the request before you send any other change. If the first try was saved, the repeat changes nothing more, and gets the reply that you missed.
 
 A member's connections share one download, so a repeat that comes after another connection's change counts as a new change. It can undo that one, or confirm the move of a part that has gone back among your scraps. So have one connection at a time choose, move and discard, and have only one store and check any given piece.
 
@@ -136,9 +136,13 @@ This saves fetching a renamed file again. Say that `a` in the first example is r
 
 You're on the edition in which you first chose a file, until you upgrade. If you've never chosen one, you're always on the current edition. While yours isn't the current one, `SELECT`, `PLAN`, `GET`, `VERIFY`, `HAVE`, `MOVED`, `STATUS` and `DISCARD` get `ERR wrong_edition`, which changes nothing and leaves the connection open. `INFO` and `FILES` always describe the current edition. You may miss any number of editions, since yours is compared straight with the current one, and if yours is published again you just carry on.
 
+**Each connection upgrades for itself.** One that logged in while you were behind gets `ERR wrong_edition` for those eight requests until it has itself sent an accepted `UPGRADE`, even after another has upgraded you. If you've upgraded already, that just lists your plan.
+
+The server can't know where any other connection got its numbers. If it logs in after your upgrade, or you've never chosen a file, they're taken for the current edition's. So **on each connection, compare `INFO`'s fingerprint with the one that your numbers came from,** before you send any. If it differs, drop them, and read `FILES` again.
+
 Files and pieces have other numbers in each edition, so **know your scraps by path and offset,** and not by number. To upgrade:
 
-1. Stop your other connections. Once you've upgraded, the server takes every number for one of the new edition.
+1. Stop your other connections. Afterward, each has to drop its old numbers, and then upgrade too or log in again.
 2. Read `INFO`, `FILES` and `CHANGES`. None of your bytes of a removed or changed file counts any more.
 3. Send `UPGRADE` with `INFO`'s fingerprint. It's saved whole before its reply, and is safe to repeat.
 4. Repeat no request from the old edition, even one whose reply you missed.

@@ -223,6 +223,8 @@ fn Client.upgrade(edit self, world: World, route: Route) {
 
   // The client is told to fetch only what it lacks a byte of, and that it has only what it has.
   plan = route.send("UPGRADE {fingerprint()}")
+  for line in Line.all { reconnect(line) }
+
   fetched = lines_of(plan, "fetch").map(line => line[0])
   listed = (lines_of(plan, "keep") + lines_of(plan, "discard")).map(part => part[0])
   for piece in 0..world.piece_count() {

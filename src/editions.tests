@@ -286,6 +286,19 @@ test "a connection is refused until it has itself upgraded, whatever the others 
   })
 }
 
+test "a long line is refused there too, and may be the upgrade" {
+  with_progress("3", [3, 4], () => {
+    write_file("set/0", "0000")
+    publish()
+    log_in("laptop", "ann")
+    plan = upgrade("ann")
+    expect send("laptop", "SELECT 3".pad_end(70_000)) == "ERR wrong_edition"
+    expect send("laptop", "FILES") == send("ann", "FILES")
+    expect send("laptop", "UPGRADE {fingerprint()}".pad_end(70_000)) == plan
+    expect send("laptop", "PLAN") == plan
+  })
+}
+
 // ## Races and failures
 
 // This is case 2, where an upgrade changes both of a member's rows.
@@ -312,8 +325,7 @@ test "upgrades at the same time are each made once" {
   })
 }
 
-// README.md tells a client to stop its other connections first.
-test "a change that races with an upgrade is refused, or else made to the upgraded download" {
+test "a change that races with another connection's upgrade is refused" {
   with_shifted_files(() => {
     publish()
     log_in("laptop", "ann")
@@ -329,13 +341,26 @@ test "a change that races with an upgrade is refused, or else made to the upgrad
       )
     })
 
+    expect plan == shifted_plan and answer == "ERR wrong_edition"
+    expect send("ann", "PLAN") == shifted_plan
+  })
+}
+
+test "a connection that logs in while an upgrade is being saved has to upgrade too" {
+  with_shifted_files(() => {
+    publish()
+    request = "UPGRADE {fingerprint()}"
+    set_disk_fault(:slow(2s))
+    (plan, _) = tasks.all(
+      () => send("ann", request),
+      () => {
+        _ = tasks.sleep(1s)
+        log_in("laptop", "ann")
+      },
+    )
+
     expect plan == shifted_plan
-    if answer == "ERR wrong_edition" {
-      expect send("ann", "PLAN") == shifted_plan
-    } else {
-      expect answer == listing(["complete 0"])
-      expect send("ann", "PLAN") == listing(["keep 1 1 0 2", "keep 2 2 0 1"])
-    }
+    expect send("laptop", "PLAN") == "ERR wrong_edition"
   })
 }
 

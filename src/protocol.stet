@@ -15,6 +15,14 @@ pub type Request =
   | change(Change)
   | quit
 
+// Whether a request, or its reply, has the numbers of the member's own edition.
+pub fn Request.uses_download(self) -> Bool {
+  match self {
+    :plan | :get(_) | :status | :change(_) => true
+    :info | :files | :changes | :upgrade(_) | :quit => false
+  }
+}
+
 // Returns the token from the line that opens a connection.
 pub fn parse_login(line: [u8]) -> Str? {
   ["LOGIN", token] = (try line.utf8()).words().list() else return none

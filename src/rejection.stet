@@ -6,7 +6,7 @@ pub table Rejection | closes: Bool {
   denied            | true   // The first request isn't a LOGIN with a member's token.
   busy              | true   // This address has tried too many tokens, or the server has no room.
   down              | true   // The disk failed, and the change may or may not have been saved.
-  wrong_edition     | false  // The member is behind, or UPGRADE didn't name the current edition.
+  wrong_edition     | false  // The connection has to upgrade, or UPGRADE named another edition.
   no_such_file      | false
   no_such_piece     | false
   repeated_file     | false  // A file can have only one rank.

@@ -43,6 +43,8 @@ fn State.edition_of(self, member: Str) -> Text { @pinned.get(member) else @finge
 
 fn State.is_behind(self, member: Str) -> Bool { @edition_of(member) != @fingerprint }
 
+pub fn is_behind(member: Str) -> Bool { database.state().is_behind(member) }
+
 pub fn current_edition() -> Edition {
   state = database.state()
   state.editions.get(state.fingerprint) else panic("the current edition has been saved")

@@ -29,12 +29,14 @@ pub fn handle_connection(
 ) {
   // A connection reads and changes only the download of the member whose token it gave.
   claim never uses saved_state.Store except [
+    state.is_behind,
     state.download_of,
     state.gap_of,
     state.download_if_upgraded,
     state.update,
     state.upgrade,
   ]
+  claim before state.is_behind(member) { is_logged_in_as(member) }
   claim before state.download_of(_, member) { is_logged_in_as(member) }
   claim before state.gap_of(_, member) { is_logged_in_as(member) }
   claim before state.download_if_upgraded(_, member) { is_logged_in_as(member) }
@@ -55,16 +57,18 @@ pub fn handle_connection(
     return connection.send(replies.rejected(reason))
   }
 
+  // This connection's numbers may be old ones, even after another has upgraded the member.
+  var must_upgrade = state.is_behind(member)
   connection.send(replies.welcome(member))
   loop {
     connection.mark_idle()  // A shutdown doesn't wait for a connection that is between requests.
     reply = if read_short_line(edit connection) is some(line) {
-      answer(edit connection, collection, member, line)
+      answer(edit connection, collection, member, edit must_upgrade, line)
     } else {
       connection.flush()
       in_turn(member, () => {
         long_line = connection.read_line(max_line_size)
-        answer(edit connection, collection, member, long_line)
+        answer(edit connection, collection, member, edit must_upgrade, long_line)
       })
     }
 
@@ -85,12 +89,16 @@ fn answer(
   edit connection: listener.Connection,
   collection: Collection,
   member: Str,
+  edit must_upgrade: Bool,
   line: [u8],
 ) -> Reply {
   {
     request = protocol.parse(line)
+    if must_upgrade and request.uses_download() { fail Rejection.wrong_edition }
     wait_for_memory(edit connection, collection, member, request)
-    Reply { bytes: commands.respond(collection, member, request), closes: request is :quit }
+    bytes = commands.respond(collection, member, request)
+    if request is :upgrade(_) { must_upgrade = false }
+    Reply { bytes, closes: request is :quit }
   } catch Rejection(reason) {
     Reply { bytes: replies.rejected(reason).into_bytes(), closes: reason.closes }
   }
