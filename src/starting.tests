@@ -1,8 +1,9 @@
 // Starts on a folder that shouldn't be published, on the real main.
 import server/scenarios {
-  CommandResult, remove_file, send_sigterm, set_disk_fault, start_command, wait, write_file,
+  CommandResult, main_host, remove_file, send_sigterm, set_disk_fault, start_command, wait,
+  write_file,
 }
-import ./scene { arguments, listing, send, start_with, with_files }
+import ./scene { arguments, expect_refusal, listing, send, start_with, verify_bytes, with_files }
 
 with scenarios
 
@@ -69,8 +70,7 @@ fn check_refusal(stop: Size, is_new_edition: Bool, path: Str, change: fn()) {
     expect outcome.exit_code == 2 and outcome.stderr.contains("file {path} ")
 
     if not files.any(file => file.0 == "set/{path}") { remove_file("set/{path}") }
-    for (name, contents) in files { write_file(name, contents) }
-
+    restore_files()
     start_with(arguments())
     expect send("ann", "PLAN") == plan
   })
@@ -91,5 +91,34 @@ test "so it does for a file that shrinks or goes after its last read" {
   is_removed = each(true, false)
   check_refusal(stop, is_new_edition, "a", () => {
     if is_removed { remove_file("set/a") } else { write_file("set/a", "AAA") }
+  })
+}
+
+// ## An empty folder
+
+fn remove_files() {
+  for (path, _) in files { remove_file(path) }
+
+  main_host().edit_disk((edit disk) => disk.folders["set"] = true)
+}
+
+fn restore_files() {
+  for (path, contents) in files { write_file(path, contents) }
+}
+
+test "case 4: once anyone has chosen a file, an empty folder isn't published" {
+  with_folder(() => {
+    _ = send("ann", "SELECT 0")
+    for piece, bytes in ["AAAA", "aaN0"] { _ = verify_bytes("ann", piece, bytes) }
+
+    remove_files()
+    main_host().edit_disk((edit disk) => _ = disk.folders.swap_remove("set/m"))
+    expect_refusal(arguments() + ["--new-edition"], "is empty")
+    main_host().edit_disk((edit disk) => disk.folders["set/m"] = true)
+    expect_refusal(arguments() + ["--new-edition"], "is empty")
+
+    restore_files()
+    start_with(arguments())
+    expect send("ann", "STATUS") == listing(["complete 0 2 2"])
   })
 }
