@@ -2,7 +2,10 @@
 import tasks
 import server/scenarios { close, kill, power_loss, start }
 import ./model { Ask, Model, Revision, Shape, World, sample_world, with_numbers }
-import ./scene { listing, log_in, send, upgrade, verify, verify_bytes, verify_request, with_server }
+import ./scene {
+  arguments, expect_refusal, listing, log_in, send, start_with, upgrade, verify, verify_bytes,
+  verify_request, with_server,
+}
 
 with scenarios
 
@@ -37,6 +40,25 @@ fn Models.reconnect(edit self, caller: Caller) {
   close(caller.name)
   log_in(caller.name, caller.member)
   if @of(caller).newer is none { @stale.swap_remove(caller) } else { @stale.add(caller) }
+}
+
+// Restarts the server on this edition, or on the one that it has if that's refused. Returns which.
+fn Models.publish(edit self, take world: World, served: World) -> World {
+  if world.files.is_empty() and (@ann.has_ever_chosen or @bob.has_ever_chosen) {
+    world.write_over(served)
+    expect_refusal(arguments(world.piece_size) + ["--new-edition"], "is empty")
+    served.write_over(world)
+    start_with(arguments(served.piece_size))
+    world = served
+  } else {
+    world.replace(served)
+  }
+
+  for caller in [Caller.ann, :bob] { @of(caller).publish(world) }
+
+  for caller in Caller.all { @reconnect(caller) }
+
+  world
 }
 
 // Has Ann and Bob choose every file, and verify all but every third piece, so that a few generated
@@ -127,12 +149,7 @@ test "so are they through new editions, whoever upgrades to them" (
         expect send(caller.name, world.request(ask)) == models.answer(caller, ask)
       }
 
-      served = replace(edit world, base.revised(season.revision else first))
-      world.replace(served)
-      for caller in [Caller.ann, :bob] { models.of(caller).publish(world) }
-
-      for caller in Caller.all { models.reconnect(caller) }
-
+      world = models.publish(base.revised(season.revision else first), world)
       expect models.is_current()
       for caller in season.upgraders.filter_map(it => it) {
         expect upgrade(caller.name) == models.upgrade(caller)
@@ -159,12 +176,8 @@ test "whatever a connection from before an upgrade asks, it's refused and change
 ) {
   sample_world.serve(() => {
     var models = begin(sample_world, has_moves)
-    world = sample_world.revised(Revision { piece_size: 3, edits: [(0, :removed), none] })
-    world.replace(sample_world)
-    for caller in [Caller.ann, :bob] { models.of(caller).publish(world) }
-
-    for caller in Caller.all { models.reconnect(caller) }
-
+    revision = Revision { piece_size: 3, edits: [(0, :removed), none] }
+    _ = models.publish(sample_world.revised(revision), sample_world)
     expect upgrade("ann") == models.upgrade(:ann)
     for ask in asks {
       expect send("laptop", sample_world.request(ask)) == "ERR wrong_edition"

@@ -97,11 +97,14 @@ pub fn World.serve(self, scenario: fn()) {
 
 // Restarts the server on this edition, in place of the one that it has.
 pub fn World.replace(self, served: World) {
-  for entry in served.files { remove_file("set/{entry.path}") }
+  @write_over(served)
+  publish(@piece_size)
+}
+
+pub fn World.write_over(self, on_disk: World) {
+  for entry in on_disk.files { remove_file("set/{entry.path}") }
 
   for entry in @files { write_file("set/{entry.path}", entry.contents) }
-
-  publish(@piece_size)
 }
 
 // This stands for a file or a piece, or for the first number after them.

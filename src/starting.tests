@@ -1,9 +1,11 @@
 // Starts on a folder that shouldn't be published, on the real main.
 import server/scenarios {
-  CommandResult, main_host, remove_file, send_sigterm, set_disk_fault, start_command, wait,
-  write_file,
+  CommandResult, main_host, read_file, remove_file, send_sigterm, set_disk_fault, start_command,
+  wait, write_file,
 }
-import ./scene { arguments, expect_refusal, listing, send, start_with, verify_bytes, with_files }
+import ./scene {
+  arguments, expect_refusal, listing, publish, send, start_with, upgrade, verify_bytes, with_files,
+}
 
 with scenarios
 
@@ -97,7 +99,9 @@ test "so it does for a file that shrinks or goes after its last read" {
 // ## An empty folder
 
 fn remove_files() {
-  for (path, _) in files { remove_file(path) }
+  for (path, _) in files {
+    if read_file(path) is not none { remove_file(path) }
+  }
 
   main_host().edit_disk((edit disk) => disk.folders["set"] = true)
 }
@@ -120,5 +124,53 @@ test "case 4: once anyone has chosen a file, an empty folder isn't published" {
     restore_files()
     start_with(arguments())
     expect send("ann", "STATUS") == listing(["complete 0 2 2"])
+  })
+}
+
+type Past = has_chosen | has_dropped_choice | is_behind | has_lost_choice_by_upgrade
+
+test "nor is it whatever they've done since, or however it's started, and nothing changes" {
+  with_folder(() => {
+    _ = send("ann", "SELECT 1")
+    past = each(Past.all)
+    if past is :has_dropped_choice { _ = send("ann", "SELECT") }
+    if past is :is_behind | :has_lost_choice_by_upgrade {
+      remove_file("set/e")
+      publish()
+    }
+
+    if past is :has_lost_choice_by_upgrade { expect upgrade("ann") == "OK 0" }
+    requests = ["INFO", "STATUS", "CHANGES"]
+    before = requests.map(request => send("ann", request))
+    kept = files.filter(file => read_file(file.0) is not none)
+
+    remove_files()
+    flags: List<Text> = if each(true, false) { ["--new-edition"] } else { [] }
+    expect_refusal(arguments(each(3, 4)) + flags, "is empty")
+
+    for (path, contents) in kept { write_file(path, contents) }
+
+    start_with(arguments())
+    expect requests.map(request => send("ann", request)) == before
+  })
+}
+
+test "an empty folder starts until someone has chosen a file" {
+  with_folder(() => {
+    expect send("ann", "SELECT") == "OK 0"
+    remove_files()
+    start_with(arguments())
+    expect send("ann", "FILES") == "OK 0"
+  })
+}
+
+test "a folder with just an empty file isn't empty" {
+  with_folder(() => {
+    _ = send("ann", "SELECT 1")
+    remove_files()
+    write_file("set/e", "")
+    publish()
+    expect upgrade("ann") == "OK 0"
+    expect send("ann", "STATUS") == listing(["complete 0 0 0"])
   })
 }
