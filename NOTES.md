@@ -34,5 +34,6 @@
 - Only regular files count as a change to the folder during a start, so a link or an empty folder may come or go. A file that shrinks or goes before it's read fails the start with 1.
 - Until someone has chosen a file, the files and the piece size may change without `--new-edition`, even with data from before editions.
 - Going back to an earlier edition is a change like any other, and needs `--new-edition`.
+- An empty folder with another piece size is a new edition, so it's refused even if the current one is empty.
 - An empty `SELECT` doesn't put me on an edition. Once I've chosen a file, I stay on mine even if my selection becomes empty, by my choice or by an upgrade.
 - A line that isn't a request, such as one with a malformed number, gets `ERR bad_request` even while I'm behind, or its connection has yet to upgrade.

@@ -47,6 +47,8 @@ An *edition* is the files and the piece size. Stop the server, change either, an
 
 It then serves only that edition. Later starts on it need no flag, and the flag does no harm when nothing has changed.
 
+**Check the folder before you publish it, since a member's upgrade can't be undone,** even by publishing the old files again. Once anyone has chosen a file, a folder with no regular files, such as a disk that isn't mounted, is refused with exit code 2, and nothing changes. An edition that's already empty still starts. The server can't recognize any other mistake.
+
 A file is *unchanged* between two editions if it has the same path and contents in both, and only those files' bytes carry over. That sets two limits:
 
 - **A rename is a removal and an addition.** The new path isn't chosen, and none of its bytes carries over, but [`HAVE`](#files-that-you-already-have) saves fetching it again.
@@ -143,7 +145,7 @@ The server can't know where any other connection got its numbers. If it logs in 
 Files and pieces have other numbers in each edition, so **know your scraps by path and offset,** and not by number. To upgrade:
 
 1. Stop your other connections. Afterward, each has to drop its old numbers, and then upgrade too or log in again.
-2. Read `INFO`, `FILES` and `CHANGES`. None of your bytes of a removed or changed file counts any more.
+2. Read `INFO`, `FILES` and `CHANGES`. **An upgrade can't be undone, and `CHANGES` shows what it will drop:** a removed file leaves your selection, and none of your bytes of a removed or changed file counts any more. If that looks like a mistake, wait. You lose nothing by staying behind.
 3. Send `UPGRADE` with `INFO`'s fingerprint. It's saved whole before its reply, and is safe to repeat.
 4. Repeat no request from the old edition, even one whose reply you missed.
 5. Delete the scrap bytes that the new plan doesn't list under `keep`, `reuse` or `discard`, and give each chosen file its new size.
@@ -182,7 +184,7 @@ After an upgrade:
 - A new edition changes nobody's download, and leaves each member who has chosen a file on their own edition. One member's requests never change another's download or edition.
 - `UPGRADE` is let through exactly when it names the current edition. It's saved in one change, which leaves the member on that edition, and changes nothing if they already were.
 - Nobody is served until the collection's fingerprint is saved as the current one.
-- Once anyone has chosen a file, a new edition is published only if it's allowed and the last one's files are on record. That it takes `--new-edition` to allow it is only tested.
+- Once anyone has chosen a file, a new edition is published only if it's allowed, it has a file, and the last one's files are on record. That it takes `--new-edition` to allow it is only tested.
 
 These rely on jobs that are only tested: working out the fingerprint, listing each file once and hashing it, saving each edition's list, and reading back the right two to compare. It's also only tested that a member whose selection becomes empty still counts as having chosen a file.
 
@@ -219,8 +221,8 @@ Reading requests, logging in, and surviving races and crashes are only tested to
 - src/moves.tests has examples of parts that are apart, and races between moves.
 - src/have.tests has examples of `HAVE`, with shared pieces, races, crashes and disk faults.
 - src/editions.tests has examples of publishing and upgrading, with races, crashes and disk faults in the middle of them.
-- src/starting.tests changes the folder at each stage of a start.
-- src/old_data.tests opens test/old-data and test/data-before-editions, which older servers wrote.
+- src/starting.tests changes the folder at each stage of a start, and empties it.
+- src/old_data.tests opens the three data folders in test/, which older servers wrote.
 - src/commands.tests runs each kind of request in just the memory that it asks for.
 - test/run.stet runs the built server at its largest counts and piece size. It sends crowds of up to 200 connections to one that has 256 MB, and small requests to one that has 64 MB.
 - test/editions.stet has a crowd upgrade at the largest counts in 256 MB, and publishes an edition with over 64 MiB of paths.

@@ -2,8 +2,8 @@
 import server/scenarios { remove_file, send_sigterm, start, write_file }
 import ./main
 import ./scene {
-  arguments, expect_refusal, listing, members, publish, restart, send, upgrade, verify_request,
-  with_files,
+  arguments, expect_refusal, listing, members, publish, restart, send, start_with, upgrade,
+  verify_request, with_files,
 }
 
 with scenarios
@@ -14,6 +14,9 @@ const before_moved = embed "../test/old-data/"
 
 // One from before editions wrote this as Ann sent SELECT 0, and verified pieces 0 and 1.
 const before_editions = embed "../test/data-before-editions/"
+
+// One that still published empty folders wrote this as Ann sent SELECT 0, and it then did so.
+const on_empty_edition = embed "../test/data-on-empty-edition/"
 
 // The disk has README.md's files, and this data folder.
 fn with_disk(data: [(Str, [u8])], scenario: fn([(Str, [u8])])) {
@@ -82,6 +85,24 @@ test "case 8: data from before editions needs one start on its own files before 
       expect send("ann", "STATUS") == "ERR wrong_edition"
       expect send("ann", "CHANGES") == listing(["added e"])
       expect upgrade("ann") == listing(["keep 1 1 0 1", "keep 1 2 0 1"])
+    })
+  })
+}
+
+test "an empty edition that's already the current one still starts" {
+  with_disk(on_empty_edition, files => {
+    scenarios.run(main.main, autostart: false, settings: [members()], files: files, () => {
+      collection = files.filter(file => file.0.starts_with("set/"))
+      for (path, _) in collection { remove_file(path) }
+
+      start_with(if each(true, false) { arguments() + ["--new-edition"] } else { arguments() })
+      expect send("ann", "FILES") == "OK 0"
+      expect_refusal(arguments(3) + ["--new-edition"], "is empty")
+
+      for (path, contents) in collection { write_file(path, contents) }
+
+      publish()
+      expect send("ann", "STATUS") == listing(["incomplete 0 0 2"])
     })
   })
 }

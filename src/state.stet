@@ -91,7 +91,7 @@ pub fn bind_to_collection(collection: Collection, allows_new_edition: Bool) {
   fingerprint = collection.fingerprint
 
   // The files are read again only for an edition that's going to be saved.
-  database.state().check_start(fingerprint, allows_new_edition)
+  database.state().check_start(collection, allows_new_edition)
   is_saved = database.state().editions.has(fingerprint)
   unsaved = if is_saved { none } else { collection.read_edition() }
   if collection.find_changed_path() is some(path) {
@@ -105,7 +105,9 @@ pub fn bind_to_collection(collection: Collection, allows_new_edition: Bool) {
     claim succeeds
       == ((old state).selections.size() == 0
         or (old state).fingerprint == fingerprint
-        or (allows_new_edition and (old state).editions.has((old state).fingerprint)))
+        or (allows_new_edition
+          and not collection.names.is_empty()
+          and (old state).editions.has((old state).fingerprint)))
     claim if succeeds { state.fingerprint == fingerprint } else { identical(state, old state) }
 
     // Nobody's download changes.
@@ -115,14 +117,21 @@ pub fn bind_to_collection(collection: Collection, allows_new_edition: Bool) {
     // Whoever has chosen a file stays on their edition, which isn't forgotten.
     claim state.keeps_editions_of(old state)
 
-    state.check_start(fingerprint, allows_new_edition)
+    state.check_start(collection, allows_new_edition)
     if state.fingerprint != fingerprint { state.publish(fingerprint) }
     if unsaved is some(edition) { state.editions.add(fingerprint, edition) }
   })
 }
 
-fn State.check_start(self, fingerprint: Str, allows_new_edition: Bool) {
-  if @selections.size() == 0 or @fingerprint == fingerprint { return }
+fn State.check_start(self, collection: Collection, allows_new_edition: Bool) {
+  if @selections.size() == 0 or @fingerprint == collection.fingerprint { return }
+  if collection.names.is_empty() {
+    fail config.exit_error(
+      2,
+      "the collection is empty, and upgrading to it would wipe members' progress: check that its disk is mounted",
+    )
+  }
+
   if not @editions.has(@fingerprint) {
     fail config.exit_error(
       2,
