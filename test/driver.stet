@@ -61,6 +61,8 @@ pub fn with_server(
   piece_size: Int,
   memory: Str? = none,
   data: Str? = none,  // Servers that name the same one publish new editions to it.
+  members: Size = member_count,
+  flags: [Text] = [],
   session: fn(edit Connection) fails listener.EndReason,
 ) {
   program = Env.get("PROGRAM") else panic("PROGRAM isn't set")
@@ -75,9 +77,9 @@ pub fn with_server(
     "{data else "{folder}-{piece_size}"}-data",
   ]
   if data is not none { arguments.push("--new-edition") }
-  command = exec.any_program(program, arguments)
-  members = List.filled_by(member_count, member => "member-{member}:{token_of(member)}").join(",")
-  var env: List<exec.Variable> = [exec.Variable { name: "MEMBERS", value: members }]
+  command = exec.any_program(program, arguments + flags)
+  tokens = List.filled_by(members, member => "member-{member}:{token_of(member)}").join(",")
+  var env: List<exec.Variable> = [exec.Variable { name: "MEMBERS", value: tokens }]
   if memory is some(limit) {
     env.push(exec.Variable { name: "STET_MEMORY", value: limit })
   }
@@ -94,7 +96,7 @@ fn token_of(member: Int) -> Text { "a-token-that-only-this-test-uses-{member}" }
 
 fn port() -> net.Port { settings.port("PORT") else panic("PORT isn't set") }
 
-fn with_client(member: Int, session: fn(edit Connection) fails listener.EndReason) {
+pub fn with_client(member: Int, session: fn(edit Connection) fails listener.EndReason) {
   socket = net.connect("127.0.0.1", port())
   var client = listener.wrap_outgoing(socket.id(), 30s)
   check(ask(edit client, "LOGIN {token_of(member)}") == "OK member-{member}", "a member can log in")
