@@ -1,10 +1,10 @@
 // Several members and connections use the real server, which has to agree with model.tests.
 import tasks
-import server/scenarios { close, kill, power_loss, start }
+import server/scenarios { close, kill, power_loss, start, stored_rows }
 import ./model { Ask, Model, Revision, Shape, World, sample_world, with_numbers }
 import ./scene {
-  arguments, expect_refusal, listing, log_in, send, start_with, upgrade, verify, verify_bytes,
-  verify_request, with_server,
+  arguments, expect_refusal, listing, log_in, members, only, send, start_with, upgrade, verify,
+  verify_bytes, verify_request, with_server,
 }
 
 with scenarios
@@ -42,23 +42,55 @@ fn Models.reconnect(edit self, caller: Caller) {
   if @of(caller).newer is none { @stale.swap_remove(caller) } else { @stale.add(caller) }
 }
 
-// Restarts the server on this edition, or on the one that it has if that's refused. Returns which.
-fn Models.publish(edit self, take world: World, served: World) -> World {
-  if world.files.is_empty() and (@ann.has_ever_chosen or @bob.has_ever_chosen) {
-    world.write_over(served)
-    expect_refusal(arguments(world.piece_size) + ["--new-edition"], "is empty")
-    served.write_over(world)
-    start_with(arguments(served.piece_size))
-    world = served
+// Who is left out of MEMBERS for one start, and whether it has --forget-departed.
+data Roster { absent: Caller? = none, forgets: Bool = false }
+
+fn Roster.settings(self) -> List<Text> {
+  listed = if @absent is some(caller) {
+    only(if caller is :bob { "ann" } else { "bob" })
   } else {
-    world.replace(served)
+    members()
   }
 
+  if @forgets { [listed, "--forget-departed"] } else { [listed] }
+}
+
+// Publishes an edition, and then restarts the server with both members. Returns the edition that it
+// serves, which is the last one if that start is refused.
+fn Models.publish(
+  edit self,
+  take world: World,
+  served: World,
+  roster: Roster = Roster {},
+) -> World {
+  settings = arguments(world.piece_size) + ["--new-edition"] + roster.settings()
+  world.write_over(served)
+  if world.files.is_empty() and (@ann.has_ever_chosen or @bob.has_ever_chosen) {
+    expect_refusal(settings, "is empty")
+    served.write_over(world)
+    world = served
+  } else {
+    start(settings)
+    if roster.forgets { @forget(roster.absent, world) }
+  }
+
+  start_with([members()] + arguments(world.piece_size))
   for caller in [Caller.ann, :bob] { @of(caller).publish(world) }
 
   for caller in Caller.all { @reconnect(caller) }
 
   world
+}
+
+// Only the current edition is then saved, and those that someone is on.
+fn Models.forget(edit self, absent: Caller?, current: World) {
+  if absent is some(caller) { @of(caller) = Model { world: current } }
+  var kept: List<World> = [current]
+  for own in [@ann, @bob] {
+    if own.has_ever_chosen { kept.push_unique(own.world) }
+  }
+
+  expect stored_rows("editions.piece_sizes").size == kept.size
 }
 
 // Has Ann and Bob choose every file, and verify all but every third piece, so that a few generated
@@ -129,11 +161,12 @@ test "each member's replies are the model's, whatever the other one does" (
 data Season {
   asks: [(Caller, Ask); 3],
   revision: Revision?,
+  roster: Roster,
   upgraders: [Caller?; 2],
   reconnects: Caller?,
 }
 
-test "so are they through new editions, whoever upgrades to them" (
+test "so are they through new editions, whoever upgrades to them, leaves or is forgotten" (
   shape: Shape?,
   first: Revision,
   has_moves: Bool,
@@ -149,7 +182,7 @@ test "so are they through new editions, whoever upgrades to them" (
         expect send(caller.name, world.request(ask)) == models.answer(caller, ask)
       }
 
-      world = models.publish(base.revised(season.revision else first), world)
+      world = models.publish(base.revised(season.revision else first), world, season.roster)
       expect models.is_current()
       for caller in season.upgraders.filter_map(it => it) {
         expect upgrade(caller.name) == models.upgrade(caller)

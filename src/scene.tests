@@ -10,6 +10,8 @@ pub fn token_of(member: Str) -> Text { "the-secret-token-of-{member}" }
 
 pub fn members() -> Text { "MEMBERS=ann:{token_of("ann")},bob:{token_of("bob")}" }
 
+pub fn only(member: Str) -> Text { "MEMBERS={member}:{token_of(member)}" }
+
 pub fn arguments(piece_size: Int = 4) -> List<Text> {
   ["--listen", "127.0.0.1:8090", "--collection", "set", "--piece-size", "{piece_size}"]
 }
