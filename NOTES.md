@@ -16,6 +16,7 @@
 13. An accepted `HAVE` is saved whole before its reply, and repeating it straight away changes nothing more.
 14. If I follow README.md, a file that's called complete holds exactly the published bytes.
 15. A connection that logged in while I was behind changes nothing until it has sent an accepted `UPGRADE`.
+16. Forgetting departed members changes nothing for anyone in `MEMBERS`, whichever edition they're on.
 
 ## Other rules
 - No two files share a rank. A selection that names a file twice is rejected, and an empty one chooses nothing.
@@ -33,6 +34,8 @@
 - Hidden files are published too. Links are neither followed nor published.
 - Only regular files count as a change to the folder during a start, so a link or an empty folder may come or go. A file that shrinks or goes before it's read fails the start with 1.
 - Until someone has chosen a file, the files and the piece size may change without `--new-edition`, even with data from before editions.
+- A forgotten member no longer counts as having chosen a file, from the next start on. One who never chose a file has nothing to forget, and isn't in the logged count.
+- A start saves its edition, and forgets whoever it's going to, before it listens. One that then can't listen exits with 1, and has still done both.
 - Going back to an earlier edition is a change like any other, and needs `--new-edition`.
 - An empty folder with another piece size is a new edition, so it's refused even if the current one is empty.
 - An empty `SELECT` doesn't put me on an edition. Once I've chosen a file, I stay on mine even if my selection becomes empty, by my choice or by an upgrade.

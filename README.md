@@ -58,6 +58,14 @@ A `--data` folder from before editions needs one start on its own files first. U
 
 The first start on an edition reads its files twice, to hash each one as well as each piece. The server keeps a list of each edition's files in memory and in `--data`, which takes about 130 bytes and the path for each file, and some 50 more while a member is behind on it. Publishing forgets the editions that nobody is on.
 
+## Forget members who have left
+
+Being left out of `MEMBERS` loses a member nothing, so they keep their edition in memory too. With 100,000 files, ten such editions fill a server that has 256 MB. To drop them, start once with `--forget-departed`.
+
+Before it serves, that **forgets for good the download of everyone who isn't in `MEMBERS`,** so check that list first. It also forgets every old edition that nobody is then on, and logs how many members it forgot. That's saved whole or not at all, and changes nothing for anyone in `MEMBERS`. A forgotten member who returns is a new member.
+
+The flag works with or without `--new-edition`, and doesn't change which starts are refused. A refused start forgets nobody.
+
 ## The protocol
 
 A request is one line of words, and the first has to be `LOGIN`. Files and pieces count from 0. A *listing* is `OK n` and then n lines.
@@ -212,9 +220,9 @@ A piece's digest is checked each time it's read for a member, so one that has ch
 
 ## What's only tested
 
-Reading requests, logging in, and surviving races and crashes are only tested too. The first nine of these run the real server on a simulated network and disk:
+Reading requests, logging in, and surviving races and crashes are only tested too. The first ten of these run the real server on a simulated network and disk:
 
-- src/members.tests compares two members' replies with a plain model (model.tests), on generated collections, through power failures and new editions, and with three connections at once.
+- src/members.tests compares two members' replies with a plain model (model.tests), on generated collections, through power failures, new editions and forgotten members, and with three connections at once.
 - src/client.tests has a client follow its plans over two connections, through failed and late checks, files copied in from elsewhere, lost replies, missed plans, restarts and upgrades. It keeps track of where each byte is, and is never told that a file is complete before it's all in place.
 - src/client_disk.tests has a client that holds the bytes themselves, and [stores them as above](#storing-pieces), through damaged and unchecked pieces, wrong copies, missed plans and upgrades. Each file that's called complete has to hold exactly the published bytes. Its own disk never loses or tears a write, so the advice on syncing isn't tested.
 - src/main.tests has the protocol's examples, races, and crashes and disk faults in the middle of each kind of change.
@@ -222,10 +230,12 @@ Reading requests, logging in, and surviving races and crashes are only tested to
 - src/have.tests has examples of `HAVE`, with shared pieces, races, crashes and disk faults.
 - src/editions.tests has examples of publishing and upgrading, with races, crashes and disk faults in the middle of them.
 - src/starting.tests changes the folder at each stage of a start, and empties it.
+- src/departed.tests has examples of `--forget-departed`, with crashes and disk faults in the middle of it.
 - src/old_data.tests opens the three data folders in test/, which older servers wrote.
 - src/commands.tests runs each kind of request in just the memory that it asks for.
 - test/run.stet runs the built server at its largest counts and piece size. It sends crowds of up to 200 connections to one that has 256 MB, and small requests to one that has 64 MB.
 - test/editions.stet has a crowd upgrade at the largest counts in 256 MB, and publishes an edition with over 64 MiB of paths.
+- slow/departed.stet fills 256 MB with departed members' editions, and forgets them. It takes about a minute, so the gate doesn't run it. Build it with `stet build slow/departed.stet --dev -o tmp/departed`, and run that in an empty folder, with the built server's path in `PROGRAM` and a free port in `PORT`.
 
 The server can't see a member's disk, so it relies on the client to keep what it has verified, and to make the moves that it confirms.
 

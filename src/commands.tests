@@ -136,7 +136,7 @@ test "a request asks for memory in proportion to its reply and the files that it
 
 fn publish(folder: Path, piece_size: PieceSize) -> Collection {
   var published = collection.open(folder, piece_size)
-  state.bind_to_collection(published, true)
+  _ = state.bind_to_collection(published, true)
   published.gaps = state.compare_editions()
   published
 }

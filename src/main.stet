@@ -32,7 +32,9 @@ claim before state.upgrade(_, _, fingerprint) inside talk.handle_connection {
 
 // No member is served until this collection has been saved as the current edition.
 claim before serve(_, published, _) {
-  any state.bind_to_collection(bound, _) returned _ { bound.fingerprint == published.fingerprint }
+  any state.bind_to_collection(bound, _, _) returned _ {
+    bound.fingerprint == published.fingerprint
+  }
 }
 
 data Options is cli.Cli {
@@ -41,6 +43,7 @@ data Options is cli.Cli {
   piece_size: PieceSize = 1 << 20,  // in bytes
   data: cli.File?,                  // the folder for members' progress (data by default)
   new_edition: Bool = false,        // publish other files or another piece size than last time
+  forget_departed: Bool = false,    // forget for good everyone who isn't in MEMBERS
 }
 
 fn serve(address: net.Address, published: Collection, members: config.Tokens) {
@@ -68,7 +71,9 @@ fn main() {
   store_options = saved_state.Options { max_change_bytes: system.no_limit }
   with saved_state.Store = database.open_in(data, store_options) {
     var published = collection.open(options.collection.path(), options.piece_size)
-    state.bind_to_collection(published, options.new_edition)
+    remaining = if options.forget_departed { Set.of(members.names()) } else { none }
+    forgotten = state.bind_to_collection(published, options.new_edition, remaining)
+    if options.forget_departed { Log.line("forgot {forgotten} departed members") }
     published.gaps = state.compare_editions()
     published.use_file_digests(state.current_edition())
     database.upkeep().run(() => serve(options.listen, published, members))

@@ -13,7 +13,7 @@ import ./rejection { Rejection }
 // A download takes two rows, so that verifying a piece doesn't write a long ranking again.
 pub type State {
   fingerprint: Text = "",  // This is the current edition's.
-  // Everyone who has ever chosen a file has a row here, and nobody else does.
+  // Everyone who has ever chosen a file has a row here until they're forgotten, and nobody else.
   selections: store.Table<Text, Selection> = store.Table(),
   holdings: store.Table<Text, Holdings> = store.Table(),
   editions: Catalog = Catalog(),
@@ -28,7 +28,9 @@ pub State is saved_state.Stored {
     nobody_moves = after.fingerprint == before.fingerprint
       or before.selections.all()
         .keys()
-        .all(member => after.edition_of(member) == before.edition_of(member))
+        .all(
+          member => after.edition_of(member) == before.edition_of(member) or not after.knows(member)
+        )
     kept =
       tx.keeps_rule("a new edition leaves whoever has chosen a file on their own", nobody_moves)
     proved require kept
@@ -40,6 +42,10 @@ pub const database = saved_state.Database<State>.new()
 // ## Editions
 
 fn State.edition_of(self, member: Str) -> Text { @pinned.get(member) else @fingerprint }
+
+fn State.knows(self, member: Str) -> Bool {
+  @selections.has(member) or @holdings.has(member) or @pinned.has(member)
+}
 
 fn State.is_behind(self, member: Str) -> Bool { @edition_of(member) != @fingerprint }
 
@@ -87,7 +93,12 @@ pub fn gap_of(collection: Collection, member: Str) -> Frozen<Gap>? {
 
 // Makes this collection the current edition. If that would leave the saved downloads with another,
 // where the same numbers mean other bytes, it fails unless `allows_new_edition`.
-pub fn bind_to_collection(collection: Collection, allows_new_edition: Bool) {
+// If it's given `remaining`, the same change forgets every other member. Returns how many that was.
+pub fn bind_to_collection(
+  collection: Collection,
+  allows_new_edition: Bool,
+  remaining: Set<Text>? = none,
+) -> Size {
   fingerprint = collection.fingerprint
 
   // The files are read again only for an edition that's going to be saved.
@@ -101,7 +112,7 @@ pub fn bind_to_collection(collection: Collection, allows_new_edition: Bool) {
     )
   }
 
-  database.change(rules.no_caller(), (state, _) => {
+  database.change(rules.no_caller(), (state, tx) => {
     claim succeeds
       == ((old state).selections.size() == 0
         or (old state).fingerprint == fingerprint
@@ -120,6 +131,9 @@ pub fn bind_to_collection(collection: Collection, allows_new_edition: Bool) {
     state.check_start(collection, allows_new_edition)
     if state.fingerprint != fingerprint { state.publish(fingerprint) }
     if unsaved is some(edition) { state.editions.add(fingerprint, edition) }
+    members = remaining else return 0
+    tx.allow_when_full()  // This is the way out of a full store.
+    state.forget_all_but(members)
   })
 }
 
@@ -166,7 +180,25 @@ fn State.publish(edit self, fingerprint: Str) {
   }
 
   @fingerprint = fingerprint
+  @forget_unused_editions()
+}
+
+fn State.forget_unused_editions(edit self) {
   @editions.keep_only(@pinned.all().values() + [@fingerprint])
+}
+
+// Returns how many members it forgot.
+fn State.forget_all_but(edit self, members: Set<Text>) -> Size {
+  known = Set.of(@selections.all().keys() + @holdings.all().keys() + @pinned.all().keys())
+  departed = known.difference(members)
+  for member in departed {
+    @selections.remove(member)
+    @holdings.remove(member)
+    @pinned.remove(member)
+  }
+
+  @forget_unused_editions()
+  departed.size
 }
 
 spec fn State.keeps_editions_of(self, before: State) -> Bool {

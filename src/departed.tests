@@ -1,0 +1,136 @@
+// Members who leave, and --forget-departed, on the real main. Each test begins with the files that
+// scene.tests shows.
+import server/scenarios {
+  checkpoint, kill, power_loss, remove_file, set_disk_fault, start, stored_rows, write_file,
+}
+import ./scene {
+  arguments, expect_refusal, listing, log_in, members, only, publish, send, start_with, upgrade,
+  verify, with_server,
+}
+
+with scenarios
+
+const bobs_plan = listing(["fetch 3", "fetch 4", "await 3 2 5 2"])
+
+// Ann has finished file 0, and Bob has chosen file 3.
+fn with_both(scenario: fn()) {
+  with_server(() => {
+    _ = send("ann", "SELECT 0")
+    for piece in [0, 1] { _ = verify("ann", piece) }
+
+    log_in("bob", "bob")
+    expect send("bob", "SELECT 3") == bobs_plan
+    scenario()
+  })
+}
+
+fn forgetting_bob() -> List<Text> { [only("ann")] + arguments() + ["--forget-departed"] }
+
+fn start_with_both() { start_with([members()] + arguments()) }
+
+fn expect_to_forget(count: Int, settings: [Text]) {
+  since = checkpoint()
+  start(settings)
+  expect since.was_logged("forgot {count} departed")
+}
+
+test "case 5: a member who is left out loses nothing until they're forgotten" {
+  with_both(() => {
+    start([only("ann")] + arguments())
+    start_with_both()
+    expect send("bob", "PLAN") == bobs_plan
+
+    expect_to_forget(1, forgetting_bob())
+    if each(true, false) { kill() } else { power_loss() }
+    expect_to_forget(0, forgetting_bob())
+    start_with_both()
+    expect send("bob", "STATUS") == "OK 0"
+    expect send("ann", "STATUS") == listing(["complete 0 2 2"])
+  })
+}
+
+test "case 6: a refused start forgets nobody, even if only departed members are in its way" {
+  with_both(() => {
+    write_file("set/0", "0000")
+    expect_refusal(forgetting_bob() + [only(each("ann", "eve"))], "--new-edition")
+    start_with([members()] + arguments() + ["--new-edition"])
+    expect upgrade("bob") == listing(["fetch 4", "fetch 5", "await 4 3 5 2"])
+  })
+}
+
+test "case 7: a start can both publish and forget" {
+  with_both(() => {
+    write_file("set/0", "0000")
+    expect_to_forget(1, forgetting_bob() + ["--new-edition"])
+    start_with_both()
+    expect send("ann", "STATUS") == "ERR wrong_edition"
+    expect send("ann", "CHANGES") == listing(["added 0"])
+    expect upgrade("ann") == listing(["keep 2 2 0 1", "keep 2 3 0 1"])
+    expect send("bob", "SELECT 1")
+      == listing(["fetch 1", "fetch 2", "await 2 2 0 1", "await 2 3 0 1"])
+  })
+}
+
+test "an old edition goes once nobody is on it, whether they left or upgraded" {
+  with_both(() => {
+    write_file("set/0", "0000")
+    publish()
+    _ = upgrade("ann")
+    has_upgraded = each(true, false)
+    if has_upgraded { _ = upgrade("bob") }
+    expect stored_rows("editions.files").size == 2
+
+    if has_upgraded {
+      expect_to_forget(0, arguments() + ["--forget-departed"])
+    } else {
+      expect_to_forget(1, forgetting_bob())
+    }
+
+    expect stored_rows("editions.files").size == 1
+  })
+}
+
+test "a departed member's edition is kept if it's the one being published" {
+  with_both(() => {
+    write_file("set/0", "0000")
+    publish()
+    _ = upgrade("ann")
+    remove_file("set/0")
+    expect_to_forget(1, forgetting_bob() + ["--new-edition"])
+    start_with_both()
+    expect upgrade("ann") == listing(["keep 1 1 0 1", "keep 1 2 0 1"])
+  })
+}
+
+test "once everyone who chose a file is forgotten, the files may change without the flag" {
+  with_both(() => {
+    expect_to_forget(2, forgetting_bob() + [only("eve")])
+    write_file("set/0", "0000")
+    start_with_both()
+    expect send("ann", "STATUS") == "OK 0"
+  })
+}
+
+test "whatever fails, forgetting is saved whole or not at all, and a member who stays loses nothing" {
+  set_time_limit(120s)
+  with_both(() => {
+    _ = verify("bob", 4)
+    write_file("set/0", "0000")
+    publish()
+    _ = upgrade("ann")
+
+    since = checkpoint()
+    simulate(() => start(forgetting_bob()))
+    was_confirmed = since.was_logged("forgot")
+    power_loss()
+    start_with_both()
+    expect send("ann", "STATUS") == listing(["complete 1 2 2"])
+    if send("bob", "STATUS") == "OK 0" {
+      expect stored_rows("editions.files").size == 1
+      expect send("bob", "SELECT 4") == listing(["fetch 4", "fetch 5", "await 4 3 5 2"])
+    } else {
+      expect not was_confirmed
+      expect upgrade("bob") == listing(["fetch 4", "await 4 3 5 2"])
+    }
+  })
+}
