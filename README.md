@@ -172,10 +172,11 @@ After an upgrade:
 - The proofs are about what's saved, and what's worked out from it. That each reply reports the right one of those results, in the right lines, is only tested.
 - They assume that the store keeps what it accepts. It can still turn a valid change down, as when the disk is full.
 
-**Pieces** (src/layout.stet and collection.stet)
+**Pieces** (src/layout.stet, collection.stet and state.stet)
 - A list of file sizes is accepted exactly when it's within the limits above.
 - A piece's parts are exactly its bytes, in order.
 - A piece is read and hashed from the right place in the files, so long as they don't change meanwhile. Finding the files and their sizes is only tested.
+- A start saves nothing unless the folder, listed again once it has been read, has the same paths and sizes. Which path a refusal names is only tested.
 
 **Plans and progress** (download.stet, part_set.stet, schedule.stet and scraps.stet)
 - A file is reported complete exactly when it's chosen, every piece that touches it is verified and none of its parts is apart. So a scrap never is, even if it's a whole file. Its counts of pieces are right too. That `VERIFY` and `MOVED` list complete files once each and in rank order is only tested.
@@ -185,14 +186,16 @@ After an upgrade:
 - A part is listed to reuse exactly when it's apart, its file is chosen and its piece is verified. `VERIFY` lists just those in its piece, in the plan's order.
 - When data from before `MOVED` is opened, a part is apart exactly when the old plan listed it as a scrap or to reuse. Reading that data from disk is only tested.
 
-**Editions** (edition.stet, upgrade.stet, state.stet and main.stet)
+**Editions** (edition.stet, upgrade.stet, state.stet, talk.stet and main.stet)
 - A file counts as unchanged exactly when both editions have its path, size and digest. `CHANGES` names just the files that are removed, added or changed. That it names each once, and in order, is only tested.
 - An upgrade's selection, verified pieces and parts apart follow the three rules at the end of [Upgrading](#upgrading), byte by byte. So it never counts a changed or unchecked byte as verified, and never schedules a piece whose bytes are all unchanged and verified.
 - A member who is behind can't change their download, except by upgrading it. That their `PLAN`, `STATUS` and `GET` are refused too is only tested.
-- A new edition changes nobody's download, and leaves each member who has chosen a file on their own edition. One member's requests never change another's download or edition.
+- A connection that logs in while its member is behind can't change their download, or get a `PLAN`, `STATUS` or `GET` answered, until it has itself sent an accepted `UPGRADE`. That it's served from then on is only tested.
+- A new edition changes nobody's download, and leaves each member who has chosen a file on their own edition, unless that start forgets them. One member's requests never change another's download or edition.
 - `UPGRADE` is let through exactly when it names the current edition. It's saved in one change, which leaves the member on that edition, and changes nothing if they already were.
 - Nobody is served until the collection's fingerprint is saved as the current one.
 - Once anyone has chosen a file, a new edition is published only if it's allowed, it has a file, and the last one's files are on record. That it takes `--new-edition` to allow it is only tested.
+- Nobody is forgotten without `--forget-departed`, or by a start that's refused. Whoever is in `MEMBERS` keeps their download and stays on their edition. Forgetting is one change, and leaves nothing of a forgotten member's download. That the flag forgets everyone else, drops unused editions and logs the right count is only tested.
 
 These rely on jobs that are only tested: working out the fingerprint, listing each file once and hashing it, saving each edition's list, and reading back the right two to compare. It's also only tested that a member whose selection becomes empty still counts as having chosen a file.
 

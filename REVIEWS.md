@@ -1,5 +1,7 @@
 # Reviews
 
+Items 2, 3, 4, 9 and 10 below have since been dealt with, and the owner has accepted item 1.
+
 ## 2027-01-09, at e7dc3bb
 
 **No bug found.** All of this was tried on the built server:

@@ -64,8 +64,15 @@ fn list_files(folder: io.Folder) -> List<io.Entry> {
 
 // Lists the folder again, and returns a path that has been added, removed or resized since `open`.
 pub fn Collection.find_changed_path(self) -> Text? {
+  claim if succeeds {
+    any list_files(_) returned found { (result is none) == @is_listed_as(found) }
+  }
+
   found = list_files(@folder)
   for file, name in @names {
+    invariant file <= found.size
+      and every earlier in 0..file { @has_entry(earlier, found[earlier]) }
+
     entry = found.get(file) else return name
     if entry.name == name and entry.stat.size == @layout.files[file].size() { continue }
 
@@ -74,6 +81,14 @@ pub fn Collection.find_changed_path(self) -> Text? {
   }
 
   found.get(@names.size)?.name
+}
+
+spec fn Collection.is_listed_as(self, found: [io.Entry]) -> Bool {
+  found.size == @names.size and every file, entry in found { @has_entry(file, entry) }
+}
+
+spec fn Collection.has_entry(self, file: Size, entry: io.Entry) -> Bool {
+  @names.get(file) == entry.name and @layout.files.get(file)?.size() == entry.stat.size
 }
 
 fn Collection.compute_fingerprint(self) -> Text {

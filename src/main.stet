@@ -37,6 +37,16 @@ claim before serve(_, published, _) {
   }
 }
 
+// Nobody is forgotten without the flag, and nobody who is in MEMBERS ever is.
+claim before state.bind_to_collection(_, _, remaining) {
+  if remaining is some(kept) {
+    (any cli.read<Options>(_, _, _, _, _) returned options { options.forget_departed })
+      and any config.Tokens.names(_) returned names {
+        every name in names { kept.has(name) }
+      }
+  }
+}
+
 data Options is cli.Cli {
   listen: net.Address,              // where members connect
   collection: cli.File,             // the folder of files to publish

@@ -49,7 +49,11 @@ fn State.knows(self, member: Str) -> Bool {
 
 fn State.is_behind(self, member: Str) -> Bool { @edition_of(member) != @fingerprint }
 
-pub fn is_behind(member: Str) -> Bool { database.state().is_behind(member) }
+pub fn is_behind(member: Str) -> Bool {
+  claim any State.is_behind(_, owner) returned own { owner == member and own == result }
+
+  database.state().is_behind(member)
+}
 
 pub fn current_edition() -> Edition {
   state = database.state()
@@ -99,11 +103,18 @@ pub fn bind_to_collection(
   allows_new_edition: Bool,
   remaining: Set<Text>? = none,
 ) -> Size {
-  fingerprint = collection.fingerprint
+  claim saved_state.Database.change.calls.size <= 1
+
+  // Nothing is saved unless the folder was found unchanged after the last of its reads.
+  claim before saved_state.Database.change(_, _, _) {
+    last Collection.find_changed_path returned none
+  }
+
+  claim before Collection.read_edition(_) { Collection.find_changed_path never called }
 
   // The files are read again only for an edition that's going to be saved.
   database.state().check_start(collection, allows_new_edition)
-  is_saved = database.state().editions.has(fingerprint)
+  is_saved = database.state().editions.has(collection.fingerprint)
   unsaved = if is_saved { none } else { collection.read_edition() }
   if collection.find_changed_path() is some(path) {
     fail config.exit_error(
@@ -115,22 +126,34 @@ pub fn bind_to_collection(
   database.change(rules.no_caller(), (state, tx) => {
     claim succeeds
       == ((old state).selections.size() == 0
-        or (old state).fingerprint == fingerprint
+        or (old state).fingerprint == collection.fingerprint
         or (allows_new_edition
           and not collection.names.is_empty()
           and (old state).editions.has((old state).fingerprint)))
-    claim if succeeds { state.fingerprint == fingerprint } else { identical(state, old state) }
+    claim if succeeds {
+      state.fingerprint == collection.fingerprint
+    } else {
+      identical(state, old state)
+    }
 
-    // Nobody's download changes.
-    claim identical(state.selections, (old state).selections)
-    claim identical(state.holdings, (old state).holdings)
+    // Unless it's asked to forget, nobody's download changes.
+    claim if remaining is none {
+      identical(state.selections, (old state).selections)
+        and identical(state.holdings, (old state).holdings)
+    }
 
-    // Whoever has chosen a file stays on their edition, which isn't forgotten.
-    claim state.keeps_editions_of(old state)
+    // Nothing is left of a member who has departed, and nobody else loses anything.
+    claim every member: Text {
+      if remaining is some(members) and not members.has(member) {
+        if succeeds { not state.knows(member) }
+      } else {
+        state.has_same_rows_as(old state, member) and state.keeps_edition_of(old state, member)
+      }
+    }
 
     state.check_start(collection, allows_new_edition)
-    if state.fingerprint != fingerprint { state.publish(fingerprint) }
-    if unsaved is some(edition) { state.editions.add(fingerprint, edition) }
+    if state.fingerprint != collection.fingerprint { state.publish(collection.fingerprint) }
+    if unsaved is some(edition) { state.editions.add(collection.fingerprint, edition) }
     members = remaining else return 0
     tx.allow_when_full()  // This is the way out of a full store.
     state.forget_all_but(members)
@@ -163,7 +186,7 @@ fn State.check_start(self, collection: Collection, allows_new_edition: Bool) {
 
 // Leaves everyone who has chosen a file on their edition, and forgets those that nobody is on.
 fn State.publish(edit self, fingerprint: Str) {
-  claim @keeps_editions_of(old self)
+  claim every member: Text { @keeps_edition_of(old self, member) }
 
   members = @selections.all().keys()
   for done, member in members {
@@ -189,9 +212,29 @@ fn State.forget_unused_editions(edit self) {
 
 // Returns how many members it forgot.
 fn State.forget_all_but(edit self, members: Set<Text>) -> Size {
+  claim @fingerprint == old @fingerprint
+  claim every member: Text {
+    if members.has(member) {
+      @has_same_rows_as(old self, member)
+        and @pinned.row(member) == old @pinned.row(member)
+        and @keeps_edition_of(old self, member)
+    } else {
+      not @knows(member)
+    }
+  }
+
   known = Set.of(@selections.all().keys() + @holdings.all().keys() + @pinned.all().keys())
   departed = known.difference(members)
   for member in departed {
+    invariant @fingerprint == old @fingerprint and identical(@editions, old @editions)
+    invariant every other: Text {
+      if departed.has(other) and not _rest.has(other) {
+        not @knows(other)
+      } else {
+        @has_same_rows_as(old self, other) and @pinned.row(other) == old @pinned.row(other)
+      }
+    }
+
     @selections.remove(member)
     @holdings.remove(member)
     @pinned.remove(member)
@@ -201,15 +244,19 @@ fn State.forget_all_but(edit self, members: Set<Text>) -> Size {
   departed.size
 }
 
-spec fn State.keeps_editions_of(self, before: State) -> Bool {
-  every member: Text {
-    own = before.edition_of(member)
-    if before.selections.has(member) {
-      @edition_of(member) == own and if before.editions.has(own) { @editions.has(own) }
-    } else {
-      @pinned.row(member) == before.pinned.row(member)
-    }
+// Whoever has chosen a file stays on their edition, which isn't forgotten.
+spec fn State.keeps_edition_of(self, before: State, member: Text) -> Bool {
+  own = before.edition_of(member)
+  if before.selections.has(member) {
+    @edition_of(member) == own and if before.editions.has(own) { @editions.has(own) }
+  } else {
+    @pinned.row(member) == before.pinned.row(member)
   }
+}
+
+spec fn State.has_same_rows_as(self, before: State, member: Text) -> Bool {
+  identical(@selections.row(member), before.selections.row(member))
+    and identical(@holdings.row(member), before.holdings.row(member))
 }
 
 // ## Downloads

@@ -19,6 +19,18 @@ test "a new edition can't take along anyone who has chosen a file" {
   expect is_allowed(state, published)
 }
 
+test "it can forget them, but only wholly" {
+  var state = State { fingerprint: "first" }
+  state.selections.put("ann", Selection())
+  state.holdings.put("ann", Holdings())
+
+  var after = State { ..copy state, fingerprint: "second" }
+  after.selections.remove("ann")
+  expect not is_allowed(state, after)
+  after.holdings.remove("ann")
+  expect is_allowed(state, after)
+}
+
 test "an edition is kept while anyone is on it" {
   var state = State {}
   for fingerprint in ["first", "second", "third"] {

@@ -43,6 +43,15 @@ pub fn handle_connection(
   claim before state.update(_, member, _) { is_logged_in_as(member) }
   claim before state.upgrade(_, member, _) { is_logged_in_as(member) }
 
+  // One that logs in while its member is behind can't read or change their download until it has
+  // itself upgraded.
+  claim state.is_behind.calls.size <= 1
+  claim before replies.welcome(_) { state.is_behind returned _ }
+  claim before state.update(_, _, _) { has_current_numbers() }
+  claim before commands.respond(_, _, request) {
+    if request is :plan | :status | :get(_) { has_current_numbers() }
+  }
+
   // No request is carried out until there's memory for it.
   claim before commands.respond(_, _, request) {
     last commands.memory_needed(_, _, asked) returned needed
@@ -61,6 +70,8 @@ pub fn handle_connection(
   var must_upgrade = state.is_behind(member)
   connection.send(replies.welcome(member))
   loop {
+    invariant must_upgrade or has_current_numbers()
+
     connection.mark_idle()  // A shutdown doesn't wait for a connection that is between requests.
     reply = if read_short_line(edit connection) is some(line) {
       answer(edit connection, collection, member, edit must_upgrade, line)
@@ -134,6 +145,8 @@ fn in_turn(member: Str, work: fn() -> Reply fails listener.EndReason) -> Reply {
 spec fn is_logged_in_as(member: Str) -> Bool {
   last auth_throttle.verify_token_text returned :valid(name) and name == member
 }
+
+spec fn has_current_numbers() -> Bool { state.is_behind returned false or state.upgrade returned _ }
 
 // Returns the name of the member who is logging in.
 fn identify(socket: net.Conn, line: [u8], members: config.Tokens) -> Text {
