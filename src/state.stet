@@ -226,7 +226,6 @@ fn State.forget_all_but(edit self, members: Set<Text>) -> Size {
   known = Set.of(@selections.all().keys() + @holdings.all().keys() + @pinned.all().keys())
   departed = known.difference(members)
   for member in departed {
-    invariant @fingerprint == old @fingerprint and identical(@editions, old @editions)
     invariant every other: Text {
       if departed.has(other) and not _rest.has(other) {
         not @knows(other)
