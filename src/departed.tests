@@ -1,7 +1,8 @@
 // Members who leave, and --forget-departed, on the real main. Each test begins with the files that
 // scene.tests shows.
 import server/scenarios {
-  checkpoint, kill, power_loss, remove_file, set_disk_fault, start, stored_rows, write_file,
+  checkpoint, kill, power_loss, remove_file, send_sigterm, start, start_command, stored_rows,
+  write_file,
 }
 import ./scene {
   arguments, expect_refusal, listing, log_in, members, only, publish, send, start_with, upgrade,
@@ -119,8 +120,12 @@ test "whatever fails, forgetting is saved whole or not at all, and a member who 
     publish()
     _ = upgrade("ann")
 
+    // A start that a fault cuts short isn't tried again, as it would be by `start`.
+    start([only("ann")] + arguments())
+    send_sigterm()
     since = checkpoint()
-    simulate(() => start(forgetting_bob()))
+    command = (arguments() + ["--forget-departed"]).join(" ")
+    simulate(() => _ = start_command(command).wait_for_exit(1s))
     was_confirmed = since.was_logged("forgot")
     power_loss()
     start_with_both()
