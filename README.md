@@ -238,7 +238,7 @@ Reading requests, logging in, and surviving races and crashes are only tested to
 - src/commands.tests runs each kind of request in just the memory that it asks for.
 - test/run.stet runs the built server at its largest counts and piece size. It sends crowds of up to 200 connections to one that has 256 MB, and small requests to one that has 64 MB.
 - test/editions.stet has a crowd upgrade at the largest counts in 256 MB, and publishes an edition with over 64 MiB of paths.
-- slow/departed.stet fills 256 MB with departed members' editions, and forgets them. It takes about a minute, so the gate doesn't run it. Build it with `stet build slow/departed.stet --dev -o tmp/departed`, and run that in an empty folder, with the built server's path in `PROGRAM` and a free port in `PORT`.
+- test/departed.stet fills 256 MB with departed members' editions, and forgets them.
 
 The server can't see a member's disk, so it relies on the client to keep what it has verified, and to make the moves that it confirms.
 

@@ -1,7 +1,7 @@
 // Members who have left hold 12 editions of 100,000 files in 256 MB, until they're forgotten.
 import io
 import server/listener { Connection }
-import ../test/driver { ask_for_lines, check, with_client, with_server }
+import ./driver { ask_for_lines, check, with_client, with_server }
 
 fn main() {
   io.make_folders("set")
