@@ -148,7 +148,7 @@ You're on the edition in which you first chose a file, until you upgrade. If you
 
 **Each connection upgrades for itself.** One that logged in while you were behind gets `ERR wrong_edition` for those eight requests until it has itself sent an accepted `UPGRADE`, even after another has upgraded you. If you've upgraded already, that just lists your plan.
 
-The server can't know where any other connection got its numbers. If it logs in after your upgrade, or you've never chosen a file, they're taken for the current edition's. So **on each connection, compare `INFO`'s fingerprint with the one that your numbers came from,** before you send any. If it differs, drop them, and read `FILES` again.
+The server can't know where any other connection got its numbers. If it logs in after your upgrade, or you've never chosen a file, they're taken for the current edition's. So **on each connection, compare `INFO`'s fingerprint with the one that your numbers came from,** before you send any. If it differs, drop them, and take the steps below, even if you may have upgraded already.
 
 Files and pieces have other numbers in each edition, so **know your scraps by path and offset,** and not by number. To upgrade:
 
