@@ -6,23 +6,16 @@ import server/scenarios {
 }
 import ./scene {
   arguments, expect_refusal, listing, log_in, members, only, publish, send, start_with, upgrade,
-  verify, with_server,
+  verify, with_progress,
 }
 
 with scenarios
 
 const bobs_plan = listing(["fetch 3", "fetch 4", "await 3 2 5 2"])
 
-// Ann has finished file 0, and Bob has chosen file 3.
-fn with_both(scenario: fn()) {
-  with_server(() => {
-    _ = send("ann", "SELECT 0")
-    for piece in [0, 1] { _ = verify("ann", piece) }
-
-    log_in("bob", "bob")
-    expect send("bob", "SELECT 3") == bobs_plan
-    scenario()
-  })
+fn bob_chooses_file_3() {
+  log_in("bob", "bob")
+  expect send("bob", "SELECT 3") == bobs_plan
 }
 
 fn forgetting_bob() -> List<Text> { [only("ann")] + arguments() + ["--forget-departed"] }
@@ -36,7 +29,8 @@ fn expect_to_forget(count: Int, settings: [Text]) {
 }
 
 test "case 5: a member who is left out loses nothing until they're forgotten" {
-  with_both(() => {
+  with_progress("0", [0, 1], () => {
+    bob_chooses_file_3()
     start([only("ann")] + arguments())
     start_with_both()
     expect send("bob", "PLAN") == bobs_plan
@@ -51,7 +45,8 @@ test "case 5: a member who is left out loses nothing until they're forgotten" {
 }
 
 test "case 6: a refused start forgets nobody, even if only departed members are in its way" {
-  with_both(() => {
+  with_progress("0", [0, 1], () => {
+    bob_chooses_file_3()
     write_file("set/0", "0000")
     expect_refusal(forgetting_bob() + [only(each("ann", "eve"))], "--new-edition")
     start_with([members()] + arguments() + ["--new-edition"])
@@ -60,7 +55,8 @@ test "case 6: a refused start forgets nobody, even if only departed members are 
 }
 
 test "case 7: a start can both publish and forget" {
-  with_both(() => {
+  with_progress("0", [0, 1], () => {
+    bob_chooses_file_3()
     write_file("set/0", "0000")
     expect_to_forget(1, forgetting_bob() + ["--new-edition"])
     start_with_both()
@@ -73,7 +69,8 @@ test "case 7: a start can both publish and forget" {
 }
 
 test "an old edition goes once nobody is on it, whether they left or upgraded" {
-  with_both(() => {
+  with_progress("0", [0, 1], () => {
+    bob_chooses_file_3()
     write_file("set/0", "0000")
     publish()
     _ = upgrade("ann")
@@ -92,7 +89,8 @@ test "an old edition goes once nobody is on it, whether they left or upgraded" {
 }
 
 test "a departed member's edition is kept if it's the one being published" {
-  with_both(() => {
+  with_progress("0", [0, 1], () => {
+    bob_chooses_file_3()
     write_file("set/0", "0000")
     publish()
     _ = upgrade("ann")
@@ -104,7 +102,8 @@ test "a departed member's edition is kept if it's the one being published" {
 }
 
 test "once everyone who chose a file is forgotten, the files may change without the flag" {
-  with_both(() => {
+  with_progress("0", [0, 1], () => {
+    bob_chooses_file_3()
     expect_to_forget(2, forgetting_bob() + [only("eve")])
     write_file("set/0", "0000")
     start_with_both()
@@ -114,7 +113,8 @@ test "once everyone who chose a file is forgotten, the files may change without 
 
 test "whatever fails, forgetting is saved whole or not at all, and a member who stays loses nothing" {
   set_time_limit(120s)
-  with_both(() => {
+  with_progress("0", [0, 1], () => {
+    bob_chooses_file_3()
     _ = verify("bob", 4)
     write_file("set/0", "0000")
     publish()

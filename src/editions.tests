@@ -3,24 +3,11 @@
 import tasks
 import server/scenarios { power_loss, remove_file, set_disk_fault, start, write_file }
 import ./scene {
-  arguments, expect_refusal, fingerprint, listing, log_in, publish, restart, send, start_with,
-  upgrade, verify, verify_bytes, verify_request, with_files,
+  arguments, expect_refusal, fingerprint, listing, log_in, make_progress, publish, restart, send,
+  start_with, upgrade, verify_bytes, verify_request, with_progress,
 }
 
 with scenarios
-
-// Ann chooses these files, and verifies these pieces.
-fn with_progress(ranking: Str, pieces: [Int], scenario: fn()) {
-  with_files([("set/a", "AAAAaa"), ("set/b", "B"), ("set/c", "cCCCCcc"), ("set/d", "ddD")], () => {
-    make_progress("ann", ranking, pieces)
-    scenario()
-  })
-}
-
-fn make_progress(member: Str, ranking: Str, pieces: [Int]) {
-  expect send(member, "SELECT {ranking}").starts_with("OK")
-  for piece in pieces { expect verify(member, piece).starts_with("OK") }
-}
 
 // ## Publishing
 

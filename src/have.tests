@@ -2,8 +2,8 @@
 import tasks
 import server/scenarios { kill, remove_file, set_disk_fault, write_bytes, write_file }
 import ./scene {
-  arguments, have_request, listing, log_in, publish, restart, send, start_with, upgrade,
-  verify_bytes, with_files,
+  arguments, have_request, listing, log_in, make_progress, publish, restart, send, start_with,
+  upgrade, verify_bytes, with_files,
 }
 
 with scenarios
@@ -19,13 +19,6 @@ const files: [(Str, [u8])] = [
   ("set/e", ""),
 ]
 
-fn with_chosen(ranking: Str, scenario: fn()) {
-  with_files(files, () => {
-    expect send("ann", "SELECT {ranking}").starts_with("OK")
-    scenario()
-  })
-}
-
 fn have(file: Int, connection: Str = "ann") -> Text {
   send(connection, have_request(file, files[file].1))
 }
@@ -33,7 +26,8 @@ fn have(file: Int, connection: Str = "ann") -> Text {
 fn have_bytes(file: Int, bytes: Str) -> Text { send("ann", have_request(file, bytes)) }
 
 test "case 1: a file is complete without a fetch, after a kill too, and for that member alone" {
-  with_chosen("0 3", () => {
+  with_files(files, () => {
+    make_progress("ann", "0 3")
     expect have(0) == listing(["fetch 4", "fetch 5"])
     kill()
     start_with(arguments())
@@ -44,7 +38,8 @@ test "case 1: a file is complete without a fetch, after a kill too, and for that
 }
 
 test "case 2: a wrong digest takes no verification back" {
-  with_chosen("0", () => {
+  with_files(files, () => {
+    make_progress("ann", "0")
     expect verify_bytes("ann", 0, "AAAA") == "OK 0"
     for bytes in ["AAAA", "DDDDdd"] { expect have_bytes(0, bytes) == "ERR mismatch" }
 
@@ -56,7 +51,8 @@ test "case 2: a wrong digest takes no verification back" {
 }
 
 test "case 3: the refusals come in order, and leave the connection open" {
-  with_chosen("0", () => {
+  with_files(files, () => {
+    make_progress("ann", "0")
     expect have(3) == "ERR not_wanted"
     expect have_bytes(3, "AAAAaaaa") == "ERR not_wanted"
     expect have_bytes(5, "AAAAaaaa") == "ERR no_such_file"
@@ -66,7 +62,8 @@ test "case 3: the refusals come in order, and leave the connection open" {
 }
 
 test "case 4: a part in a shared piece that's verified counts as moved" {
-  with_chosen("1", () => {
+  with_files(files, () => {
+    make_progress("ann", "1")
     expect verify_bytes("ann", 2, "BBbc") == listing(["complete 1"])
     expect send("ann", "SELECT 1 2") == listing(["fetch 3", "reuse 2 2 0 1"])
     expect have(2) == "OK 0"
@@ -75,7 +72,8 @@ test "case 4: a part in a shared piece that's verified counts as moved" {
 }
 
 test "case 5: an empty file has a digest, and a wrong VERIFY takes back only its piece" {
-  with_chosen("3 4", () => {
+  with_files(files, () => {
+    make_progress("ann", "3 4")
     expect have(4) == listing(["fetch 4", "fetch 5"])
     expect have(3) == "OK 0"
     expect verify_bytes("ann", 5, "xx") == "ERR mismatch"
@@ -84,7 +82,8 @@ test "case 5: an empty file has a digest, and a wrong VERIFY takes back only its
 }
 
 test "case 6: the file's pieces become scraps like any others" {
-  with_chosen("0", () => {
+  with_files(files, () => {
+    make_progress("ann", "0")
     expect have(0) == "OK 0"
     expect send("ann", "SELECT 3")
       == listing(["fetch 4", "fetch 5", "discard 0 0 0 4", "discard 1 0 4 4"])
@@ -94,7 +93,8 @@ test "case 6: the file's pieces become scraps like any others" {
 }
 
 test "case 7: a renamed file needn't be fetched again" {
-  with_chosen("0 3", () => {
+  with_files(files, () => {
+    make_progress("ann", "0 3")
     expect have(0) == listing(["fetch 4", "fetch 5"])
     expect have(3) == "OK 0"
     remove_file("set/a")
@@ -110,7 +110,8 @@ test "case 7: a renamed file needn't be fetched again" {
 }
 
 test "a malformed HAVE closes the connection, even for a member who is behind" {
-  with_chosen("0", () => {
+  with_files(files, () => {
+    make_progress("ann", "0")
     if each(true, false) { publish(3) }
     digest = have_request(0, "AAAAaaaa").trim_prefix("HAVE 0 ")
     words = each("0", "{digest}", "-1 {digest}", "0 {digest} 0", "0 {"z".repeat(64)}")
@@ -121,7 +122,8 @@ test "a malformed HAVE closes the connection, even for a member who is behind" {
 }
 
 test "a file is checked against the current edition, also when that's published again" {
-  with_chosen("0", () => {
+  with_files(files, () => {
+    make_progress("ann", "0")
     for (current, earlier) in [("AAAAXXXX", "AAAAaaaa"), ("AAAAaaaa", "AAAAXXXX")] {
       write_file("set/a", current)
       publish()
@@ -137,7 +139,8 @@ test "a file is checked against the current edition, also when that's published 
 // ## Shared pieces
 
 test "having a file doesn't finish a neighbor that was never fetched" {
-  with_chosen("1 2", () => {
+  with_files(files, () => {
+    make_progress("ann", "1 2")
     expect have(2) == listing(["fetch 2"])
     expect send("ann", "STATUS") == listing(["incomplete 1 0 1", "incomplete 2 1 2"])
     expect verify_bytes("ann", 2, "BBbc") == listing(["complete 1", "complete 2"])
@@ -145,14 +148,16 @@ test "having a file doesn't finish a neighbor that was never fetched" {
 }
 
 test "nor does it leave a scrap to keep or reuse that never came" {
-  with_chosen("2", () => {
+  with_files(files, () => {
+    make_progress("ann", "2")
     expect have(2) == listing(["fetch 2", "await 2 1 0 3"])
     expect send("ann", "SELECT 1") == listing(["fetch 2", "await 2 2 0 1", "discard 3 2 1 4"])
   })
 }
 
 test "a shared piece needs its own check even from a member who has all of its files" {
-  with_chosen("1 2", () => {
+  with_files(files, () => {
+    make_progress("ann", "1 2")
     expect have(1) == listing(["fetch 2", "fetch 3"])
     expect have(2) == listing(["fetch 2"])
     expect verify_bytes("ann", 2, "BBbc") == listing(["complete 1", "complete 2"])
@@ -160,7 +165,8 @@ test "a shared piece needs its own check even from a member who has all of its f
 }
 
 test "a part that was awaited counts as moved, though its piece is still to be fetched" {
-  with_chosen("1", () => {
+  with_files(files, () => {
+    make_progress("ann", "1")
     expect send("ann", "SELECT 2") == listing(["fetch 2", "fetch 3", "await 2 1 0 3"])
     expect have(2) == listing(["fetch 2", "await 2 1 0 3"])
     expect verify_bytes("ann", 2, "BBbc") == listing(["complete 2"])
@@ -170,7 +176,8 @@ test "a part that was awaited counts as moved, though its piece is still to be f
 // ## Races and failures
 
 test "files that are had at the same time are all kept" {
-  with_chosen("0 3", () => {
+  with_files(files, () => {
+    make_progress("ann", "0 3")
     log_in("laptop", "ann")
     answers = simulate(only: [], () => tasks.all(() => have(0), () => have(3, "laptop")))
     expect answers == (listing(["fetch 4", "fetch 5"]), "OK 0")
@@ -180,7 +187,8 @@ test "files that are had at the same time are all kept" {
 }
 
 test "a HAVE that can't be saved finishes nothing" {
-  with_chosen("0", () => {
+  with_files(files, () => {
+    make_progress("ann", "0")
     set_disk_fault(:full)
     expect have(0) == "ERR down"
     log_in("again", "ann")
@@ -192,7 +200,8 @@ test "a HAVE that can't be saved finishes nothing" {
 }
 
 test "whatever fails, a HAVE is saved whole or not at all, and is safe to repeat" {
-  with_chosen("1", () => {
+  with_files(files, () => {
+    make_progress("ann", "1")
     _ = verify_bytes("ann", 2, "BBbc")
     before = send("ann", "SELECT 1 2")
     answer = simulate(() => have(2))

@@ -5,8 +5,8 @@ import server/scenarios {
   write_bytes, write_file,
 }
 import ./scene {
-  listing, log_in, pieces, send, token_of, verify, verify_bytes, verify_request, with_files,
-  with_server,
+  four_files, listing, log_in, make_progress, pieces, send, token_of, verify, verify_bytes,
+  verify_request, with_files, with_server,
 }
 
 with scenarios
@@ -14,12 +14,25 @@ with scenarios
 test "the files are listed end to end, with the pieces that cover them" {
   with_server(() => {
     expect send("ann", "FILES")
-      == listing(["0 0 6 0 2 a", "1 6 1 1 1 b", "2 7 7 1 3 c", "3 14 3 3 2 talks/d"])
+      == listing(["0 0 6 0 2 a", "1 6 1 1 1 b", "2 7 7 1 3 c", "3 14 3 3 2 d"])
+  })
+}
+
+// The last of the four files is in a folder of its own.
+fn with_nested_file(scenario: fn()) {
+  with_files(four_files[..3] + [("set/talks/d"[..], four_files[3].1)], scenario: scenario)
+}
+
+test "a file in a folder is listed by its whole path, and delivered" {
+  with_nested_file(() => {
+    expect send("ann", "FILES").ends_with("\n3 14 3 3 2 talks/d")
+    make_progress("ann", "3")
+    expect send("ann", "GET 3") == "OK 4\nccdd"
   })
 }
 
 test "INFO gives the collection's sizes and its fingerprint" {
-  with_server(() => {
+  with_nested_file(() => {
     fingerprint = "e26b3095bcf17c40e5dabf65cc363cfa2fa9eaa2100d6b7e4681c115eae2b2c7"
     expect send("ann", "INFO") == "OK 4 5 4 17 {fingerprint}"
   })

@@ -1,23 +1,13 @@
 // Parts that are apart, and confirming their moves, on the real main. scene.tests has the
-// collection.
+// collection, where choosing file 0 makes scraps of files 1 and 2 in piece 1.
 import tasks
 import server/scenarios { set_disk_fault }
-import ./scene { listing, log_in, restart, send, verify, verify_bytes, with_server }
+import ./scene { listing, log_in, restart, send, verify, verify_bytes, with_progress }
 
 with scenarios
 
-// Ann chooses file 0, and verifies these pieces. Piece 1 brings scraps of files 1 and 2.
-fn with_verified(pieces: [Int], scenario: fn()) {
-  with_server(() => {
-    _ = send("ann", "SELECT 0")
-    for piece in pieces { _ = verify("ann", piece) }
-
-    scenario()
-  })
-}
-
 test "a scrap is still to be moved after the reply that said so was lost" {
-  with_verified([1], () => {
+  with_progress("0", [1], () => {
     _ = send("ann", "SELECT 0 1")
     if each(true, false) { restart() }
     expect send("ann", "SELECT 1 0") == listing(["fetch 0", "reuse 1 1 0 1", "keep 1 2 0 1"])
@@ -30,7 +20,7 @@ test "a scrap is still to be moved after the reply that said so was lost" {
 }
 
 test "a scrap that's chosen before its piece is verified is to be moved afterward" {
-  with_verified([], () => {
+  with_progress("0", [], () => {
     if each(true, false) { expect send("ann", "GET 1") == "OK 4\naaBc" }
     expect send("ann", "SELECT 0 1") == listing(["fetch 0", "fetch 1", "await 1 2 0 1"])
     expect verify("ann", 1) == listing(["reuse 1 1 0 1"])
@@ -40,7 +30,7 @@ test "a scrap that's chosen before its piece is verified is to be moved afterwar
 }
 
 test "a refused MOVED confirms nothing, and an accepted one only what it names" {
-  with_verified([1], () => {
+  with_progress("0", [1], () => {
     _ = send("ann", "SELECT 2 1 0")
     expect send("ann", "MOVED 1 1 0 4") == "ERR no_such_file"
     expect send("ann", "MOVED 1 4 5 0") == "ERR no_such_piece"
@@ -56,7 +46,7 @@ test "a refused MOVED confirms nothing, and an accepted one only what it names" 
 }
 
 test "a move can't be confirmed before its file is chosen" {
-  with_verified([1], () => {
+  with_progress("0", [1], () => {
     expect send("ann", "MOVED 1 1") == "OK 0"
     expect send("ann", "SELECT 1") == listing(["keep 1 0 4 2", "reuse 1 1 0 1", "keep 1 2 0 1"])
     expect send("ann", "SELECT 0").starts_with("OK")
@@ -66,7 +56,7 @@ test "a move can't be confirmed before its file is chosen" {
 }
 
 test "a part stays apart through a failed check" {
-  with_verified([1], () => {
+  with_progress("0", [1], () => {
     _ = send("ann", "SELECT 0 1")
     expect verify_bytes("ann", 1, "aaXc") == "ERR mismatch"
     expect send("ann", "PLAN") == listing(["fetch 0", "fetch 1", "await 1 2 0 1"])
@@ -76,7 +66,7 @@ test "a part stays apart through a failed check" {
 }
 
 test "a finished file that's dropped and chosen again is complete once every part is moved" {
-  with_verified([0, 1], () => {
+  with_progress("0", [0, 1], () => {
     _ = send("ann", "SELECT")
     expect send("ann", "SELECT 0")
       == listing(["reuse 0 0 0 4", "reuse 1 0 4 2", "keep 1 1 0 1", "keep 1 2 0 1"])
@@ -87,7 +77,7 @@ test "a finished file that's dropped and chosen again is complete once every par
 }
 
 test "nothing is apart in a piece that has been discarded, even if it was never verified" {
-  with_verified(if each(true, false) { [0, 1] } else { [] }, () => {
+  with_progress("0", if each(true, false) { [0, 1] } else { [] }, () => {
     _ = send("ann", "SELECT")
     expect send("ann", "DISCARD 0 1") == "OK"
     _ = send("ann", "SELECT 0 1")
@@ -97,7 +87,7 @@ test "nothing is apart in a piece that has been discarded, even if it was never 
 }
 
 test "an awaited part stays apart while no plan mentions it" {
-  with_verified([], () => {
+  with_progress("0", [], () => {
     expect send("ann", "SELECT") == "OK 0"
     _ = send("ann", "SELECT 2 0 1")
     expect verify("ann", 0) == "OK 0"
@@ -106,7 +96,7 @@ test "an awaited part stays apart while no plan mentions it" {
 }
 
 test "MOVED lists each finished file that it names once, in rank order" {
-  with_verified([0, 1], () => {
+  with_progress("0", [0, 1], () => {
     _ = send("ann", "SELECT 1 2 0")
     expect send("ann", "MOVED 4 0 2 0 0 2") == listing(["complete 0"])
     expect send("ann", "MOVED 0 0 1 1 1 0 1 1 1 3") == listing(["complete 1", "complete 0"])
@@ -114,7 +104,7 @@ test "MOVED lists each finished file that it names once, in rank order" {
 }
 
 test "a move that can't be saved doesn't finish a file" {
-  with_verified([1], () => {
+  with_progress("0", [1], () => {
     _ = send("ann", "SELECT 1")
     set_disk_fault(:full)
     expect send("ann", "MOVED 1 1") == "ERR down"
@@ -124,7 +114,7 @@ test "a move that can't be saved doesn't finish a file" {
 }
 
 test "when connections confirm a file's moves at once, only the last one finishes it" {
-  with_verified([0, 1], () => {
+  with_progress("0", [0, 1], () => {
     for request in ["SELECT", "SELECT 0"] { _ = send("ann", request) }
 
     log_in("laptop", "ann")
@@ -137,7 +127,7 @@ test "when connections confirm a file's moves at once, only the last one finishe
 }
 
 test "a move that races with dropping its file leaves the part apart" {
-  with_verified([1], () => {
+  with_progress("0", [1], () => {
     _ = send("ann", "SELECT 1")
     log_in("laptop", "ann")
     _ = simulate(

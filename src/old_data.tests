@@ -2,8 +2,8 @@
 import server/scenarios { remove_file, send_sigterm, start, write_file }
 import ./main
 import ./scene {
-  arguments, expect_refusal, listing, members, publish, restart, send, start_with, upgrade,
-  verify_request, with_files,
+  arguments, expect_refusal, four_files, listing, members, publish, restart, send, start_with,
+  upgrade, verify_request, with_files,
 }
 
 with scenarios
@@ -21,12 +21,7 @@ const on_empty_edition = embed "../test/data-on-empty-edition/"
 // The disk has README.md's files, and this data folder.
 fn with_disk(data: [(Str, [u8])], scenario: fn([(Str, [u8])])) {
   paths = data.map(file => "data/{file.0}")
-  var files: List<(Str, [u8])> = [
-    ("set/a", "AAAAaa"),
-    ("set/b", "B"),
-    ("set/c", "cCCCCcc"),
-    ("set/d", "ddD"),
-  ]
+  var files: List<(Str, [u8])> = copy four_files
   for i, file in data { files.push((paths[i], file.1)) }
   scenario(files)
 }
@@ -92,14 +87,13 @@ test "case 8: data from before editions needs one start on its own files before 
 test "an empty edition that's already the current one still starts" {
   with_disk(on_empty_edition, files => {
     scenarios.run(main.main, autostart: false, settings: [members()], files: files, () => {
-      collection = files.filter(file => file.0.starts_with("set/"))
-      for (path, _) in collection { remove_file(path) }
+      for (path, _) in four_files { remove_file(path) }
 
       start_with(if each(true, false) { arguments() + ["--new-edition"] } else { arguments() })
       expect send("ann", "FILES") == "OK 0"
       expect_refusal(arguments(3) + ["--new-edition"], "is empty")
 
-      for (path, contents) in collection { write_file(path, contents) }
+      for (path, contents) in four_files { write_file(path, contents) }
 
       publish()
       expect send("ann", "STATUS") == listing(["incomplete 0 0 2"])

@@ -37,16 +37,32 @@ pub fn with_files(files: [(Str, [u8])], piece_size: Int = 4, scenario: fn()) {
   )
 }
 
-// The collection is:
+// These are README.md's four files, which lie like this in pieces of four bytes:
 //
 //     piece  0    1    2    3    4
 //     bytes  AAAA aaBc CCCC ccdd D
 //     file   0000 0012 2222 2233 3
-pub fn with_server(scenario: fn()) {
-  with_files(
-    [("set/a", "AAAAaa"), ("set/b", "B"), ("set/c", "cCCCCcc"), ("set/talks/d", "ddD")],
-    scenario: scenario,
-  )
+pub const four_files: [(Str, [u8])] = [
+  ("set/a", "AAAAaa"),
+  ("set/b", "B"),
+  ("set/c", "cCCCCcc"),
+  ("set/d", "ddD"),
+]
+
+pub fn with_server(scenario: fn()) { with_files(four_files, scenario: scenario) }
+
+// Begins with the four files, once Ann has made this progress.
+pub fn with_progress(ranking: Str, verified: [Int], scenario: fn()) {
+  with_server(() => {
+    make_progress("ann", ranking, verified)
+    scenario()
+  })
+}
+
+// Chooses these files, and verifies these pieces of the four files.
+pub fn make_progress(connection: Str, ranking: Str, verified: [Int] = []) {
+  expect send(connection, "SELECT {ranking}").starts_with("OK")
+  for piece in verified { expect verify(connection, piece).starts_with("OK") }
 }
 
 // Sends a request on the named connection, which stays open. Returns the reply without its last
