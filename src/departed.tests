@@ -1,12 +1,12 @@
 // Members who leave, and --forget-departed, on the real main. Each test begins with the files that
 // scene.tests shows.
 import server/scenarios {
-  checkpoint, kill, power_loss, remove_file, send_sigterm, start, start_command, stored_rows,
-  write_file,
+  checkpoint, kill, power_loss, remove_file, run_command, send_sigterm, start, start_command,
+  stored_rows, write_file,
 }
 import ./scene {
-  arguments, expect_refusal, listing, log_in, members, only, publish, send, start_with, upgrade,
-  verify, with_progress,
+  arguments, expect_refusal, listing, log_in, make_progress, members, only, publish, send,
+  start_with, token_of, upgrade, verify, with_progress, with_server,
 }
 
 with scenarios
@@ -108,6 +108,25 @@ test "once everyone who chose a file is forgotten, the files may change without 
     write_file("set/0", "0000")
     start_with_both()
     expect send("ann", "STATUS") == "OK 0"
+  })
+}
+
+test "a start that can't listen has still forgotten, and counts only those who had chosen a file" {
+  with_server(() => {
+    all_three = "{members()},cy:{token_of("cy")}"
+    start_with([all_three])
+    make_progress("bob", "3", [4])
+    expect send("bob", "SELECT") == listing(["discard 4 3 2 1"])
+    log_in("cy", "cy")
+    expect send("cy", "SELECT") == "OK 0"
+
+    // A server with other data has the port.
+    start([only("ann")] + arguments() + ["--data", "other"])
+    outcome = run_command((arguments() + ["--forget-departed"]).join(" "))
+    expect outcome.exit_code == 1 and outcome.stderr.contains("forgot 1 departed")
+
+    start_with([all_three] + arguments())
+    expect send("bob", "PLAN") == "OK 0"
   })
 }
 

@@ -3,8 +3,9 @@
 import tasks
 import server/scenarios { power_loss, remove_file, set_disk_fault, start, write_file }
 import ./scene {
-  arguments, expect_refusal, fingerprint, listing, log_in, make_progress, publish, restart, send,
-  start_with, upgrade, verify_bytes, verify_request, with_progress,
+  arguments, expect_last_reply, expect_refusal, fingerprint, have_request, listing, log_in,
+  make_progress, publish, restart, send, start_with, upgrade, verify_bytes, verify_request,
+  with_progress,
 }
 
 with scenarios
@@ -270,6 +271,19 @@ test "a connection is refused until it has itself upgraded, whatever the others 
     expect send("laptop", "CHANGES") == "OK 0"
     expect upgrade("laptop") == plan
     expect send("laptop", "STATUS") == listing(["complete 4 2 2"])
+  })
+}
+
+test "a connection that has yet to upgrade is still closed by a bad request, or by QUIT" {
+  with_progress("1", [], () => {
+    write_file("set/0", "0000")
+    publish()
+    for connection in ["laptop", "phone"] { log_in(connection, "ann") }
+
+    expect upgrade("ann") == listing(["fetch 2", "await 2 1 4 2", "await 2 3 0 1"])
+    expect send("laptop", have_request(2, "B")) == "ERR wrong_edition"
+    expect_last_reply("laptop", "GET x", "ERR bad_request")
+    expect_last_reply("phone", "QUIT", "OK")
   })
 }
 

@@ -1,9 +1,9 @@
 // Members say that they already have a file, on the real main.
 import tasks
-import server/scenarios { kill, remove_file, set_disk_fault, write_bytes, write_file }
+import server/scenarios { kill, remove_file, set_disk_fault, write_file }
 import ./scene {
-  arguments, have_request, listing, log_in, make_progress, publish, restart, send, start_with,
-  upgrade, verify_bytes, with_files,
+  arguments, expect_last_reply, have_request, listing, log_in, make_progress, publish, restart,
+  send, start_with, upgrade, verify_bytes, with_files,
 }
 
 with scenarios
@@ -115,9 +115,7 @@ test "a malformed HAVE closes the connection, even for a member who is behind" {
     if each(true, false) { publish(3) }
     digest = have_request(0, "AAAAaaaa").trim_prefix("HAVE 0 ")
     words = each("0", "{digest}", "-1 {digest}", "0 {digest} 0", "0 {"z".repeat(64)}")
-    reply = write_bytes("ann", "HAVE {words}\nINFO\n", 1s)
-    expect reply.bytes() == "ERR bad_request\n"
-    expect reply.is_closed()
+    expect_last_reply("ann", "HAVE {words}", "ERR bad_request")
   })
 }
 

@@ -1,12 +1,15 @@
 // These tests run the real main. scene.tests has their collection.
+import file_details
+import io
 import system
 import server/scenarios {
-  checkpoint, power_loss, remove_file, run_command, send_sigterm, set_disk_fault, start,
+  checkpoint, main_host, power_loss, remove_file, run_command, send_sigterm, set_disk_fault, start,
   write_bytes, write_file,
 }
 import ./scene {
-  four_files, listing, log_in, make_progress, pieces, send, token_of, verify, verify_bytes,
-  verify_request, with_files, with_server,
+  arguments, expect_last_reply, expect_refusal, four_files, have_request, listing, log_in,
+  make_progress, only, pieces, send, start_with, token_of, verify, verify_bytes, verify_request,
+  with_files, with_server,
 }
 
 with scenarios
@@ -28,6 +31,30 @@ test "a file in a folder is listed by its whole path, and delivered" {
     expect send("ann", "FILES").ends_with("\n3 14 3 3 2 talks/d")
     make_progress("ann", "3")
     expect send("ann", "GET 3") == "OK 4\nccdd"
+  })
+}
+
+test "a hidden file is published, but a link and an empty folder aren't" {
+  with_server(() => {
+    write_file("set/.h", "hh")
+    main_host().run_function(() => {
+      file_details.make_symlink("a", "set/link")
+      io.make_folders("set/empty")
+    })
+
+    start_with(arguments())
+    expect send("ann", "FILES")
+      == listing(["0 0 2 0 1 .h", "1 2 6 0 2 a", "2 8 1 2 1 b", "3 9 7 2 2 c", "4 16 3 4 1 d"])
+  })
+}
+
+test "files are in the order of their whole paths' bytes" {
+  paths = ["set/talk-2", "set/talk/10", "set/talk/9", "set/talk.pdf", "set/Zoo"]
+  with_files(paths.map(path => (path, "x".bytes)), () => {
+    expect send("ann", "FILES") == listing([
+      "0 0 1 0 1 Zoo", "1 1 1 0 1 talk-2", "2 2 1 0 1 talk.pdf", "3 3 1 0 1 talk/10",
+      "4 4 1 1 1 talk/9",
+    ])
   })
 }
 
@@ -137,6 +164,16 @@ test "a change of selection says what to fetch, reuse and discard" {
   })
 }
 
+test "spaces, leading zeros, CR LF and capitals in a digest are allowed, but not a small command" {
+  with_server(() => {
+    expect send("ann", "SELECT   01 \r") == listing(["fetch 1", "await 1 0 4 2", "await 1 2 0 1"])
+    expect send("ann", verify_request(1, "aaBc").upper_ascii()) == listing(["complete 1"])
+    expect send("ann", have_request(1, "B").upper_ascii())
+      == listing(["keep 1 0 4 2", "keep 1 2 0 1"])
+    expect send("ann", "plan") == "ERR bad_request"
+  })
+}
+
 test "a malformed number is a bad request" {
   with_server(() => {
     number = each("-1", "+1", "x", "1.0", "9223372036854775807", "99999999999999999999")
@@ -160,6 +197,20 @@ test "the server won't start with other files than its members chose from" {
   })
 }
 
+test "a piece size outside the limits is refused" {
+  with_server(() => expect_refusal(arguments(each(0, 16_777_217)), "--piece-size"))
+}
+
+test "pieces have 1 MiB unless another size is given" {
+  with_server(() => {
+    start_with(["--listen", "127.0.0.1:8090", "--collection", "set"])
+    expect send("ann", "INFO").starts_with("OK 4 1 1048576 17 ")
+    expect send("ann", "SELECT 1")
+      == listing(["fetch 0", "await 0 0 0 6", "await 0 2 0 7", "await 0 3 0 3"])
+    expect send("ann", "GET 0") == "OK 17\nAAAAaaBcCCCCccddD"
+  })
+}
+
 test "the server won't publish its own data" {
   scenarios.run(main, autostart: false, settings: ["MEMBERS=ann:{token_of("ann")}"], () => {
     outcome = run_command("--listen 127.0.0.1:8090 --collection set --data set/data")
@@ -170,19 +221,28 @@ test "the server won't publish its own data" {
 
 test "a line that isn't a request closes the connection, and so does QUIT" {
   with_server(() => {
-    (request, answer) = each(("HELLO", "ERR bad_request\n"), ("QUIT", "OK\n"))
-    reply = write_bytes("ann", "{request}\nFILES\n", 1s)
-    expect reply.bytes() == answer
-    expect reply.is_closed()
+    (request, answer) = each(("HELLO", "ERR bad_request"), ("QUIT", "OK"))
+    expect_last_reply("ann", request, answer)
+  })
+}
+
+test "a second LOGIN closes the connection" {
+  with_server(() => expect_last_reply("ann", "LOGIN {token_of("bob")}", "ERR bad_request"))
+}
+
+test "a token of over 1,018 bytes is accepted at the start, but can't log in" {
+  with_server(() => {
+    (size, answer) = each((1_018, "OK bob"), (1_019, "ERR too_long"))
+    token = token_of("bob").pad_end(size, 'x')
+    start(["{only("ann")},bob:{token}"])
+    expect send("bob", "LOGIN {token}") == answer
   })
 }
 
 test "a stranger is shown nothing" {
   with_server(() => {
     opening = each("FILES", "LOGIN", "LOGIN ann", "LOGIN {token_of("eve")}", "")
-    reply = write_bytes("eve", "{opening}\nFILES\n", 1s)
-    expect reply.bytes() == "ERR denied\n"
-    expect reply.is_closed()
+    expect_last_reply("eve", opening, "ERR denied")
   })
 }
 

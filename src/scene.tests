@@ -71,6 +71,13 @@ pub fn send(connection: Str, request: Str) -> Text {
   write_bytes(connection, "{request}\n", 10s).bytes().utf8_lossy().trim_suffix("\n")
 }
 
+// The request has to get this answer and close the connection, so that the next one isn't run.
+pub fn expect_last_reply(connection: Str, request: Str, answer: Str) {
+  reply = write_bytes(connection, "{request}\nFILES\n", 1s)
+  expect reply.bytes() == "{answer}\n"
+  expect reply.is_closed()
+}
+
 pub fn log_in(connection: Str, member: Str) {
   expect send(connection, "LOGIN {token_of(member)}") == "OK {member}"
 }
