@@ -297,7 +297,7 @@ test "a client that follows its plans ends up with its files, their scraps and n
 
 type Steps = List<(Step, Route)> where it.size <= 16
 
-test "so does one on any collection, that repeats each request whose reply it missed" (
+test "a client that repeats each request whose reply it missed gets its files, on any collection" (
   shape: Shape,
   steps: Steps,
 ) {
@@ -310,7 +310,7 @@ test "so does one on any collection, that repeats each request whose reply it mi
 // Random steps seldom change the selection several times around one piece, so these always do.
 data Round { picks: List<Pick>, is_heard: Bool, is_checked: Bool }
 
-test "so does one that keeps changing its mind, misses plans and checks pieces late" (
+test "a client that keeps changing its mind, misses plans and checks pieces late gets its files" (
   rounds: [Round; 4],
 ) {
   steps = rounds.flat_map(round => {
@@ -324,7 +324,7 @@ test "so does one that keeps changing its mind, misses plans and checks pieces l
 
 data Season { steps: [(Step, Route); 3], revision: Revision, route: Route }
 
-test "so does one that upgrades to new editions on its way" (seasons: [Season; 2]) {
+test "a client that upgrades to new editions on its way gets its files" (seasons: [Season; 2]) {
   with_client(sample_world, client => {
     first_steps: List<Step> = [:choose([0, 3]), :fetch_on_both_lines, :choose([2, 0]), :fetch_next]
     client.follow_all(first_steps.map(step => (step, Route {})))

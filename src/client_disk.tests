@@ -215,7 +215,7 @@ test "a file that's called complete holds exactly the published bytes" (
 }
 
 // Each way to store a file's bytes, rightly or not, follows each other. Piece 1 has all of file 1.
-test "so does one whose bytes are stored twice, whether or not it was chosen the first time" {
+test "a file that's stored twice has the published bytes, even if it was a scrap the first time" {
   ways: List<Step> = [
     :fetch(0, :server, true),
     :fetch(0, :damaged, true),
@@ -232,13 +232,13 @@ test "so does one whose bytes are stored twice, whether or not it was chosen the
   ])
 }
 
-test "so does one that a new edition has made shorter" {
+test "a file that a new edition has made shorter has just the published bytes" {
   longer = Revision { piece_size: none, edits: [(1, :grown), none] }
   shorter = Revision { piece_size: none, edits: [none, none] }
   check_steps(longer, [:choose([1]), :fetch(0, :server, true), :upgrade(shorter)])
 }
 
-test "case 1: a scrap that was damaged before its check doesn't end up in a complete file" {
+test "a scrap that was damaged before its check doesn't end up in a complete file" {
   sample_world.serve(() => {
     var client = Client { world: sample_world }
     _ = send("ann", "SELECT 0")

@@ -28,7 +28,7 @@ fn expect_to_forget(count: Int, settings: [Text]) {
   expect since.was_logged("forgot {count} departed")
 }
 
-test "case 5: a member who is left out loses nothing until they're forgotten" {
+test "a member who is left out loses nothing until they're forgotten" {
   with_progress("0", [0, 1], () => {
     bob_chooses_file_3()
     start([only("ann")] + arguments())
@@ -44,7 +44,7 @@ test "case 5: a member who is left out loses nothing until they're forgotten" {
   })
 }
 
-test "case 6: a refused start forgets nobody, even if only departed members are in its way" {
+test "a refused start forgets nobody, even if only departed members are in its way" {
   with_progress("0", [0, 1], () => {
     bob_chooses_file_3()
     write_file("set/0", "0000")
@@ -54,7 +54,7 @@ test "case 6: a refused start forgets nobody, even if only departed members are 
   })
 }
 
-test "case 7: a start can both publish and forget" {
+test "a start can both publish and forget" {
   with_progress("0", [0, 1], () => {
     bob_chooses_file_3()
     write_file("set/0", "0000")

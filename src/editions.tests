@@ -12,7 +12,7 @@ with scenarios
 
 // ## Publishing
 
-test "other files or another piece size need the flag, and only once" {
+test "other files or another piece size need --new-edition, and only once" {
   with_progress("0", [0, 1], () => {
     piece_size = each(3, 4)
     if piece_size == 4 { write_file("set/e", "EE") }
@@ -26,7 +26,7 @@ test "other files or another piece size need the flag, and only once" {
   })
 }
 
-test "the flag is harmless when nothing has changed" {
+test "--new-edition is harmless when nothing has changed" {
   with_progress("0", [0, 1], () => {
     first = fingerprint()
     publish()
@@ -35,7 +35,7 @@ test "the flag is harmless when nothing has changed" {
   })
 }
 
-test "no flag is needed until someone has chosen a file" {
+test "--new-edition isn't needed until someone has chosen a file" {
   with_progress("", [], () => {
     write_file("set/e", "EE")
     start_with(arguments())
@@ -126,7 +126,7 @@ test "a file has changed if a byte of it has gone to its neighbor, though no pie
 
 // ## Upgrading
 
-test "case 1: a file is added at the end" {
+test "a file that's added at the end costs a member nothing but an upgrade" {
   with_progress("0", [0, 1], () => {
     first = fingerprint()
     write_file("set/e", "EE")
@@ -148,7 +148,7 @@ test "case 1: a file is added at the end" {
   })
 }
 
-test "case 2: a file in the middle shifts the pieces" {
+test "a file that's added in the middle shifts the pieces, and only its own is fetched again" {
   with_progress("2 0", [0, 1, 2, 3], () => {
     write_file("set/aa", "XX")
     publish()
@@ -158,7 +158,7 @@ test "case 2: a file in the middle shifts the pieces" {
   })
 }
 
-test "case 3: a changed file stays chosen, and none of its bytes carries over" {
+test "a changed file stays chosen, and none of its bytes carries over" {
   with_progress("3 2 0", [0, 1, 2, 3, 4], () => {
     write_file("set/c", "cCCXCcc")
     publish()
@@ -169,7 +169,7 @@ test "case 3: a changed file stays chosen, and none of its bytes carries over" {
   })
 }
 
-test "case 4: a rename is a removal and an addition" {
+test "a rename is a removal and an addition" {
   with_progress("3 1 2", [1, 2, 3, 4], () => {
     remove_file("set/b")
     write_file("set/z", "B")
@@ -180,7 +180,7 @@ test "case 4: a rename is a removal and an addition" {
   })
 }
 
-test "case 5: scraps and parts to move carry over to another piece size" {
+test "scraps and parts to move carry over to another piece size" {
   with_progress("0", [0, 1], () => {
     make_progress("ann", "2", [2, 3])
     publish(3)
@@ -194,7 +194,7 @@ test "case 5: scraps and parts to move carry over to another piece size" {
   })
 }
 
-test "case 6: a member whose edition is published again just carries on" {
+test "a member whose edition is published again just carries on" {
   with_progress("2", [1, 2, 3], () => {
     log_in("bob", "bob")
     make_progress("bob", "2", [1, 2, 3])
@@ -211,7 +211,7 @@ test "case 6: a member whose edition is published again just carries on" {
   })
 }
 
-test "case 7: an edition that a member missed makes no difference" {
+test "an edition that a member missed makes no difference" {
   with_progress("2", [1, 2, 3], () => {
     write_file("set/c", "cCCXCcc")
     publish()
@@ -287,7 +287,7 @@ test "a connection that has yet to upgrade is still closed by a bad request, or 
   })
 }
 
-test "a long line is refused there too, and may be the upgrade" {
+test "a long line is refused until its connection has upgraded, and may be the upgrade" {
   with_progress("3", [3, 4], () => {
     write_file("set/0", "0000")
     publish()
@@ -302,7 +302,8 @@ test "a long line is refused there too, and may be the upgrade" {
 
 // ## Races and failures
 
-// This is case 2, where an upgrade changes both of a member's rows.
+// Ann and Bob have finished files 2 and 0, and a file is then added between those. That renumbers
+// both their files and their pieces, so an upgrade changes both of a member's rows.
 fn with_shifted_files(scenario: fn()) {
   with_progress("2 0", [0, 1, 2, 3], () => {
     log_in("bob", "bob")

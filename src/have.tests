@@ -25,7 +25,7 @@ fn have(file: Int, connection: Str = "ann") -> Text {
 
 fn have_bytes(file: Int, bytes: Str) -> Text { send("ann", have_request(file, bytes)) }
 
-test "case 1: a file is complete without a fetch, after a kill too, and for that member alone" {
+test "HAVE completes a file without a fetch, after a kill too, and for that member alone" {
   with_files(files, () => {
     make_progress("ann", "0 3")
     expect have(0) == listing(["fetch 4", "fetch 5"])
@@ -37,7 +37,7 @@ test "case 1: a file is complete without a fetch, after a kill too, and for that
   })
 }
 
-test "case 2: a wrong digest takes no verification back" {
+test "a HAVE with a wrong digest takes no verification back" {
   with_files(files, () => {
     make_progress("ann", "0")
     expect verify_bytes("ann", 0, "AAAA") == "OK 0"
@@ -50,7 +50,7 @@ test "case 2: a wrong digest takes no verification back" {
   })
 }
 
-test "case 3: the refusals come in order, and leave the connection open" {
+test "HAVE's refusals come in order, and leave the connection open" {
   with_files(files, () => {
     make_progress("ann", "0")
     expect have(3) == "ERR not_wanted"
@@ -61,7 +61,7 @@ test "case 3: the refusals come in order, and leave the connection open" {
   })
 }
 
-test "case 4: a part in a shared piece that's verified counts as moved" {
+test "after HAVE, a part in a shared piece that's verified counts as moved" {
   with_files(files, () => {
     make_progress("ann", "1")
     expect verify_bytes("ann", 2, "BBbc") == listing(["complete 1"])
@@ -71,7 +71,7 @@ test "case 4: a part in a shared piece that's verified counts as moved" {
   })
 }
 
-test "case 5: an empty file has a digest, and a wrong VERIFY takes back only its piece" {
+test "an empty file has a digest, and a wrong VERIFY after HAVE takes back only its piece" {
   with_files(files, () => {
     make_progress("ann", "3 4")
     expect have(4) == listing(["fetch 4", "fetch 5"])
@@ -81,7 +81,7 @@ test "case 5: an empty file has a digest, and a wrong VERIFY takes back only its
   })
 }
 
-test "case 6: the file's pieces become scraps like any others" {
+test "the pieces that HAVE verifies become scraps like any others" {
   with_files(files, () => {
     make_progress("ann", "0")
     expect have(0) == "OK 0"
@@ -92,7 +92,7 @@ test "case 6: the file's pieces become scraps like any others" {
   })
 }
 
-test "case 7: a renamed file needn't be fetched again" {
+test "a renamed file needn't be fetched again" {
   with_files(files, () => {
     make_progress("ann", "0 3")
     expect have(0) == listing(["fetch 4", "fetch 5"])
@@ -145,7 +145,7 @@ test "having a file doesn't finish a neighbor that was never fetched" {
   })
 }
 
-test "nor does it leave a scrap to keep or reuse that never came" {
+test "having a file leaves no scrap to keep or reuse that never came" {
   with_files(files, () => {
     make_progress("ann", "2")
     expect have(2) == listing(["fetch 2", "await 2 1 0 3"])

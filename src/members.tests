@@ -166,7 +166,7 @@ data Season {
   reconnects: Caller?,
 }
 
-test "so are they through new editions, whoever upgrades to them, leaves or is forgotten" (
+test "replies are the model's through new editions, whoever upgrades, leaves or is forgotten" (
   shape: Shape?,
   first: Revision,
   has_moves: Bool,

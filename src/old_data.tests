@@ -64,7 +64,7 @@ test "an old reuse line is read by the edition that it was saved in" {
   })
 }
 
-test "case 8: data from before editions needs one start on its own files before a new edition" {
+test "data from before editions needs one start on its own files before a new edition" {
   with_disk(before_editions, files => {
     scenarios.run(main.main, autostart: false, settings: [members()], files: files, () => {
       write_file("set/e", "EE")

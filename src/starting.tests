@@ -39,7 +39,7 @@ fn start_during(arguments: [Text], stop: Size, change: fn()) -> CommandResult {
   CommandResult { exit_code: exit_code else 0, stderr: process.stderr() }
 }
 
-test "case 2: a file that grows or appears while an earlier one is read stops the start" {
+test "a file that grows or appears while an earlier one is read stops the start" {
   with_folder(() => {
     (path, line) = each(("z", "3 7 22 0 1 z"), ("y", "3 7 22 0 1 y"))
     outcome = start_during(arguments(1 << 20), 1, () => write_file("set/{path}", "x".repeat(22)))
@@ -88,7 +88,7 @@ test "whatever differs once the folder has been read, the start names it and pub
   })
 }
 
-test "so it does for a file that shrinks or goes after its last read" {
+test "a start names a file that shrinks or goes after its last read, and publishes nothing" {
   (stop, is_new_edition) = each((2, false), (4, true))
   is_removed = each(true, false)
   check_refusal(stop, is_new_edition, "a", () => {
@@ -110,7 +110,7 @@ fn restore_files() {
   for (path, contents) in files { write_file(path, contents) }
 }
 
-test "case 4: once anyone has chosen a file, an empty folder isn't published" {
+test "once anyone has chosen a file, an empty folder isn't published" {
   with_folder(() => {
     _ = send("ann", "SELECT 0")
     for piece, bytes in ["AAAA", "aaN0"] { _ = verify_bytes("ann", piece, bytes) }
@@ -129,7 +129,7 @@ test "case 4: once anyone has chosen a file, an empty folder isn't published" {
 
 type Past = has_chosen | has_dropped_choice | is_behind | has_lost_choice_by_upgrade
 
-test "nor is it whatever they've done since, or however it's started, and nothing changes" {
+test "an empty folder is refused and changes nothing, whatever the flags or a member's past" {
   with_folder(() => {
     _ = send("ann", "SELECT 1")
     past = each(Past.all)

@@ -19,7 +19,7 @@ test "a new edition can't take along anyone who has chosen a file" {
   expect is_allowed(state, published)
 }
 
-test "it can forget them, but only wholly" {
+test "a new edition can come with forgetting a member, but only wholly" {
   var state = State { fingerprint: "first" }
   state.selections.put("ann", Selection())
   state.holdings.put("ann", Holdings())
