@@ -12,8 +12,14 @@ with scenarios
 // ## A folder that changes while it's read
 
 // A start lists the top folder and then m, and reads the files in order. It reads them again if
-// they're a new edition. So it comes to these paths in turn.
-const stops: List<Text> = ["set/m", "set/a", "set/z", "set/a", "set/z"]
+// they're a new edition. So it comes to these paths in turn, and can be held up at each.
+table Stop         | path: Str {
+  listing          | "set/m"
+  first_file       | "set/a"
+  last_file        | "set/z"
+  first_file_again | "set/a"
+  last_file_again  | "set/z"
+}
 
 const files = [("set/a", "AAAAaa"), ("set/e", ""), ("set/m/n", "N"), ("set/z", "0123456789")]
 
@@ -22,13 +28,13 @@ fn with_folder(scenario: fn()) {
 }
 
 // Starts the server, and makes a change while it's held up at one of the stops. It has to exit.
-fn start_during(arguments: [Text], stop: Size, change: fn()) -> CommandResult {
+fn start_during(arguments: [Text], stop: Stop, change: fn()) -> CommandResult {
   send_sigterm()
-  set_disk_fault(:stalled(stops[0]))
+  set_disk_fault(:stalled(Stop.listing.path))
   process = start_command(arguments.join(" "))
   wait(100ms)
-  for path in stops[1..stop + 1] {
-    set_disk_fault(:stalled(path))
+  for next in Stop.all[1..Int(stop) + 1] {
+    set_disk_fault(:stalled(next.path))
     wait(100ms)
   }
 
@@ -42,7 +48,8 @@ fn start_during(arguments: [Text], stop: Size, change: fn()) -> CommandResult {
 test "a file that grows or appears while an earlier one is read stops the start" {
   with_folder(() => {
     (path, line) = each(("z", "3 7 22 0 1 z"), ("y", "3 7 22 0 1 y"))
-    outcome = start_during(arguments(1 << 20), 1, () => write_file("set/{path}", "x".repeat(22)))
+    outcome =
+      start_during(arguments(1 << 20), :first_file, () => write_file("set/{path}", "x".repeat(22)))
     expect outcome.exit_code == 2 and outcome.stderr.contains("file {path} ")
 
     start_with(arguments(1 << 20))
@@ -64,7 +71,7 @@ table Mishap   | path: Str | contents: Str? {
 }
 
 // A start that meets this change has to be refused, and leave Ann on her edition.
-fn check_refusal(stop: Size, is_new_edition: Bool, path: Str, change: fn()) {
+fn check_refusal(stop: Stop, is_new_edition: Bool, path: Str, change: fn()) {
   with_folder(() => {
     plan = send("ann", "SELECT 0")
     flags = if is_new_edition { arguments(3) + ["--new-edition"] } else { arguments() }
@@ -81,7 +88,13 @@ fn check_refusal(stop: Size, is_new_edition: Bool, path: Str, change: fn()) {
 test "whatever differs once the folder has been read, the start names it and publishes nothing" {
   set_time_limit(120s)
   mishap = each(Mishap.all)
-  (stop, is_new_edition) = each((1, false), (2, false), (1, true), (3, true), (4, true))
+  (stop, is_new_edition) = each(
+    (Stop.first_file, false),
+    (Stop.last_file, false),
+    (Stop.first_file, true),
+    (Stop.first_file_again, true),
+    (Stop.last_file_again, true),
+  )
   check_refusal(stop, is_new_edition, mishap.path, () => {
     path = "set/{mishap.path}"
     if mishap.contents is some(contents) { write_file(path, contents) } else { remove_file(path) }
@@ -89,7 +102,7 @@ test "whatever differs once the folder has been read, the start names it and pub
 }
 
 test "a start names a file that shrinks or goes after its last read, and publishes nothing" {
-  (stop, is_new_edition) = each((2, false), (4, true))
+  (stop, is_new_edition) = each((Stop.last_file, false), (Stop.last_file_again, true))
   is_removed = each(true, false)
   check_refusal(stop, is_new_edition, "a", () => {
     if is_removed { remove_file("set/a") } else { write_file("set/a", "AAA") }
