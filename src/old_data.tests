@@ -10,7 +10,7 @@ with scenarios
 
 // A server from before MOVED wrote this as Ann sent SELECT 0, verified piece 1, and sent SELECT
 // 0 1.
-const before_moved = embed "../test/old-data/"
+const before_moved = embed "../test/data-before-moved/"
 
 // One from before editions wrote this as Ann sent SELECT 0, and verified pieces 0 and 1.
 const before_editions = embed "../test/data-before-editions/"
