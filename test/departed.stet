@@ -11,7 +11,7 @@ fn main() {
 
   for edition in 1..=13 {
     io.save("set/{edition.zero_pad(5)}", "changed-{edition.zero_pad(2)}", durable: false)
-    with_server("set", 4, memory: "256M", data: "set", session: _ => {
+    with_server("set", 4, "data", memory: "256M", flags: ["--new-edition"], session: _ => {
       if edition <= 12 { choose_as(edition) }
     })
   }
@@ -20,10 +20,10 @@ fn main() {
     with_server(
       "set",
       4,
+      "data",
       memory: "256M",
-      data: "set",
       members: 1,
-      flags: flags,
+      flags: flags + ["--new-edition"],
       session: client => { check_is_served(edit client) },
     )
   }

@@ -11,12 +11,14 @@ import server/listener { Connection }
 pub const member_count = 200
 const max_line_size = 4_000
 
-// There are 99,999 files of 3 bytes, and then one that brings the count of 4-byte pieces to 2^18.
-pub fn make_most_files() {
+// Returns a folder with 99,999 files of 3 bytes, and then one that brings the count of 4-byte
+// pieces to 2^18.
+pub fn make_most_files() -> Path {
   io.make_folders("many")
   for file in 0..99_999 { io.save("many/{file.zero_pad(5)}", "abc", durable: false) }
 
   io.save("many/last", "z".repeat((4 << 18) - 3 * 99_999), durable: false)
+  "many"
 }
 
 pub fn select_all() -> Text {
@@ -56,27 +58,28 @@ pub fn skip_listing(edit client: Connection, size: Int) {
   for _ in 0..size { _ = client.read_line(max_line_size) }
 }
 
+// Serves a folder for one session, as member 0. A server begins with whatever progress earlier ones
+// left in the same `data` folder.
 pub fn with_server(
-  folder: Str,
+  folder: Path,
   piece_size: Int,
+  data: Str,
   memory: Str? = none,
-  data: Str? = none,  // Servers that name the same one publish new editions to it.
   members: Size = member_count,
   flags: [Text] = [],
   session: fn(edit Connection) fails listener.EndReason,
 ) {
   program = Env.get("PROGRAM") else panic("PROGRAM isn't set")
-  var arguments: List<Text> = [
+  arguments: List<Text> = [
     "--listen",
     "127.0.0.1:{port()}",
     "--collection",
-    folder,
+    "{folder}",
     "--piece-size",
     "{piece_size}",
     "--data",
-    "{data else "{folder}-{piece_size}"}-data",
+    data,
   ]
-  if data is not none { arguments.push("--new-edition") }
   command = exec.any_program(program, arguments + flags)
   tokens = List.filled_by(members, member => "member-{member}:{token_of(member)}").join(",")
   var env: List<exec.Variable> = [exec.Variable { name: "MEMBERS", value: tokens }]

@@ -16,9 +16,9 @@ fn main() {
 
 // A new file at the start shifts every other one, and pieces of 4 bytes become pieces of 5.
 fn try_upgrades_on_most_files() {
-  make_most_files()
+  many = make_most_files()
   digest = codec.hex(sha256.sha256("zzzz"))
-  with_server("many", 4, data: "editions", session: client => {
+  with_server(many, 4, "many-data", session: client => {
     in_crowd(30, _ => select_all_in_reverse(), are_different_members: true, read_reply: member => {
       skip_listing(edit member, 1 << 18)
     })
@@ -26,9 +26,9 @@ fn try_upgrades_on_most_files() {
     for piece in 200_000..200_003 { _ = ask_for_lines(edit client, "VERIFY {piece} {digest}") }
   })
 
-  io.rename("many/99998", "many/0")
-  io.save("many/0", "a", durable: false)
-  with_server("many", 5, memory: "256M", data: "editions", session: client => {
+  io.rename("{many}/99998", "{many}/0")
+  io.save("{many}/0", "a", durable: false)
+  with_server(many, 5, "many-data", memory: "256M", flags: ["--new-edition"], session: client => {
     check(ask(edit client, "PLAN") == "ERR wrong_edition", "a member is behind")
     changes = ask_for_lines(edit client, "CHANGES")
     check(changes == ["removed 99998", "added 0"], "two files of many are different")
@@ -61,12 +61,12 @@ fn try_edition_with_long_paths() {
   io.make_folders(folder)
   for file in 0..20_000 { io.save("{folder}/{file}", "x", durable: false) }
 
-  with_server("deep", 1, data: "deep", session: client => {
+  with_server("deep", 1, "deep-data", session: client => {
     check(ask_for_lines(edit client, "SELECT 0") == ["fetch 0"], "a file is chosen")
   })
 
   io.rename("deep/first", "deep/second")
-  with_server("deep", 1, data: "deep", session: client => {
+  with_server("deep", 1, "deep-data", flags: ["--new-edition"], session: client => {
     client.send("CHANGES\n")
     skip_listing(edit client, 40_000)
     check(ask(edit client, "UPGRADE {fingerprint(edit client)}") == "OK 0", "the file is gone")

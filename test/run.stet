@@ -9,22 +9,29 @@ import ./driver {
   select_all_in_reverse, skip_listing, with_server,
 }
 
+// Each step makes all the progress that it relies on, and would pass on new data. Steps that share
+// a data folder do so to have the later ones restart on what a large download has saved.
 fn main() {
-  try_most_files_and_pieces()
-  try_largest_pieces()
-  try_crowds_on_most_files()
-  try_crowd_of_checks()
-  try_having_file_with_most_pieces()
-  try_crowd_on_largest_pieces()
-  try_crowd_on_piece_with_most_files()
-  try_crowd_on_most_moves()
+  many = make_most_files()
+  try_most_files_and_pieces(many, "small-pieces-data")
+  try_crowds_on_most_files(many, "small-pieces-data")
+  try_crowd_of_checks(many, "small-pieces-data")
+  try_having_file_with_most_pieces(many, "small-pieces-data")
+
+  try_crowd_on_piece_with_most_files(many, "one-piece-data")
+  try_crowd_on_most_moves(many, "one-piece-data")
+
+  large = make_large_talk()
+  try_largest_pieces(large, "large-data")
+  try_crowd_on_largest_pieces(large, "large-data")
+
   try_crowd_on_long_paths()
-  try_requests_that_fit_a_small_server()
+  try_small_server_on_most_files(many)
+  try_small_server_on_long_paths()
 }
 
-fn try_most_files_and_pieces() {
-  make_most_files()
-  with_server("many", 4, session: client => {
+fn try_most_files_and_pieces(many: Path, data: Str) {
+  with_server(many, 4, data, session: client => {
     check(ask_for_lines(edit client, "FILES").size == 100_000, "every file is listed")
 
     plan = ask_for_lines(edit client, select_all_in_reverse())
@@ -55,13 +62,19 @@ fn try_most_files_and_pieces() {
   })
 }
 
-fn try_largest_pieces() {
-  talk = List.filled_by(40 << 20, at => u8(at % 251))
+fn talk() -> List<u8> { List.filled_by(40 << 20, at => u8(at % 251)) }
+
+// Returns a folder that has the talk between two small files.
+fn make_large_talk() -> Path {
   io.make_folders("large/day-1")
   io.save("large/about", "before", durable: false)
-  io.save("large/day-1/talk", talk, durable: false)
+  io.save("large/day-1/talk", talk(), durable: false)
   io.save("large/slides", "after", durable: false)
-  with_server("large", 16 << 20, session: client => {
+  "large"
+}
+
+fn try_largest_pieces(large: Path, data: Str) {
+  with_server(large, 16 << 20, data, session: client => {
     plan = ask_for_lines(edit client, "SELECT 1")
     check(
       plan == ["fetch 0", "fetch 1", "fetch 2", "await 0 0 0 6", "await 2 2 0 5"],
@@ -71,13 +84,13 @@ fn try_largest_pieces() {
     var received = List<u8>()
     for piece in 0..3 { received.append(fetch(edit client, piece)) }
 
-    check(received == concat(["before", talk, "after"]), "the talk arrives between its scraps")
+    check(received == concat(["before", talk(), "after"]), "the talk arrives between its scraps")
     check(ask_for_lines(edit client, "STATUS") == ["complete 1 3 3"], "only the talk is complete")
   })
 }
 
-fn try_crowds_on_most_files() {
-  with_server("many", 4, memory: "256M", session: client => {
+fn try_crowds_on_most_files(many: Path, data: Str) {
+  with_server(many, 4, data, memory: "256M", session: client => {
     every_piece = List.filled_by(1 << 18, piece => "{piece}").join(" ")
     in_crowd(
       member_count,
@@ -96,8 +109,8 @@ fn try_crowds_on_most_files() {
 }
 
 // These replies are tiny, but each check holds a large download until it's saved.
-fn try_crowd_of_checks() {
-  with_server("many", 4, memory: "256M", session: client => {
+fn try_crowd_of_checks(many: Path, data: Str) {
+  with_server(many, 4, data, memory: "256M", session: client => {
     for request in [select_all(), select_all_in_reverse()] {
       _ = ask_for_lines(edit client, request)
     }
@@ -112,9 +125,9 @@ fn try_crowd_of_checks() {
 }
 
 // The last file has 187,145 pieces, and shares only the first of them.
-fn try_having_file_with_most_pieces() {
-  have = "HAVE 99999 {codec.hex(sha256.sha256(io.read("many/last")))}"
-  with_server("many", 4, memory: "256M", session: client => {
+fn try_having_file_with_most_pieces(many: Path, data: Str) {
+  have = "HAVE 99999 {codec.hex(sha256.sha256(io.read("{many}/last")))}"
+  with_server(many, 4, data, memory: "256M", session: client => {
     _ = ask_for_lines(edit client, select_all())
     in_crowd(60, _ => have, read_reply: member => skip_listing(edit member, 75_000))
     check(
@@ -130,8 +143,8 @@ fn try_having_file_with_most_pieces() {
   })
 }
 
-fn try_crowd_on_largest_pieces() {
-  with_server("large", 16 << 20, memory: "256M", session: client => {
+fn try_crowd_on_largest_pieces(large: Path, data: Str) {
+  with_server(large, 16 << 20, data, memory: "256M", session: client => {
     _ = ask_for_lines(edit client, "SELECT 1")
     in_crowd(30, _ => "GET 0", read_reply: member => {
       check(read_line(edit member) == "OK {16 << 20}", "a piece is sent")
@@ -141,8 +154,8 @@ fn try_crowd_on_largest_pieces() {
 }
 
 // One piece holds all 100,000 files, and so finishes them all.
-fn try_crowd_on_piece_with_most_files() {
-  with_server("many", 1 << 20, memory: "256M", session: client => {
+fn try_crowd_on_piece_with_most_files(many: Path, data: Str) {
+  with_server(many, 1 << 20, data, memory: "256M", session: client => {
     _ = ask_for_lines(edit client, select_all())
     digest = codec.hex(sha256.sha256(fetch(edit client, 0)))
     in_crowd(
@@ -153,14 +166,14 @@ fn try_crowd_on_piece_with_most_files() {
   })
 }
 
-// That piece's files are dropped and chosen again, so each has a part to move.
-fn try_crowd_on_most_moves() {
-  with_server("many", 1 << 20, memory: "256M", session: client => {
-    for request in [select_all(), "SELECT", select_all()] {
-      _ = ask_for_lines(edit client, request)
-    }
-
+// A piece with all 100,000 files is verified, and they're dropped and chosen again, so each has a
+// part to move.
+fn try_crowd_on_most_moves(many: Path, data: Str) {
+  with_server(many, 1 << 20, data, memory: "256M", session: client => {
+    _ = ask_for_lines(edit client, select_all())
     verify = "VERIFY 0 {codec.hex(sha256.sha256(fetch(edit client, 0)))}"
+    for request in ["SELECT", select_all()] { _ = ask_for_lines(edit client, request) }
+
     to_reuse = ask_for_lines(edit client, verify)
     check(to_reuse.count(line => line.starts_with("reuse")) == 100_000, "every part is to be moved")
     in_crowd(60, _ => verify, read_reply: member => skip_listing(edit member, 100_000))
@@ -181,13 +194,13 @@ fn try_crowd_on_long_paths() {
   io.make_folders(folder)
   for file in 0..5_000 { io.save("{folder}/{file}", "x", durable: false) }
 
-  with_server("long", 4, memory: "256M", session: _ => {
+  with_server("long", 4, "long-data", memory: "256M", session: _ => {
     in_crowd(40, _ => "FILES", read_reply: member => skip_listing(edit member, 5_000))
   })
 }
 
-fn try_requests_that_fit_a_small_server() {
-  with_server("many", 8, memory: "64M", session: client => {
+fn try_small_server_on_most_files(many: Path) {
+  with_server(many, 8, "small-server-data", memory: "64M", session: client => {
     plan: List<Text> = ["fetch 0", "await 0 1 0 3", "await 0 2 0 2"]
     check(ask_for_lines(edit client, "SELECT 0") == plan, "a member can choose one file of many")
     check(ask_for_lines(edit client, "PLAN") == plan, "a member can read a short plan")
@@ -195,14 +208,16 @@ fn try_requests_that_fit_a_small_server() {
     have = "HAVE 0 {codec.hex(sha256.sha256("abc"))}"
     check(ask_for_lines(edit client, have) == plan, "a member can have one file of many")
   })
+}
 
-  // These paths take 5 MB in all, and encoding doesn't add to that.
+// These paths take 5 MB in all, and encoding doesn't add to that.
+fn try_small_server_on_long_paths() {
   name = "e".repeat(240)
   folder: Path = "plain/{name}/{name}/{name}/{name}"
   io.make_folders(folder)
   for file in 0..5_000 { io.save("{folder}/{file}", "", durable: false) }
 
-  with_server("plain", 4, memory: "64M", session: client => {
+  with_server("plain", 4, "plain-data", memory: "64M", session: client => {
     check(ask_for_lines(edit client, "FILES").size == 5_000, "long paths are listed")
   })
 }
