@@ -7,6 +7,7 @@ import server/saved_state
 import server/slots
 import ./collection { Collection }
 import ./commands
+import ./memory { memory_needed }
 import ./protocol { Request }
 import ./rejection { Rejection }
 import ./replies
@@ -54,7 +55,7 @@ pub fn handle_connection(
 
   // No request is carried out until there's memory for it.
   claim before commands.respond(_, _, request) {
-    last commands.memory_needed(_, _, asked) returned needed
+    last memory_needed(_, _, asked) returned needed
       and asked == request
       and last listener.Connection.reserve_memory(_, reserved) returned _
       and reserved >= needed
@@ -122,11 +123,11 @@ fn wait_for_memory(
   member: Str,
   request: Request,
 ) {
-  var needed = commands.memory_needed(collection, member, request)
+  var needed = memory_needed(collection, member, request)
   loop {
     reserved = needed
     connection.reserve_memory(reserved)
-    needed = commands.memory_needed(collection, member, request)
+    needed = memory_needed(collection, member, request)
     if needed <= reserved { return }
   }
 }

@@ -1,9 +1,11 @@
 // test/run.stet shows that a crowd is answered. These check the memory that each request asks for.
 import io
+import sha256
 import system { FakeDisk }
 import tasks
 import server/saved_state
 import ./collection
+import ./commands { respond }
 import ./download { Move }
 import ./layout { PieceSize }
 
