@@ -12,7 +12,7 @@ import ./state
 
 pub fn respond(collection: Collection, member: Str, request: Request) -> List<u8> fails Rejection {
   // A change is confirmed only once it's saved, and a check passes only with the right digest.
-  claim if succeeds and request is :change(change) {
+  claim if succeeds and request is :on_download(:change(change)) {
     any state.update(_, _, saved) returned download {
       saved == change and if change is :verify(piece, _) { download.has_verified(piece) }
     }
@@ -31,10 +31,12 @@ fn run(collection: Collection, member: Str, request: Request) -> List<u8> {
   reply: Text = match request {
     :info => replies.info(collection)
     :files => replies.files(collection)
-    :plan => replies.plan(layout, state.download_of(collection, member))
-    :get(piece) => return replies.piece(get(collection, member, piece))
-    :status => replies.status(state.download_of(collection, member).status(layout))
-    :change(change) => confirm(layout, change, state.update(collection, member, change))
+    :on_download(asked) => match asked {
+      :plan => replies.plan(layout, state.download_of(collection, member))
+      :get(piece) => return replies.piece(get(collection, member, piece))
+      :status => replies.status(state.download_of(collection, member).status(layout))
+      :change(change) => confirm(layout, change, state.update(collection, member, change))
+    }
     :changes => if state.gap_of(collection, member) is some(gap) {
       replies.changes(gap.differences)
     } else {

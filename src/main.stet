@@ -23,7 +23,7 @@ claim never uses saved_state.Database.change except [
 
 // A connection changes only what its latest line asked to.
 claim before state.update(_, _, change) inside talk.handle_connection {
-  last protocol.parse returned :change(asked) and asked == change
+  last protocol.parse returned :on_download(:change(asked)) and asked == change
 }
 
 claim before state.upgrade(_, _, fingerprint) inside talk.handle_connection {

@@ -3,7 +3,7 @@
 import ./collection { Collection }
 import ./download { Download }
 import ./layout { Layout }
-import ./protocol { Request }
+import ./protocol { DownloadRequest, Request }
 import ./rejection { Rejection }
 import ./replies
 import ./state
@@ -22,12 +22,12 @@ pub fn memory_needed(collection: Collection, member: Str, request: Request) -> I
     :changes => memory_for_changes(collection, member)
     :upgrade(fingerprint) if fingerprint != collection.fingerprint => 0
     :upgrade(_) => memory_for_upgrade(collection, member)
-    :plan | :status | :get(_) | :change(_) =>
-      memory_to_work_on(collection, state.download_of(collection, member), request)
+    :on_download(asked) =>
+      memory_to_work_on(collection, state.download_of(collection, member), asked)
   }
 }
 
-fn memory_to_work_on(collection: Collection, download: Download, request: Request) -> Int {
+fn memory_to_work_on(collection: Collection, download: Download, request: DownloadRequest) -> Int {
   layout = collection.layout
   for_request = match request {
     :change(:select(ranking)) => memory_for_select(layout, download, ranking)
@@ -42,7 +42,6 @@ fn memory_to_work_on(collection: Collection, download: Download, request: Reques
       memory_per_line * min(layout.parts_of(piece).size, download.ranking().size)
     :change(:moved(moves)) => memory_per_line * min(moves.size, download.ranking().size)
     :get(_) | :change(:verify(_, _) | :discard(_)) => 0
-    :info | :files | :changes | :upgrade(_) | :quit => panic("this request works on no download")
   }
 
   for_request + memory_for_download(layout, download)

@@ -4,6 +4,7 @@ import sha256
 import system { FakeDisk }
 import tasks
 import server/saved_state
+import ./change { Change }
 import ./collection
 import ./commands { respond }
 import ./download { Move }
@@ -15,6 +16,8 @@ fn disk_with_files() -> FakeDisk {
 
   disk
 }
+
+fn changing(take change: Change) -> Request { :on_download(:change(change)) }
 
 test "a request asks for at least twice the memory that its reply takes"
     with Fs, Disk, FileInfo, FileControl = disk_with_files() {
@@ -28,15 +31,12 @@ test "a request asks for at least twice the memory that its reply takes"
   moves = List.filled_by(50, file => Move { piece: 0, file })
   (request, size) = match each(0..7) {
     0 => (Request.files, replies.files(published).size)
-    1 => (Request.plan, plan.size)
-    2 => (Request.change(:select(download.ranking())), plan.size)
-    3 => (Request.status, replies.status(download.status(layout)).size)
-    4 => (Request.get(0), published.read_piece(0).size)
-    5 => (
-      Request.change(:moved(moves)),
-      replies.finished(download.finished_among(layout, moves)).size,
-    )
-    else => (Request.change(:verify(0, [])), replies.verified(layout, download, 0).size)
+    1 => (Request.on_download(:plan), plan.size)
+    2 => (changing(:select(download.ranking())), plan.size)
+    3 => (Request.on_download(:status), replies.status(download.status(layout)).size)
+    4 => (Request.on_download(:get(0)), published.read_piece(0).size)
+    5 => (changing(:moved(moves)), replies.finished(download.finished_among(layout, moves)).size)
+    else => (changing(:verify(0, [])), replies.verified(layout, download, 0).size)
   }
 
   with saved_state.Store = state.database.open_in("data") {
@@ -66,7 +66,7 @@ fn for_each_request(shape: Shape, visit: fn(Collection, Request)) {
   rankings: List<List<Size>> = [[0], every_file, every_file.reversed(), [], [1]]
   moves = every_file.map(file => Move { piece: 0, file })
   for ranking in rankings {
-    requests: List<Request> = [
+    requests: List<DownloadRequest> = [
       :change(:select(ranking)),
       :get(0),
       :change(:verify(0, digest)),
@@ -77,10 +77,10 @@ fn for_each_request(shape: Shape, visit: fn(Collection, Request)) {
       :change(:have(0, file_digest)),
       :change(:have(0, [])),
       :change(:discard([])),
-      :files,
-      :info,
     ]
-    for request in requests { visit(published, request) }
+    for request in requests { visit(published, :on_download(request)) }
+
+    for request in [Request.files, :info] { visit(published, request) }
   }
 }
 
@@ -97,7 +97,9 @@ fn Shape.disk(self) -> FakeDisk {
 fn reply_to(published: Collection, request: Request) -> List<u8> {
   respond(published, "ann", request) catch Rejection(reason) {
     expect reason is :not_wanted | :no_such_piece
-      or (reason is :mismatch and request is :change(:have(_, digest)) and digest.is_empty())
+      or (reason is :mismatch
+        and request is :on_download(:change(:have(_, digest)))
+        and digest.is_empty())
     []
   }
 }
@@ -125,8 +127,8 @@ test "a request asks for memory in proportion to its reply and the files that it
         reply = reply_to(published, request)
         lines = reply.count(byte => byte == '\n')
         files = download.ranking().size + download.selection.previous.size + match request {
-          :change(:select(ranking)) => ranking.size
-          :get(piece) => published.layout.parts_of(piece).size
+          :on_download(:change(:select(ranking))) => ranking.size
+          :on_download(:get(piece)) => published.layout.parts_of(piece).size
           else => 0
         }
 
@@ -168,8 +170,8 @@ test "CHANGES and UPGRADE fit in the memory that they ask for, and ask in propor
       // Every file is kept, then every file is removed, and then they're all added.
       for is_tiny in [false, true, false] {
         every_file: List<Size> = List.filled_by(published.names.size, file => file)
-        _ = respond(published, "ann", :change(:select([0])))
-        _ = respond(published, "bob", :change(:select(every_file)))
+        _ = respond(published, "ann", changing(:select([0])))
+        _ = respond(published, "bob", changing(:select(every_file)))
         published = publish(if is_tiny { "tiny" } else { "set" }, shape.piece_size + 1)
         for member in ["ann", "bob"] { check_memory_for_upgrade(published, member) }
       }

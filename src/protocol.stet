@@ -7,21 +7,14 @@ import ./rejection { Rejection }
 pub type Request =
   | info
   | files
-  | plan
-  | get(piece: Size)
-  | status
   | changes
   | upgrade(fingerprint: Text)
-  | change(Change)
+  | on_download(DownloadRequest)
   | quit
 
-// Whether a request, or its reply, has the numbers of the member's own edition.
-pub fn Request.uses_download(self) -> Bool {
-  match self {
-    :plan | :get(_) | :status | :change(_) => true
-    :info | :files | :changes | :upgrade(_) | :quit => false
-  }
-}
+// These requests, or their replies, have the numbers of the member's own edition. So they're
+// refused on a connection that has yet to upgrade.
+pub type DownloadRequest = plan | status | get(piece: Size) | change(Change)
 
 // Returns the token from the line that opens a connection.
 pub fn parse_login(line: [u8]) -> Str? {
@@ -35,6 +28,15 @@ pub fn parse(line: [u8]) -> Request fails Rejection {
   match words {
     ["INFO"] => :info
     ["FILES"] => :files
+    ["CHANGES"] => :changes
+    ["UPGRADE", fingerprint] => :upgrade(fingerprint)
+    ["QUIT"] => :quit
+    else => :on_download(parse_download_request(words))
+  }
+}
+
+fn parse_download_request(words: [Str]) -> DownloadRequest fails Rejection {
+  match words {
     ["SELECT", ..] => :change(:select(words[1..].map(parse_number)))
     ["PLAN"] => :plan
     ["GET", piece] => :get(parse_number(piece))
@@ -43,9 +45,6 @@ pub fn parse(line: [u8]) -> Request fails Rejection {
     ["STATUS"] => :status
     ["DISCARD", ..] => :change(:discard(words[1..].map(parse_number)))
     ["MOVED", ..] => :change(:moved(words[1..].chunks(2).map(parse_move)))
-    ["CHANGES"] => :changes
-    ["UPGRADE", fingerprint] => :upgrade(fingerprint)
-    ["QUIT"] => :quit
     else => fail Rejection.bad_request
   }
 }

@@ -50,7 +50,7 @@ pub fn handle_connection(
   claim before replies.welcome(_) { state.is_behind returned _ }
   claim before state.update(_, _, _) { has_current_numbers() }
   claim before commands.respond(_, _, request) {
-    if request is :plan | :status | :get(_) { has_current_numbers() }
+    if request is :on_download(_) { has_current_numbers() }
   }
 
   // No request is carried out until there's memory for it.
@@ -106,7 +106,7 @@ fn answer(
 ) -> Reply {
   {
     request = protocol.parse(line)
-    if must_upgrade and request.uses_download() { fail Rejection.wrong_edition }
+    if must_upgrade and request is :on_download(_) { fail Rejection.wrong_edition }
     wait_for_memory(edit connection, collection, member, request)
     bytes = commands.respond(collection, member, request)
     if request is :upgrade(_) { must_upgrade = false }
