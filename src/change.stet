@@ -20,8 +20,6 @@ pub fn Change.applied_to(self, take download: Download, collection: Collection) 
     @is_done(collection, result) and @does_no_harm(collection, old download, result)
   }
 
-  claim if succeeds and (old download).is_migrated() { result.is_migrated() }
-
   layout = collection.layout
   match self {
     :select(ranking) => download.select(layout, ranking)
@@ -42,7 +40,7 @@ pub spec fn Change.is_allowed(self, collection: Collection, before: Download) ->
     :select(ranking) => is_valid_ranking(layout, ranking)
     :verify(piece, _) => before.wants(layout, piece)
     :have(file, digest) => file < layout.files.size
-      and before.selection.ranking.has(file)
+      and before.ranking.has(file)
       and collection.has_file_digest(file, digest)
     :discard(pieces) => every piece in pieces {
       piece < layout.piece_count() and not before.wants(layout, piece)
@@ -56,7 +54,7 @@ pub spec fn Change.is_allowed(self, collection: Collection, before: Download) ->
 // The member has got what they asked for.
 pub spec fn Change.is_done(self, collection: Collection, after: Download) -> Bool {
   match self {
-    :select(ranking) => after.selection.ranking == ranking
+    :select(ranking) => after.ranking == ranking
     :verify(piece, digest) => after.has_verified(piece) == collection.has_digest(piece, digest)
     :have(file, _) => every piece: Size {
       not after.is_apart(collection.layout, piece, file)
@@ -104,10 +102,8 @@ pub spec fn Change.does_no_harm(
   }
 
   // Only SELECT changes the selection, and only to files that exist, each with one rank.
-  selection_is_asked_for = identical(after.selection, before.selection)
-    or (self is :select(ranking)
-      and after.selection.ranking == ranking
-      and is_valid_ranking(layout, ranking))
+  selection_is_asked_for = identical(after.ranking, before.ranking)
+    or (self is :select(ranking) and after.ranking == ranking and is_valid_ranking(layout, ranking))
 
   // A part stays apart until the member confirms a move that their plan asked for, shows that they
   // have its chosen file whole, or discards it.
@@ -118,7 +114,7 @@ pub spec fn Change.does_no_harm(
           and before.is_to_move(layout, piece, file))
         or (self is :have(whole, digest)
           and whole == file
-          and before.selection.ranking.has(file)
+          and before.ranking.has(file)
           and collection.has_file_digest(file, digest))
         or (self is :discard(pieces) and pieces.has(piece))
     }

@@ -1,7 +1,7 @@
 // One member's download: the files that they've chosen, the pieces that they've verified, the parts
 // that they have apart from their files, and the rules for changing these. Other modules can read
 // them, but can't write their fields.
-part upgrade
+part rows, upgrade
 
 import bitset { BitSet }
 import bytes { Bytes }
@@ -10,49 +10,19 @@ import ./layout { Layout, Span }
 import ./part_set { PartSet }
 import ./rejection { Rejection }
 
-pub type Selection {
-  pub readonly ranking: List<Size> = [],   // The chosen files, with the most preferred first.
-  pub readonly previous: List<Size> = [],  // Only old data has this: see `migrated`.
-}
-
-pub Selection is Bytes
-
-pub fn Selection.new() -> Selection { Selection {} }
-
-pub type Holdings {
+pub type Download {
+  pub readonly ranking: List<Size> = [],  // The chosen files, with the most preferred first.
   pub readonly verified: BitSet = BitSet.new(),
-  pub readonly carried_over: BitSet = BitSet.new(),  // Only old data has this: see `migrated`.
   // The scraps of earlier selections that haven't been moved or discarded since.
   pub readonly set_apart: PartSet = PartSet.new(),
 }
-  claim @verified.has_all(@carried_over)
 
-pub Holdings is Bytes
+pub fn Download.new() -> Download { Download {} }
 
-pub fn Holdings.new() -> Holdings { Holdings {} }
-
-// This is `==`, in terms that a proof can follow.
-pub fn Holdings.is_same_as(self, other: Holdings) -> Bool {
-  @verified.has_all(other.verified)
-    and other.verified.has_all(@verified)
-    and @carried_over.has_all(other.carried_over)
-    and other.carried_over.has_all(@carried_over)
-    and @set_apart.is_same_as(other.set_apart)
-}
-
-fn Holdings.forget(edit self, pieces: BitSet) {
-  @carried_over.remove_all(pieces)
-  @verified.remove_all(pieces)
-}
-
-pub data Download { selection: Selection = Selection {}, holdings: Holdings = Holdings {} }
-
-pub fn Download.ranking(self) -> [Size] { @selection.ranking }
-
-pub fn Download.has_verified(self, piece: Int) -> Bool { @holdings.verified.has(piece) }
+pub fn Download.has_verified(self, piece: Int) -> Bool { @verified.has(piece) }
 
 pub spec fn Download.is_equivalent_to(self, layout: Layout, other: Download) -> Bool {
-  identical(@selection, other.selection)
+  identical(@ranking, other.ranking)
     and (every piece: Int { @has_verified(piece) == other.has_verified(piece) })
     and every piece: Size, file: Size {
       @is_apart(layout, piece, file) == other.is_apart(layout, piece, file)
@@ -64,10 +34,10 @@ pub spec fn Download.is_equivalent_to(self, layout: Layout, other: Download) -> 
 pub fn Download.select(edit self, layout: Layout, ranking: [Size]) fails Rejection {
   claim succeeds
     == (ranking.all(file => file < layout.files.size) and Set.of(ranking).size == ranking.size)
-  claim if succeeds { @ranking() == ranking } else { identical(self, old self) }
+  claim if succeeds { @ranking == ranking } else { identical(self, old self) }
 
   // Repeating a selection changes nothing, so a client that missed the reply gets the same plan.
-  claim if ranking == old @ranking() { identical(self, old self) }
+  claim if ranking == old @ranking { identical(self, old self) }
 
   // A change of mind loses nothing. Only `discard` gives up a good piece.
   claim every piece: Int { @has_verified(piece) == old @has_verified(piece) }
@@ -80,29 +50,27 @@ pub fn Download.select(edit self, layout: Layout, ranking: [Size]) fails Rejecti
 
   if ranking.any(file => file >= layout.files.size) { fail Rejection.no_such_file }
   if Set.of(ranking).size != ranking.size { fail Rejection.repeated_file }
-  if ranking == @ranking() { return }
-  scraps = PartSet.of(layout, @wanted_or_verified(layout), excepted: @ranking())
-  @holdings.set_apart.add_all(scraps)
-  @selection = Selection { ranking }
+  if ranking == @ranking { return }
+  scraps = PartSet.of(layout, @wanted_or_verified(layout), excepted: @ranking)
+  @set_apart.add_all(scraps)
+  @ranking = ranking
 }
 
 // A piece is wanted if it touches a chosen file.
 pub spec fn Download.wants(self, layout: Layout, piece: Int) -> Bool {
-  any file in @selection.ranking { layout.touches(piece, file) }
+  any file in @ranking { layout.touches(piece, file) }
 }
 
 // Whether a piece touches any of the `count` most preferred files.
 pub spec fn Download.top_files_need(self, layout: Layout, count: Int, piece: Int) -> Bool {
-  any rank in 0..@selection.ranking.size {
-    rank < count and layout.touches(piece, @selection.ranking[rank])
-  }
+  any rank in 0..@ranking.size { rank < count and layout.touches(piece, @ranking[rank]) }
 }
 
 pub fn Download.wanted_pieces(self, layout: Layout) -> BitSet {
   claim every piece: Int { result.has(piece) == @wants(layout, piece) }
 
   var wanted = BitSet.new()
-  for rank, file in @ranking() {
+  for rank, file in @ranking {
     invariant every piece: Int { wanted.has(piece) == @top_files_need(layout, rank, piece) }
 
     pieces = layout.pieces_of(file)
@@ -119,7 +87,7 @@ pub fn Download.wanted_or_verified(self, layout: Layout) -> BitSet {
   }
 
   var pieces = @wanted_pieces(layout)
-  pieces.add_all(@holdings.verified)
+  pieces.add_all(@verified)
   pieces
 }
 
@@ -127,7 +95,7 @@ pub fn Download.check_wanted(self, layout: Layout, piece: Size) fails Rejection 
   claim succeeds == @wants(layout, piece)
 
   if piece >= layout.piece_count() { fail Rejection.no_such_piece }
-  if not @ranking().any(file => layout.pieces_of(file).has(piece)) { fail Rejection.not_wanted }
+  if not @ranking.any(file => layout.pieces_of(file).has(piece)) { fail Rejection.not_wanted }
 }
 
 // ## Checking and discarding pieces
@@ -142,11 +110,11 @@ pub fn Download.record_check(edit self, layout: Layout, piece: Size, matches: Bo
     other == piece or @has_verified(other) == old @has_verified(other)
   }
 
-  claim identical(@selection, old @selection)
+  claim identical(@ranking, old @ranking)
   claim every p: Size, file: Size { @is_apart(layout, p, file) == old @is_apart(layout, p, file) }
 
   @check_wanted(layout, piece)
-  if matches { @holdings.verified.add(piece) } else { @holdings.forget(BitSet.of([piece])) }
+  if matches { @verified.add(piece) } else { @verified.remove(piece) }
 }
 
 // Gives up all of these pieces, or none of them if any is wanted. It's safe to repeat.
@@ -169,7 +137,7 @@ pub fn Download.discard(edit self, layout: Layout, pieces: [Size]) fails Rejecti
     }
   }
 
-  claim identical(@selection, old @selection)
+  claim identical(@ranking, old @ranking)
 
   // Whatever is asked, no finished file becomes unfinished.
   claim every file: Size {
@@ -180,8 +148,8 @@ pub fn Download.discard(edit self, layout: Layout, pieces: [Size]) fails Rejecti
   if pieces.any(piece => piece >= layout.piece_count()) { fail Rejection.no_such_piece }
   if pieces.any(piece => wanted.has(piece)) { fail Rejection.still_needed }
   discarded = BitSet.of(pieces)
-  @holdings.forget(discarded)
-  @holdings.set_apart.remove_all(PartSet.of(layout, discarded))
+  @verified.remove_all(discarded)
+  @set_apart.remove_all(PartSet.of(layout, discarded))
 }
 
 // ## Parts that are apart from their files
@@ -189,19 +157,19 @@ pub fn Download.discard(edit self, layout: Layout, pieces: [Size]) fails Rejecti
 // The plan has `await`, `keep` or `discard` for a scrap.
 pub spec fn Download.is_scrap(self, layout: Layout, piece: Size, file: Size) -> Bool {
   layout.touches(piece, file)
-    and not @selection.ranking.has(file)
+    and not @ranking.has(file)
     and (@wants(layout, piece) or @has_verified(piece))
 }
 
 // A part is apart from the moment that it's a scrap, until it's moved or its piece is discarded.
 // So a chosen file's part is apart only if an earlier selection set it apart.
 pub spec fn Download.is_apart(self, layout: Layout, piece: Size, file: Size) -> Bool {
-  @is_scrap(layout, piece, file) or @holdings.set_apart.has(layout, piece, file)
+  @is_scrap(layout, piece, file) or @set_apart.has(layout, piece, file)
 }
 
 // The plan has `reuse` for such a part.
 pub spec fn Download.is_to_move(self, layout: Layout, piece: Size, file: Size) -> Bool {
-  @is_apart(layout, piece, file) and @selection.ranking.has(file) and @has_verified(piece)
+  @is_apart(layout, piece, file) and @ranking.has(file) and @has_verified(piece)
 }
 
 // A member's word that they've moved a part into its file.
@@ -226,16 +194,15 @@ pub fn Download.confirm_moves(edit self, layout: Layout, moves: [Move]) fails Re
     }
   }
 
-  claim identical(@selection, old @selection)
-  claim identical(@holdings.verified, old @holdings.verified)
-  claim identical(@holdings.carried_over, old @holdings.carried_over)
+  claim identical(@ranking, old @ranking)
+  claim identical(@verified, old @verified)
 
   if moves.any(move => move.piece >= layout.piece_count()) { fail Rejection.no_such_piece }
   if moves.any(move => move.file >= layout.files.size) { fail Rejection.no_such_file }
-  chosen = BitSet.of(@ranking())
+  chosen = BitSet.of(@ranking)
   for move in moves {
     if chosen.has(move.file) and @has_verified(move.piece) {
-      @holdings.set_apart.remove(layout, move.piece, move.file)
+      @set_apart.remove(layout, move.piece, move.file)
     }
   }
 }
@@ -248,7 +215,7 @@ pub fn Download.record_whole_file(edit self, layout: Layout, file: Size, matches
     fails Rejection {
   claim if file >= layout.files.size {
     fails Rejection.no_such_file
-  } else if not (old @ranking()).has(file) {
+  } else if not (old @ranking).has(file) {
     fails Rejection.not_wanted
   } else if not matches {
     fails Rejection.mismatch
@@ -269,8 +236,7 @@ pub fn Download.record_whole_file(edit self, layout: Layout, file: Size, matches
     }
   }
 
-  claim identical(@selection, old @selection)
-  claim identical(@holdings.carried_over, old @holdings.carried_over)
+  claim identical(@ranking, old @ranking)
 
   // Having one file is never taken for having a byte of another, chosen or not.
   claim every piece: Size, other: Size {
@@ -280,42 +246,19 @@ pub fn Download.record_whole_file(edit self, layout: Layout, file: Size, matches
   }
 
   if file >= layout.files.size { fail Rejection.no_such_file }
-  if not @ranking().has(file) { fail Rejection.not_wanted }
+  if not @ranking.has(file) { fail Rejection.not_wanted }
   if not matches { fail Rejection.mismatch }
 
-  own = layout.pieces_within(file)
-  _ = @holdings.verified.add_range(own.start, own.end)
-  @holdings.set_apart.remove_file(layout, file)
+  add_span(edit @verified, layout.pieces_within(file))
+  @set_apart.remove_file(layout, file)
 }
 
-// ## Old data
-
-// Before there was MOVED, a server saved the ranking before the latest change as `previous`, and
-// the pieces that had been verified ever since as `carried_over`. It listed those pieces' parts to
-// reuse if their files were newly chosen. This sets such parts apart, and leaves newer data alone.
-pub fn Download.migrated(take self, layout: Layout) -> Download {
-  claim result.is_migrated()
-  claim if (old self).is_migrated() { identical(result, old self) }
-  claim identical(result.selection, old @selection)
-  claim identical(result.holdings.verified, old @holdings.verified)
-  claim every piece: Size, file: Size {
-    was_to_reuse = layout.touches(piece, file)
-      and (old self).selection.ranking.has(file)
-      and (old self).holdings.carried_over.has(piece)
-      and not (old self).selection.previous.has(file)
-    result.is_apart(layout, piece, file)
-      == ((old self).is_apart(layout, piece, file) or was_to_reuse)
+fn add_span(edit pieces: BitSet, span: Span) {
+  claim every piece: Int {
+    pieces.has(piece) == ((old pieces).has(piece) or span.has(piece))
   }
 
-  if @holdings.carried_over.first_from(0) is none { return self }
-  scraps = PartSet.of(layout, @holdings.carried_over, excepted: @selection.previous)
-  @holdings.set_apart.add_all(scraps)
-  @holdings.carried_over = BitSet.new()
-  self
-}
-
-pub spec fn Download.is_migrated(self) -> Bool {
-  every piece: Int { not @holdings.carried_over.has(piece) }
+  _ = pieces.add_range(span.start, span.end)
 }
 
 // ## Finished files
@@ -323,7 +266,7 @@ pub spec fn Download.is_migrated(self) -> Bool {
 // A file is finished if it's chosen, every piece that touches it has been verified, and none of its
 // parts is apart.
 pub spec fn Download.has_finished(self, layout: Layout, file: Size) -> Bool {
-  @selection.ranking.has(file) and every piece: Size {
+  @ranking.has(file) and every piece: Size {
     if layout.touches(piece, file) { @has_verified(piece) and not @is_apart(layout, piece, file) }
   }
 }
@@ -334,11 +277,11 @@ pub fn FileStatus.is_complete(self) -> Bool { @missing == 0 and not @has_part_ap
 
 // Returns how far each chosen file has got, in the order of their ranks.
 pub fn Download.status(self, layout: Layout) -> List<FileStatus> {
-  claim result.map(status => status.file) == @ranking()
+  claim result.map(status => status.file) == @ranking
   claim every status in result { status.is_complete() == @has_finished(layout, status.file) }
   claim every status in result { @has_right_counts(layout, status) }
 
-  @ranking().map(file => @status_of(layout, file))
+  @ranking.map(file => @status_of(layout, file))
 }
 
 // Of all the collection's pieces, the status counts those that touch its file, and how many of them
@@ -356,8 +299,9 @@ pub fn Download.finished_by(self, layout: Layout, piece: Size) -> List<Size> {
     result.has(file) == (layout.touches(piece, file) and @has_finished(layout, file))
   }
 
-  @ranking()
-    .filter(file => layout.pieces_of(file).has(piece) and @status_of(layout, file).is_complete())
+  @ranking.filter(
+    file => layout.pieces_of(file).has(piece) and @status_of(layout, file).is_complete()
+  )
 }
 
 // Returns the finished files that any of these moves names.
@@ -369,12 +313,12 @@ pub fn Download.finished_among(self, layout: Layout, moves: [Move]) -> List<Size
   var named = BitSet.new()
   for move in moves { named.add(move.file) }
 
-  @ranking().filter(file => named.has(file) and @status_of(layout, file).is_complete())
+  @ranking.filter(file => named.has(file) and @status_of(layout, file).is_complete())
 }
 
 fn Download.status_of(self, layout: Layout, file: Size) -> FileStatus {
   claim result.file == file and @has_right_counts(layout, result)
-  claim if @ranking().has(file) { result.is_complete() == @has_finished(layout, file) }
+  claim if @ranking.has(file) { result.is_complete() == @has_finished(layout, file) }
 
   pieces = layout.pieces_of(file)
   var missing = 0, has_part_apart = false
@@ -382,7 +326,7 @@ fn Download.status_of(self, layout: Layout, file: Size) -> FileStatus {
     invariant missing == range_list(pieces.start, piece).count(other => not @has_verified(other))
 
     if not @has_verified(piece) { missing += 1 }
-    if @holdings.set_apart.has(layout, piece, file) { has_part_apart = true }
+    if @set_apart.has(layout, piece, file) { has_part_apart = true }
   }
 
   proof counts_stay_in_span(self, layout, file, pieces, layout.piece_count())

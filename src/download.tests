@@ -40,10 +40,10 @@ test "a discard that includes a wanted piece gives up nothing" {
   var download = download_of([0], [0, 1])
   download.select(sample, [2])
   expect download.discard(sample, [0, 1]) fails :still_needed
-  expect download.holdings.verified.list() == [0, 1]
+  expect download.verified.list() == [0, 1]
 
   download.discard(sample, [0, 0, 4])
-  expect download.holdings.verified.list() == [1]
+  expect download.verified.list() == [1]
 }
 
 test "unknown, repeated and unwanted numbers are rejected" {
@@ -61,7 +61,7 @@ test "a whole file verifies its own pieces, and none that it shares" {
   (file, pieces): (Size, List<Size>) = each((0, [0]), (1, []), (2, [2]), (3, [4]), (4, []))
   var download = download_of([0, 1, 2, 3, 4], [])
   download.record_whole_file(sample, file, true)
-  expect download.holdings.verified.list() == pieces
+  expect download.verified.list() == pieces
   expect download.complete_files() == [4]
 }
 
@@ -111,29 +111,29 @@ fn Download.upgraded_to(self, piece_size: PieceSize, contents: [(Str, Str)]) -> 
 
 test "an upgrade keeps the chosen paths that are left, in their order" {
   files = [("0", "new"), ("a", "changed"), ("d", "ddD"), ("e", ""), ("z", "B")]
-  expect download_of([3, 1, 4, 0], []).upgraded_to(4, files).ranking() == [2, 3, 1]
+  expect download_of([3, 1, 4, 0], []).upgraded_to(4, files).ranking == [2, 3, 1]
 }
 
 test "a new piece is verified only if all the old ones that it's made from were" {
   download = download_of([0, 1, 2, 3], [0, 1, 3, 4])
-  expect download.upgraded_to(3, first_files).holdings.verified.list() == [0, 1, 4, 5]
-  expect download.upgraded_to(8, first_files).holdings.verified.list() == [0, 2]
-  expect download.upgraded_to(17, first_files).holdings.verified.list() == []
+  expect download.upgraded_to(3, first_files).verified.list() == [0, 1, 4, 5]
+  expect download.upgraded_to(8, first_files).verified.list() == [0, 2]
+  expect download.upgraded_to(17, first_files).verified.list() == []
 }
 
 test "no byte of a changed or renamed file carries over, and an empty file gets in no piece's way" {
   files = [("a", "AAAAaX"), ("bb", "B"), ("d", "ddD"), ("e", "E")]
   download = download_of([0, 1, 2, 3], [0, 1, 2, 3, 4])
-  expect download.upgraded_to(1, files).holdings.verified.list() == [7, 8, 9]
+  expect download.upgraded_to(1, files).verified.list() == [7, 8, 9]
 
   with_empty_files = [("b", "B"), ("c", ""), ("cc", ""), ("d", "ddD")]
-  expect download.upgraded_to(4, with_empty_files).holdings.verified.list() == [0]
+  expect download.upgraded_to(4, with_empty_files).verified.list() == [0]
 }
 
 test "a new part is apart if any of its bytes was, even in a piece that was never verified" {
   var download = download_of([0], [])
   download.select(sample, [2])
   layout = layout_of(3, first_files)
-  set_apart = download.upgraded_to(3, first_files).holdings.set_apart
+  set_apart = download.upgraded_to(3, first_files).set_apart
   expect [2, 3, 4].map(piece => set_apart.has(layout, piece, 2)) == [true, false, false]
 }

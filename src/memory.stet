@@ -34,13 +34,13 @@ fn memory_to_work_on(collection: Collection, download: Download, request: Downlo
     :change(:have(file, digest)) =>
       memory_for_have(layout, download, file, collection.matches_file(file, digest))
     :plan => memory_for_plan(layout, download)
-    :status => memory_per_line * download.ranking().size
+    :status => memory_per_line * download.ranking.size
     :get(piece) if piece < layout.piece_count() =>
       layout.parts_of(piece).sum(part => memory_per_part + copies_per_byte * part.size)
     // Each chosen file that a piece touches may have a line, to reuse its part or to finish it.
     :change(:verify(piece, _)) if piece < layout.piece_count() =>
-      memory_per_line * min(layout.parts_of(piece).size, download.ranking().size)
-    :change(:moved(moves)) => memory_per_line * min(moves.size, download.ranking().size)
+      memory_per_line * min(layout.parts_of(piece).size, download.ranking.size)
+    :change(:moved(moves)) => memory_per_line * min(moves.size, download.ranking.size)
     :get(_) | :change(:verify(_, _) | :discard(_)) => 0
   }
 
@@ -67,8 +67,7 @@ fn memory_for_upgrade(collection: Collection, member: Str) -> Int {
 
 // A byte for each piece and each file is room for eight copies of a set of pieces or parts.
 fn memory_for_download(layout: Layout, download: Download) -> Int {
-  ranks = download.ranking().size + download.selection.previous.size
-  memory_per_rank * ranks + layout.piece_count() + layout.files.size
+  memory_per_rank * download.ranking.size + layout.piece_count() + layout.files.size
 }
 
 fn memory_for_select(layout: Layout, take download: Download, ranking: [Size]) -> Int {

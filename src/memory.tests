@@ -23,7 +23,7 @@ test "a request asks for at least twice the memory that its reply takes"
     with Fs, Disk, FileInfo, FileControl = disk_with_files() {
   published = collection.open("set", each(1, 150))
   layout = published.layout
-  var download = Download {}
+  var download = Download()
   download.select(layout, List.filled_by(50, file => file))
   plan = replies.plan(layout, download)
   download.record_check(layout, 0, true)
@@ -32,7 +32,7 @@ test "a request asks for at least twice the memory that its reply takes"
   (request, size) = match each(0..7) {
     0 => (Request.files, replies.files(published).size)
     1 => (Request.on_download(:plan), plan.size)
-    2 => (changing(:select(download.ranking())), plan.size)
+    2 => (changing(:select(download.ranking)), plan.size)
     3 => (Request.on_download(:status), replies.status(download.status(layout)).size)
     4 => (Request.on_download(:get(0)), published.read_piece(0).size)
     5 => (changing(:moved(moves)), replies.finished(download.finished_among(layout, moves)).size)
@@ -40,7 +40,7 @@ test "a request asks for at least twice the memory that its reply takes"
   }
 
   with saved_state.Store = state.database.open_in("data") {
-    _ = state.update(published, "ann", :select(download.ranking()))
+    _ = state.update(published, "ann", :select(download.ranking))
     _ = state.update(published, "ann", :verify(0, sha256.sha256(published.read_piece(0))))
     expect memory_needed(published, "ann", request) >= 2 * size
   }
@@ -126,7 +126,7 @@ test "a request asks for memory in proportion to its reply and the files that it
         needed = memory_needed(published, "ann", request)
         reply = reply_to(published, request)
         lines = reply.count(byte => byte == '\n')
-        files = download.ranking().size + download.selection.previous.size + match request {
+        files = download.ranking.size + match request {
           :on_download(:change(:select(ranking))) => ranking.size
           :on_download(:get(piece)) => published.layout.parts_of(piece).size
           else => 0
@@ -153,7 +153,7 @@ fn check_memory_for_upgrade(published: Collection, member: Str) {
     limits = tasks.Limits { memory: unreserved + needed }
     reply = tasks.isolated(limits: limits, () => respond(published, member, request))
     lines = reply.count(byte => byte == '\n')
-    chosen = state.download_if_upgraded(published, member).ranking().size
+    chosen = state.download_if_upgraded(published, member).ranking.size
     expect needed <= unreserved + 4 * reply.size + 400 * (lines + chosen) + 64 * file_count
   }
 }

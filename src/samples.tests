@@ -7,7 +7,7 @@ import ./layout { Layout }
 pub const sample: Layout = Layout(4, [6, 1, 7, 3, 0])
 
 pub fn download_of(ranking: [Size], verified: [Size]) -> Download {
-  var download = Download {}
+  var download = Download()
   download.select(sample, ranking)
   for piece in verified { download.record_check(sample, piece, true) }
 

@@ -19,7 +19,7 @@ pub fn fetch_order(layout: Layout, download: Download) -> List<Size> {
   claim every rank: Size { ascends_at_rank(layout, download, rank, result) }
 
   var order = List<Size>(), scheduled = BitSet.new()
-  for rank, file in download.ranking() {
+  for rank, file in download.ranking {
     invariant every other: Size { scheduled.has(other) == order.has(other) }
 
     pieces = layout.pieces_of(file)

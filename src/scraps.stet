@@ -35,7 +35,7 @@ pub fn advise(layout: Layout, download: Download) -> List<Scrap> {
   // Nothing that's thrown away is in a piece that any chosen file has a byte in.
   claim every scrap in result {
     if scrap.advice is :discard {
-      every file in download.ranking() { not layout.touches(scrap.part.piece, file) }
+      every file in download.ranking { not layout.touches(scrap.part.piece, file) }
     }
   }
 
@@ -57,7 +57,7 @@ pub fn advise(layout: Layout, download: Download) -> List<Scrap> {
   }
 
   wanted = download.wanted_pieces(layout)
-  chosen = BitSet.of(download.ranking())
+  chosen = BitSet.of(download.ranking)
   layout.parts_in(download.wanted_or_verified(layout)).filter_map(part => {
     advice: Advice? = if not chosen.has(part.file) {
       advice_if_unchosen(wanted.has(part.piece), download.has_verified(part.piece))
@@ -90,13 +90,13 @@ pub fn to_reuse_in(layout: Layout, download: Download, piece: Size) -> List<Scra
     every earlier in 0..later { result[earlier].part.comes_before(result[later].part) }
   }
 
-  files = BitSet.of(download.ranking().filter(file => should_reuse(layout, download, piece, file)))
+  files = BitSet.of(download.ranking.filter(file => should_reuse(layout, download, piece, file)))
   files.list().map(file => Scrap { advice: :reuse, part: layout.part(piece, file) })
 }
 
 // This is for a chosen file's part.
 fn should_reuse(layout: Layout, download: Download, piece: Size, file: Size) -> Bool {
-  download.holdings.set_apart.has(layout, piece, file) and download.has_verified(piece)
+  download.set_apart.has(layout, piece, file) and download.has_verified(piece)
 }
 
 table advice_if_unchosen(is_piece_wanted: Bool, is_piece_verified: Bool) -> Advice? {
@@ -113,7 +113,7 @@ spec fn applies(
   piece: Size,
   file: Size,
 ) -> Bool {
-  is_chosen = download.selection.ranking.has(file)
+  is_chosen = download.ranking.has(file)
   is_wanted = download.wants(layout, piece)
   is_held = download.has_verified(piece)
   match advice {

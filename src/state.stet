@@ -8,9 +8,9 @@ import ./change { Change }
 import ./collection { Collection }
 import ./download { Download, Holdings, Selection }
 import ./edition { Edition, Gap }
+import ./layout { Layout }
 import ./rejection { Rejection }
 
-// A download takes two rows, so that verifying a piece doesn't write a long ranking again.
 pub type State {
   fingerprint: Text = "",  // This is the current edition's.
   // Everyone who has ever chosen a file has a row here until they're forgotten, and nobody else.
@@ -260,30 +260,34 @@ spec fn State.has_same_rows_as(self, before: State, member: Text) -> Bool {
 
 // ## Downloads
 
-fn State.rows_of(self, member: Str) -> Download {
+// Reads a member's rows, by the layout of the edition that they were saved in.
+fn State.read_rows(self, layout: Layout, member: Str) -> Download {
   // Nothing that's saved for anyone else goes into it.
-  claim identical(result.selection, @selections.row(member) else Selection())
-  claim identical(result.holdings, @holdings.row(member) else Holdings())
+  claim identical(
+    result,
+    Download.from_rows(
+      @selections.row(member) else Selection(),
+      @holdings.row(member) else Holdings(),
+      layout,
+    ),
+  )
 
-  Download {
-    selection: @selections.get(member) else Selection(),
-    holdings: @holdings.get(member) else Holdings(),
-  }
+  // Reading the selection in place copies no more of it than the download needs.
+  @selections.read(member, row => Download.from_rows(row, @holdings_of(member), layout))
+    else Download.from_rows(Selection(), @holdings_of(member), layout)
 }
 
-// Old rows are migrated each time that they're read, until the member's next change is saved.
+fn State.holdings_of(self, member: Str) -> Holdings { @holdings.get(member) else Holdings() }
+
 fn State.download_of(self, collection: Collection, member: Str) -> Download fails Rejection {
   // A member's numbers are never taken for those of another edition.
   claim succeeds == ((@pinned.row(member) else @fingerprint) == @fingerprint)
   claim if fails { fails Rejection.wrong_edition }
 
-  // The migration brings in nobody else's rows either.
-  claim if succeeds {
-    identical(result, @rows_of(member).migrated(collection.layout))
-  }
+  claim if succeeds { identical(result, @read_rows(collection.layout, member)) }
 
   if @is_behind(member) { fail Rejection.wrong_edition }
-  @rows_of(member).migrated(collection.layout)
+  @read_rows(collection.layout, member)
 }
 
 pub fn download_of(collection: Collection, member: Str) -> Download fails Rejection {
@@ -317,9 +321,7 @@ pub fn update(collection: Collection, member: Str, change: Change) -> Download {
     }
 
     // Nobody else's download changes, and nobody's edition does.
-    claim every other: Text {
-      other == member or identical(state.rows_of(other), (old state).rows_of(other))
-    }
+    claim every other: Text { other == member or state.has_same_rows_as(old state, other) }
 
     claim identical(state, State {
       ..old state,
@@ -350,15 +352,14 @@ fn State.apply(edit self, collection: Collection, member: Str, change: Change) -
 
 // Writes only the rows that differ.
 fn State.save(edit self, member: Str, download: Download) {
-  claim identical(@rows_of(member).selection, download.selection)
-  claim @rows_of(member).holdings.is_same_as(download.holdings)
-  claim every other: Text {
-    other == member or identical(@rows_of(other), old @rows_of(other))
-  }
+  claim (@selections.row(member) else Selection()).records(download)
+  claim (@holdings.row(member) else Holdings()).records(download)
+  claim every other: Text { other == member or @has_same_rows_as(old self, other) }
 
-  before = @rows_of(member)
-  if download.selection != before.selection { @selections.put(member, download.selection) }
-  if not download.holdings.is_same_as(before.holdings) { @holdings.put(member, download.holdings) }
+  has_selection =
+    @selections.read(member, row => row.records(download)) else Selection().records(download)
+  if not has_selection { @selections.put(member, Selection.of(download)) }
+  if not @holdings_of(member).records(download) { @holdings.put(member, Holdings.of(download)) }
 }
 
 // ## Upgrading
@@ -376,18 +377,13 @@ fn State.download_if_upgraded(self, collection: Collection, member: Str) -> Down
   // It's made from the member's own rows, read by the edition that they were saved in.
   claim if @is_behind(member) {
     collection.gaps.get(@edition_of(member)) is some(gap)
-      and result.is_upgrade_of(
-        @rows_of(member).migrated(gap.old_layout),
-        gap.value,
-        collection.layout,
-      )
+      and result.is_upgrade_of(@read_rows(gap.old_layout, member), gap.value, collection.layout)
   } else {
     identical(result, @download_of(collection, member))
   }
 
-  rows = @rows_of(member)
-  gap = @gap_of(collection, member) else return rows.migrated(collection.layout)
-  rows.upgraded(gap.value, collection.layout)
+  gap = @gap_of(collection, member) else return @read_rows(collection.layout, member)
+  @read_rows(gap.old_layout, member).upgraded(gap.value, collection.layout)
 }
 
 // Moves a member to the current edition, and returns their download once that's on disk.
@@ -413,7 +409,7 @@ pub fn upgrade(collection: Collection, member: Str, fingerprint: Str) -> Downloa
       and identical(state.editions, (old state).editions)
     claim every other: Text {
       other == member
-        or (identical(state.rows_of(other), (old state).rows_of(other))
+        or (state.has_same_rows_as(old state, other)
           and state.edition_of(other) == (old state).edition_of(other))
     }
 

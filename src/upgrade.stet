@@ -2,31 +2,25 @@
 // byte is known by its file and its offset in that file.
 part of download
 
-// Takes a download as it was saved in an earlier edition, and returns it in the current one.
-pub fn Download.upgraded(take self, gap: Gap, layout: Layout) -> Download {
-  claim result.is_upgrade_of((old self).migrated(gap.old_layout), gap, layout)
-  claim result.is_migrated()
+// Takes a download in an earlier edition, and returns it in the current one.
+pub fn Download.upgraded(self, gap: Gap, layout: Layout) -> Download {
+  claim result.is_upgrade_of(self, gap, layout)
 
-  before = @migrated(gap.old_layout)
   Download {
-    selection: Selection { ranking: before.ranking().filter_map(file => gap.new_numbers[file]) },
-    holdings: Holdings {
-      verified: carry_verified(gap, layout, before.holdings.verified),
-      set_apart: carry_apart(gap, layout, before.parts_apart(gap.old_layout)),
-    },
+    ranking: @ranking.filter_map(file => gap.new_numbers[file]),
+    verified: carry_verified(gap, layout, @verified),
+    set_apart: carry_apart(gap, layout, @parts_apart(gap.old_layout)),
   }
 }
 
 pub spec fn Download.is_upgrade_of(self, before: Download, gap: Gap, layout: Layout) -> Bool {
-  keeps_paths =
-    @selection.ranking == before.selection.ranking.filter_map(file => gap.new_number_of(file))
+  keeps_paths = @ranking == before.ranking.filter_map(file => gap.new_number_of(file))
 
   // A piece is verified exactly when each of its bytes is unchanged, and lay in a verified piece.
   keeps_checks = every piece: Size {
     @has_verified(piece)
-      == (piece < layout.piece_count() and every file: Size {
-        was_verified(gap, layout, before.holdings.verified, piece, file)
-      })
+      == (piece < layout.piece_count()
+        and every file: Size { was_verified(gap, layout, before.verified, piece, file) })
   }
 
   // A part is apart exactly when it's a scrap, or has an unchanged byte that was apart.
@@ -62,8 +56,8 @@ fn Download.parts_apart(self, layout: Layout) -> PartSet {
     result.has(layout, piece, file) == @is_apart(layout, piece, file)
   }
 
-  var parts = PartSet.of(layout, @wanted_or_verified(layout), excepted: @ranking())
-  parts.add_all(@holdings.set_apart)
+  var parts = PartSet.of(layout, @wanted_or_verified(layout), excepted: @ranking)
+  parts.add_all(@set_apart)
   parts
 }
 
