@@ -8,7 +8,7 @@ import tasks
 import server/config
 import server/listener
 import server/saved_state
-import ./collection { Collection }
+import ./collection { Collection, Scan }
 import ./layout { PieceSize }
 import ./protocol
 import ./state { database }
@@ -80,12 +80,11 @@ fn main() {
   // An edition is saved in one change, whatever the length of its paths.
   store_options = saved_state.Options { max_change_bytes: system.no_limit }
   with saved_state.Store = database.open_in(data, store_options) {
-    var published = collection.open(options.collection.path(), options.piece_size)
+    scan = Scan.of(options.collection.path(), options.piece_size)
     remaining = if options.forget_departed { Set.of(members.names()) } else { none }
-    forgotten = state.bind_to_collection(published, options.new_edition, remaining)
+    forgotten = state.bind_to_collection(scan, options.new_edition, remaining)
     if options.forget_departed { Log.line("forgot {forgotten} departed members") }
-    published.gaps = state.compare_editions()
-    published.use_file_digests(state.current_edition())
+    published = Collection(scan, state.current_edition(), state.compare_editions())
     database.upkeep().run(() => serve(options.listen, published, members))
   }
 }

@@ -8,8 +8,8 @@ import server/scenarios {
 }
 import ./scene {
   arguments, expect_last_reply, expect_refusal, four_files, have_request, listing, log_in,
-  make_progress, only, pieces, send, start_with, token_of, verify, verify_bytes, verify_request,
-  with_files, with_server,
+  make_progress, only, pieces, restart, send, start_with, token_of, verify, verify_bytes,
+  verify_request, with_files, with_server,
 }
 
 with scenarios
@@ -76,6 +76,12 @@ test "a path is listed by its own bytes, even if they aren't UTF-8" {
   name = system.decode_file_name(path.bytes.percent_decode() else panic("badly encoded"))
   with_files([("set/{name}", "x")], () => {
     expect send("ann", "FILES") == listing(["0 0 1 0 1 {path}"])
+
+    // The path now comes from the saved edition, as it was read back from the disk.
+    restart()
+    expect send("ann", "FILES") == listing(["0 0 1 0 1 {path}"])
+    make_progress("ann", "0")
+    expect send("ann", "GET 0") == "OK 1\nx"
   })
 }
 

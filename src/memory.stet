@@ -18,7 +18,7 @@ const copies_per_byte = 3   // This is for a piece's bytes, or a path's, on thei
 pub fn memory_needed(collection: Collection, member: Str, request: Request) -> Int fails Rejection {
   match request {
     :info | :quit => 0
-    :files => collection.names.sum(name => memory_to_list(name))
+    :files => memory_for_files(collection)
     :changes => memory_for_changes(collection, member)
     :upgrade(fingerprint) if fingerprint != collection.fingerprint => 0
     :upgrade(_) => memory_for_upgrade(collection, member)
@@ -49,6 +49,13 @@ fn memory_to_work_on(collection: Collection, download: Download, request: Downlo
 
 fn memory_to_list(path: Str) -> Int {
   memory_per_line + copies_per_byte * replies.encode_path(path).size
+}
+
+fn memory_for_files(collection: Collection) -> Int {
+  var total = 0
+  for file in 0..collection.layout.files.size { total += memory_to_list(collection.path_of(file)) }
+
+  total
 }
 
 fn memory_for_changes(collection: Collection, member: Str) -> Int {

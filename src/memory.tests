@@ -5,7 +5,7 @@ import system { FakeDisk }
 import tasks
 import server/saved_state
 import ./change { Change }
-import ./collection
+import ./collection { Scan }
 import ./commands { respond }
 import ./download { Move }
 import ./layout { PieceSize }
@@ -17,29 +17,35 @@ fn disk_with_files() -> FakeDisk {
   disk
 }
 
+fn publish(folder: Path, piece_size: PieceSize) -> Collection {
+  scan = Scan.of(folder, piece_size)
+  _ = state.bind_to_collection(scan, true)
+  Collection(scan, state.current_edition(), state.compare_editions())
+}
+
 fn changing(take change: Change) -> Request { :on_download(:change(change)) }
 
 test "a request asks for at least twice the memory that its reply takes"
     with Fs, Disk, FileInfo, FileControl = disk_with_files() {
-  published = collection.open("set", each(1, 150))
-  layout = published.layout
-  var download = Download()
-  download.select(layout, List.filled_by(50, file => file))
-  plan = replies.plan(layout, download)
-  download.record_check(layout, 0, true)
-
-  moves = List.filled_by(50, file => Move { piece: 0, file })
-  (request, size) = match each(0..7) {
-    0 => (Request.files, replies.files(published).size)
-    1 => (Request.on_download(:plan), plan.size)
-    2 => (changing(:select(download.ranking)), plan.size)
-    3 => (Request.on_download(:status), replies.status(download.status(layout)).size)
-    4 => (Request.on_download(:get(0)), published.read_piece(0).size)
-    5 => (changing(:moved(moves)), replies.finished(download.finished_among(layout, moves)).size)
-    else => (changing(:verify(0, [])), replies.verified(layout, download, 0).size)
-  }
-
   with saved_state.Store = state.database.open_in("data") {
+    published = publish("set", each(1, 150))
+    layout = published.layout
+    var download = Download()
+    download.select(layout, List.filled_by(50, file => file))
+    plan = replies.plan(layout, download)
+    download.record_check(layout, 0, true)
+
+    moves = List.filled_by(50, file => Move { piece: 0, file })
+    (request, size) = match each(0..7) {
+      0 => (Request.files, replies.files(published).size)
+      1 => (Request.on_download(:plan), plan.size)
+      2 => (changing(:select(download.ranking)), plan.size)
+      3 => (Request.on_download(:status), replies.status(download.status(layout)).size)
+      4 => (Request.on_download(:get(0)), published.read_piece(0).size)
+      5 => (changing(:moved(moves)), replies.finished(download.finished_among(layout, moves)).size)
+      else => (changing(:verify(0, [])), replies.verified(layout, download, 0).size)
+    }
+
     _ = state.update(published, "ann", :select(download.ranking))
     _ = state.update(published, "ann", :verify(0, sha256.sha256(published.read_piece(0))))
     expect memory_needed(published, "ann", request) >= 2 * size
@@ -58,8 +64,7 @@ table Shape       | file_size: Size | piece_size: PieceSize | name_size: Size {
 
 // Takes Ann through small and large selections, and every kind of request after each.
 fn for_each_request(shape: Shape, visit: fn(Collection, Request)) {
-  var published = collection.open("set", shape.piece_size)
-  published.use_file_digests(published.read_edition())
+  published = publish("set", shape.piece_size)
   file_digest = sha256.sha256(List.filled(shape.file_size, u8(0)))
   digest = sha256.sha256(List.filled(min(shape.piece_size, published.layout.total_size()), u8(0)))
   every_file: List<Size> = List.filled_by(file_count, file => file)
@@ -138,13 +143,6 @@ test "a request asks for memory in proportion to its reply and the files that it
   }
 }
 
-fn publish(folder: Path, piece_size: PieceSize) -> Collection {
-  var published = collection.open(folder, piece_size)
-  _ = state.bind_to_collection(published, true)
-  published.gaps = state.compare_editions()
-  published
-}
-
 // Has the member list their changes, upgrade, and repeat that.
 fn check_memory_for_upgrade(published: Collection, member: Str) {
   upgrade = Request.upgrade(published.fingerprint)
@@ -169,7 +167,7 @@ test "CHANGES and UPGRADE fit in the memory that they ask for, and ask in propor
 
       // Every file is kept, then every file is removed, and then they're all added.
       for is_tiny in [false, true, false] {
-        every_file: List<Size> = List.filled_by(published.names.size, file => file)
+        every_file: List<Size> = List.filled_by(published.layout.files.size, file => file)
         _ = respond(published, "ann", changing(:select([0])))
         _ = respond(published, "bob", changing(:select(every_file)))
         published = publish(if is_tiny { "tiny" } else { "set" }, shape.piece_size + 1)

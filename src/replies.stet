@@ -24,7 +24,7 @@ pub fn files(collection: Collection) -> Text {
   var lines = List<Text>()
   for file, bytes in collection.layout.files {
     pieces = collection.layout.pieces_of(file)
-    path = encode_path(collection.names[file])
+    path = encode_path(collection.path_of(file))
     lines.push("{file} {bytes.start} {bytes.size()} {pieces.start} {pieces.size()} {path}")
   }
 

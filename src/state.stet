@@ -5,7 +5,7 @@ import server/saved_state
 import server/store
 import ./catalog { Catalog }
 import ./change { Change }
-import ./collection { Collection }
+import ./collection { Collection, Scan }
 import ./download { Download, Holdings, Selection }
 import ./edition { Edition, Gap }
 import ./layout { Layout }
@@ -99,24 +99,22 @@ pub fn gap_of(collection: Collection, member: Str) -> Frozen<Gap>? {
 // where the same numbers mean other bytes, it fails unless `allows_new_edition`.
 // If it's given `remaining`, the same change forgets every other member. Returns how many that was.
 pub fn bind_to_collection(
-  collection: Collection,
+  scan: Scan,
   allows_new_edition: Bool,
   remaining: Set<Text>? = none,
 ) -> Size {
   claim saved_state.Database.change.calls.size <= 1
 
   // Nothing is saved unless the folder was found unchanged after the last of its reads.
-  claim before saved_state.Database.change(_, _, _) {
-    last Collection.find_changed_path returned none
-  }
+  claim before saved_state.Database.change(_, _, _) { last Scan.find_changed_path returned none }
 
-  claim before Collection.read_edition(_) { Collection.find_changed_path never called }
+  claim before Scan.read_edition(_) { Scan.find_changed_path never called }
 
   // The files are read again only for an edition that's going to be saved.
-  database.state().check_start(collection, allows_new_edition)
-  is_saved = database.state().editions.has(collection.fingerprint)
-  unsaved = if is_saved { none } else { collection.read_edition() }
-  if collection.find_changed_path() is some(path) {
+  database.state().check_start(scan, allows_new_edition)
+  is_saved = database.state().editions.has(scan.fingerprint)
+  unsaved = if is_saved { none } else { scan.read_edition() }
+  if scan.find_changed_path() is some(path) {
     fail config.exit_error(
       2,
       "the file {path} was added, removed or resized while the collection was being read: let any copy finish, and start again",
@@ -126,15 +124,11 @@ pub fn bind_to_collection(
   database.change(rules.no_caller(), (state, tx) => {
     claim succeeds
       == ((old state).selections.size() == 0
-        or (old state).fingerprint == collection.fingerprint
+        or (old state).fingerprint == scan.fingerprint
         or (allows_new_edition
-          and not collection.names.is_empty()
+          and not scan.paths.is_empty()
           and (old state).editions.has((old state).fingerprint)))
-    claim if succeeds {
-      state.fingerprint == collection.fingerprint
-    } else {
-      identical(state, old state)
-    }
+    claim if succeeds { state.fingerprint == scan.fingerprint } else { identical(state, old state) }
 
     // Unless it's asked to forget, nobody's download changes.
     claim if remaining is none {
@@ -151,18 +145,18 @@ pub fn bind_to_collection(
       }
     }
 
-    state.check_start(collection, allows_new_edition)
-    if state.fingerprint != collection.fingerprint { state.publish(collection.fingerprint) }
-    if unsaved is some(edition) { state.editions.add(collection.fingerprint, edition) }
+    state.check_start(scan, allows_new_edition)
+    if state.fingerprint != scan.fingerprint { state.publish(scan.fingerprint) }
+    if unsaved is some(edition) { state.editions.add(scan.fingerprint, edition) }
     members = remaining else return 0
     tx.allow_when_full()  // This is the way out of a full store.
     state.forget_all_but(members)
   })
 }
 
-fn State.check_start(self, collection: Collection, allows_new_edition: Bool) {
-  if @selections.size() == 0 or @fingerprint == collection.fingerprint { return }
-  if collection.names.is_empty() {
+fn State.check_start(self, scan: Scan, allows_new_edition: Bool) {
+  if @selections.size() == 0 or @fingerprint == scan.fingerprint { return }
+  if scan.paths.is_empty() {
     fail config.exit_error(
       2,
       "the collection is empty, and upgrading to it would wipe members' progress: check that its disk is mounted",

@@ -17,11 +17,11 @@ test "an edition has each file's own digest, wherever the pieces fall" {
     Frozen.of(File { path, size: text.size, digest: sha256.sha256(text) })
   })
 
-  expect open("set", piece_size).read_edition() == Edition { piece_size, files }
+  expect Scan.of("set", piece_size).read_edition() == Edition { piece_size, files }
 }
 
 test "a file that changes after its pieces were hashed doesn't get into their edition" {
-  collection = open("set", 4)
+  scan = Scan.of("set", 4)
   io.save("set/b", "X")
-  expect collection.read_edition() fails Damaged { piece: 1 }
+  expect scan.read_edition() fails Damaged { piece: 1 }
 }
