@@ -8,18 +8,22 @@ import tasks
 import server/config
 import server/listener
 import server/saved_state
-import ./collection { Collection, Scan }
+import ./collection { Collection }
 import ./layout { PieceSize }
 import ./protocol
-import ./state { database }
+import ./starting
+import ./state { Forgetting, database }
 import ./talk
 
 // Nothing is saved but by these three, so their claims cover every request, and any that's added.
 claim never uses saved_state.Database.change except [
   state.update,
   state.upgrade,
-  state.bind_to_collection,
+  starting.open_collection,
 ]
+
+// Only a start makes a collection, so each one has its own edition's files and gaps.
+claim never uses Collection.new except [starting.open_collection]
 
 // A connection changes only what its latest line asked to.
 claim before state.update(_, _, change) inside talk.handle_connection {
@@ -32,14 +36,12 @@ claim before state.upgrade(_, _, fingerprint) inside talk.handle_connection {
 
 // No member is served until this collection has been saved as the current edition.
 claim before serve(_, published, _) {
-  any state.bind_to_collection(bound, _, _) returned _ {
-    bound.fingerprint == published.fingerprint
-  }
+  any state.save_start(saved, _, _, _) returned _ { saved.fingerprint == published.fingerprint }
 }
 
 // Nobody is forgotten without the flag, and nobody who is in MEMBERS ever is.
-claim before state.bind_to_collection(_, _, remaining) {
-  if remaining is some(kept) {
+claim before state.save_start(_, _, _, forgetting) {
+  if forgetting is :all_but(kept) {
     (any cli.read<Options>(_, _, _, _, _) returned options { options.forget_departed })
       and any config.Tokens.names(_) returned names {
         every name in names { kept.has(name) }
@@ -77,14 +79,21 @@ fn main() {
     fail config.exit_error(2, "--data is inside --collection, where it would be published")
   }
 
+  forgetting: Forgetting = if options.forget_departed {
+    :all_but(Set.of(members.names()))
+  } else {
+    :nobody
+  }
+
   // An edition is saved in one change, whatever the length of its paths.
   store_options = saved_state.Options { max_change_bytes: system.no_limit }
   with saved_state.Store = database.open_in(data, store_options) {
-    scan = Scan.of(options.collection.path(), options.piece_size)
-    remaining = if options.forget_departed { Set.of(members.names()) } else { none }
-    forgotten = state.bind_to_collection(scan, options.new_edition, remaining)
-    if options.forget_departed { Log.line("forgot {forgotten} departed members") }
-    published = Collection(scan, state.current_edition(), state.compare_editions())
+    published = starting.open_collection(
+      options.collection.path(),
+      options.piece_size,
+      options.new_edition,
+      forgetting,
+    )
     database.upkeep().run(() => serve(options.listen, published, members))
   }
 }

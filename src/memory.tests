@@ -5,10 +5,10 @@ import system { FakeDisk }
 import tasks
 import server/saved_state
 import ./change { Change }
-import ./collection { Scan }
 import ./commands { respond }
 import ./download { Move }
 import ./layout { PieceSize }
+import ./starting
 
 fn disk_with_files() -> FakeDisk {
   var disk = FakeDisk.new()
@@ -18,9 +18,7 @@ fn disk_with_files() -> FakeDisk {
 }
 
 fn publish(folder: Path, piece_size: PieceSize) -> Collection {
-  scan = Scan.of(folder, piece_size)
-  _ = state.bind_to_collection(scan, true)
-  Collection(scan, state.current_edition(), state.compare_editions())
+  starting.open_collection(folder, piece_size, allows_new_edition: true, forgetting: :nobody)
 }
 
 fn changing(take change: Change) -> Request { :on_download(:change(change)) }

@@ -15,7 +15,7 @@ test "a new edition can't take along anyone who has chosen a file" {
   expect not is_allowed(state, State { ..copy state, fingerprint: "second" })
 
   var published = copy state
-  published.publish("second")
+  published.switch_edition("second")
   expect is_allowed(state, published)
 }
 
@@ -34,7 +34,7 @@ test "a new edition can come with forgetting a member, but only wholly" {
 test "an edition is kept while anyone is on it" {
   var state = State {}
   for fingerprint in ["first", "second", "third"] {
-    state.publish(fingerprint)
+    state.switch_edition(fingerprint)
     state.editions.add(fingerprint, Edition { piece_size: 4, files: [] })
     state.selections.put("ann", Selection())
   }
