@@ -72,9 +72,16 @@ fn read_part(folder: io.Folder, layout: Layout, paths: Paths, part: Part) -> Lis
 spec fn is_on_disk(layout: Layout, paths: Paths, contents: [u8]) -> Bool {
   contents.size == layout.total_size() and every io.Folder.open(_, name) returned opened {
     every file, span in layout.files {
-      if paths.get(file) == name {
+      if paths.names(file, name) {
         span.end <= contents.size and io.holds(opened.name, contents[span.start..span.end])
       }
     }
+  }
+}
+
+spec fn Paths.names(self, file: Size, name: Str) -> Bool {
+  match self {
+    :listed(paths) => file < paths.size and paths[file] == name
+    :saved(files) => file < files.size and files[file].path == name
   }
 }

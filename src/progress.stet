@@ -51,7 +51,6 @@ fn State.download_of(self, collection: Collection, member: Str) -> Download fail
   // A member's numbers are never taken for those of another edition.
   claim succeeds == ((@pinned.row(member) else @fingerprint) == @fingerprint)
   claim if fails { fails Rejection.wrong_edition }
-
   claim if succeeds { identical(result, @read_rows(collection.layout, member)) }
 
   if @is_behind(member) { fail Rejection.wrong_edition }

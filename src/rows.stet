@@ -17,7 +17,11 @@ pub fn Selection.new() -> Selection { Selection {} }
 pub fn Selection.of(download: Download) -> Selection { Selection { ranking: download.ranking } }
 
 // Whether this row needn't be written again. `previous` means nothing without `carried_over`.
-pub fn Selection.records(self, download: Download) -> Bool { @ranking == download.ranking }
+pub fn Selection.records(self, download: Download) -> Bool {
+  claim result == identical(@ranking, download.ranking)
+
+  @ranking == download.ranking
+}
 
 pub type Holdings {
   verified: BitSet = BitSet.new(),
@@ -37,6 +41,18 @@ pub fn Holdings.of(download: Download) -> Holdings {
 // Whether this row needn't be written again. An old one always has to be, or a part that has been
 // moved would be set apart once more.
 pub fn Holdings.records(self, download: Download) -> Bool {
+  claim if result {
+    every piece: Int {
+      @verified.has(piece) == download.has_verified(piece) and not @carried_over.has(piece)
+    }
+  }
+
+  claim if result {
+    every layout: Layout, piece: Size, file: Size {
+      @set_apart.has(layout, piece, file) == download.set_apart.has(layout, piece, file)
+    }
+  }
+
   not @is_old()
     and @verified.has_all(download.verified)
     and download.verified.has_all(@verified)
