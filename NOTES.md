@@ -7,7 +7,7 @@
 4. I'm told to fetch every piece that I want and lack, once, even if two of my files share it, and no others.
 5. A file that I prefer never waits for a piece that only my less preferred files need.
 6. A piece counts as verified only if its bytes are the published ones.
-7. A change that the server accepts is saved whole before its reply, survives a crash, and changes nothing more if I repeat it straight away. One that it refuses changes nothing, except that a wrong digest of a piece takes its verification back.
+7. A change that the server accepts is saved whole before its reply, survives a crash, and changes nothing more if I repeat it straight away. One that's turned down as invalid changes nothing, except that a wrong digest of a piece takes its verification back.
 8. Nothing that another member does changes my download. Nor does a new edition, until I upgrade, and nor does forgetting departed members, so long as I'm in `MEMBERS`.
 9. Whatever replies I miss, my plan tells me to move each verified scrap of a chosen file until I confirm it. Confirming it changes no other part, no selection and no verification.
 10. An upgrade never counts a changed or unchecked byte as verified, and never has me fetch a piece whose bytes are all unchanged and verified.
@@ -21,8 +21,6 @@ Requests:
 - An empty file touches no piece, and is complete as soon as it's chosen.
 - A piece that was never verified and is no longer wanted isn't in the plan.
 - The server never gives out a piece's digest.
-- A line may have 2 MiB. Those over 64 KiB take turns, 8 at a time and 2 for one member, and one that waits 20 s for either limit gets `ERR busy`.
-- A request waits up to 30 s for memory, and then gets `ERR busy`.
 - A request that's waiting for memory gets `ERR busy` at once if its client closes the sending side.
 - A line that isn't a request gets `ERR bad_request`, even where a request would get `ERR wrong_edition`.
 
@@ -36,4 +34,4 @@ Starts:
 - Only regular files count as a change to the folder during a start, so a link or an empty folder may come or go. A file that shrinks or goes before it's read fails the start with 1.
 - A forgotten member no longer counts as having chosen a file, from the next start on. So once everyone who chose one is forgotten, the files may change without `--new-edition`, or be empty.
 - A member who never chose a file has nothing to forget, and isn't in the logged count.
-- A start saves its edition, and forgets whoever it's going to, before it listens. One that then can't listen exits with 1.
+- A start that can't listen, as when its port is in use, exits with 1, and takes back nothing that it has saved.
