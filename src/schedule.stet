@@ -20,8 +20,6 @@ pub fn fetch_order(layout: Layout, download: Download) -> List<Size> {
 
   var order = List<Size>(), scheduled = BitSet.new()
   for rank, file in download.ranking {
-    invariant every other: Size { scheduled.has(other) == order.has(other) }
-
     pieces = layout.pieces_of(file)
     for piece in pieces.start..pieces.end {
       invariant every other: Size { scheduled.has(other) == order.has(other) }
